@@ -1,0 +1,23 @@
+// Every length in this program is a whole number of millimeters.
+
+// Nothing on a person measures five meters, so a range that reaches this has no upper end.
+pub const beyond_anyone = 5000
+
+// The measurements that are more than `above`, and at most `up_to`.
+pub data Range { above: Int, up_to: Int }
+
+pub const anything = Range { above: 0, up_to: beyond_anyone }
+
+pub fn Range.has(self, body: Int) -> Bool { @above < body <= @up_to }
+
+pub fn Range.is_empty(self) -> Bool { @up_to <= @above }
+
+pub fn Range.has_floor(self) -> Bool { @above > 0 }
+
+pub fn Range.has_ceiling(self) -> Bool { @up_to < beyond_anyone }
+
+pub fn Range.overlap(self, other: Range) -> Range {
+  claim every body: Int { result.has(body) == (@has(body) and other.has(body)) }
+
+  Range { above: max(@above, other.above), up_to: min(@up_to, other.up_to) }
+}
