@@ -1,0 +1,27 @@
+test "a cut follows from the size, the brand's habit and the style" {
+  shirt = Garment { style: :oxford, size: :m }
+  expect shirt.cut(:chest) == Cut { measure: 1000, ease: 80, stretch: 0 }
+  jeans = Garment { style: :jeans, size: :l }
+  expect jeans.cut(:hips) == Cut { measure: 1000, ease: -20, stretch: 12 }
+  expect jeans.cut(:waist) == Cut { measure: 780, ease: 0, stretch: 6 }
+  coat = Garment { style: :coat, size: :xs }
+  expect coat.cut(:arm) == Cut { measure: 625, ease: 30, stretch: 0 }
+}
+
+test "a style is only asked about where it touches the body" {
+  expect Style.skirt.areas() == [:waist, :hips]
+  expect Style.tee.areas() == [:shoulders, :chest, :waist]
+  expect Style.boiler_suit.areas() == Area.all
+}
+
+test "each size of every style is larger all over than the one before" {
+  for style in Style.all {
+    for area in style.areas() {
+      all_bands = LabelSize.all.map(size => Garment { style, size }.bands(area))
+      for i in 1..all_bands.size {
+        (smaller, larger) = (all_bands[i - 1], all_bands[i])
+        expect smaller.loose < larger.loose and smaller.snug < larger.snug
+      }
+    }
+  }
+}
