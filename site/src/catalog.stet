@@ -40,6 +40,9 @@ pub Garment is Json
 
 pub fn Garment.title(self) -> Text { "{@style.title} in {@size.title}" }
 
+// A key that sorts garments into the catalog's order.
+pub fn Garment.place(self) -> (Int, Int) { (Int(@style), Int(@size)) }
+
 // The body that a standard M is made for, and how much each size adds to it.
 table standard(area: Area) -> (Int, Int) {
   :shoulders => (390, 15)
