@@ -1,0 +1,37 @@
+import ./helpers { said, wardrobe_of }
+
+// At the chest, the shirt in M is right from 89.5 to 96 cm, and the tee in M from 85.5 to 95.5 cm.
+const shirt_is_right = said(:oxford, :m, :chest, :right)
+
+test "with no answer, or an unsure one, a measurement could be anything" {
+  expect estimate(Wardrobe(), :chest) == :within(anything)
+  expect estimate(wardrobe_of([said(:oxford, :m, :chest, none)]), :chest) == :within(anything)
+  expect estimate(wardrobe_of([shirt_is_right]), :waist) == :within(anything)
+}
+
+test "a shirt that pulls gives a floor, and a long sleeve a ceiling" {
+  owned = wardrobe_of([said(:oxford, :m, :chest, :too_tight), said(:oxford, :l, :arm, :too_loose)])
+  expect estimate(owned, :chest) == :within(Range { ..anything, above: 1000 })
+  expect estimate(owned, :arm) == :within(Range { ..anything, up_to: 555 })
+}
+
+test "each garment narrows the range" {
+  expect estimate(wardrobe_of([shirt_is_right]), :chest)
+    == :within(Range { above: 895, up_to: 960 })
+  both = wardrobe_of([shirt_is_right, said(:tee, :m, :chest, :snug)])
+  expect estimate(both, :chest) == :within(Range { above: 955, up_to: 960 })
+}
+
+test "ranges that only touch are impossible" {
+  (short, long) = (said(:oxford, :m, :arm, :snug), said(:blazer, :m, :arm, :right))
+  expect implied_by(short).above == implied_by(long).up_to
+  expect estimate(wardrobe_of([short, long]), :arm) == :impossible([short, long])
+}
+
+test "two answers don't outvote a third, and one that agrees with all of them isn't blamed" {
+  tee = said(:tee, :m, :chest, :right)
+  blazer = said(:blazer, :l, :chest, :too_tight)
+  bystander = said(:dress, :xs, :chest, :too_tight)
+  owned = wardrobe_of([shirt_is_right, bystander, tee, blazer])
+  expect estimate(owned, :chest) == :impossible([shirt_is_right, tee, blazer])
+}
