@@ -120,6 +120,7 @@ fn Garment.intended_body(self, area: Area) -> Int {
 
 pub fn Garment.cut(self, area: Area) -> Cut {
   require @style.covers(area)
+  claim never panics
 
   room = ease(@style, area) else panic("a style has ease wherever it covers the body")
   Cut { measure: @intended_body(area) + room, ease: room, stretch: stretch(@style, area) }

@@ -12,8 +12,8 @@ pub data Cut {
   ease: Int where -100 <= it <= 300,
   stretch: Int where 0 <= it <= 50,
 }
-  // A garment that clings has to stretch well past the body that it's made for.
-  where ease * 100 + measure * stretch >= 1000
+  // It's made for a real body, and if it clings, it stretches well past that body.
+  where measure - ease >= 250 and ease * 100 + measure * stretch >= 1000
 
 // The largest body on which a cut has each feel. It's too tight on any that's larger than `snug`.
 pub data Bands { too_loose: Int, loose: Int, right: Int, snug: Int }
@@ -30,6 +30,7 @@ pub fn Cut.bands(self, area: Area) -> Bands {
 
   // and is just right on the body that it was made for.
   claim result.feel(@intended_body()) == :right
+  claim never panics
 
   if area.is_length { @bands_along(area.margin) } else { @bands_around(area.margin) }
 }

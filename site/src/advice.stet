@@ -1,0 +1,117 @@
+// Which size of a new garment to buy.
+import ./body { Area }
+import ./catalog { Garment, LabelSize, Style }
+import ./estimate { could_measure, estimate }
+import ./misfit { misfit }
+import ./outlook { Outlook, outlook }
+import ./range { anything }
+import ./wardrobe { Answer, Wardrobe }
+
+pub type Advice =
+  | buy(LabelSize)
+  | correct_answers  // Some answers clash, in an area that this style covers.
+  | tell_more        // Nothing is known of any area where this style could be tight.
+  | all_too_tight
+
+// This is none if the answers about the area clash.
+pub fn forecast(owned: Wardrobe, garment: Garment, area: Area) -> Outlook? {
+  require garment.style.covers(area)
+
+  :within(range) = estimate(owned, area) else return none
+  outlook(garment.bands(area), range)
+}
+
+// Whether the garment is too tight in this area on everyone who could have given the answers.
+pub fn must_pull(owned: Wardrobe, garment: Garment, area: Area) -> Bool {
+  claim result
+    == (can_be_tight(garment.style, area)
+      and (any body: Int { could_measure(owned, area, body) })
+      and every body: Int {
+        if could_measure(owned, area, body) { garment.bands(area).feel(body) == :too_tight }
+      })
+
+  can_be_tight(garment.style, area) and forecast(owned, garment, area)?.loosest == :too_tight
+}
+
+fn can_be_tight(style: Style, area: Area) -> Bool { style.covers(area) and not area.is_length }
+
+pub fn is_ruled_out(owned: Wardrobe, garment: Garment) -> Bool {
+  claim result == any area: Area { must_pull(owned, garment, area) }
+
+  Area.all.any(area => must_pull(owned, garment, area))
+}
+
+pub fn advise(owned: Wardrobe, style: Style) -> Advice {
+  // A size that's certain to be too tight anywhere is never recommended.
+  claim if result is :buy(size) { not is_ruled_out(owned, Garment { style, size }) }
+
+  // No size is recommended on the strength of answers that clash, and each refusal has its reason.
+  claim (result is :correct_answers) == any area: Area {
+    style.covers(area) and estimate(owned, area) is :impossible(_)
+  }
+
+  claim if result is :tell_more {
+    every area: Area {
+      if can_be_tight(style, area) { estimate(owned, area) == :within(anything) }
+    }
+  }
+
+  claim if result is :all_too_tight {
+    every size: LabelSize { is_ruled_out(owned, Garment { style, size }) }
+  }
+
+  if Area.all.any(area => style.covers(area) and estimate(owned, area) is :impossible(_)) {
+    return :correct_answers
+  }
+
+  if not Area.all.any(
+    area => can_be_tight(style, area) and estimate(owned, area) != :within(anything)
+  ) {
+    return :tell_more
+  }
+
+  allowed = LabelSize.all.filter(size => not is_ruled_out(owned, Garment { style, size }))
+  best = allowed.min_by(size => total_misfit(owned, Garment { style, size }))
+  :buy(best else return :all_too_tight)
+}
+
+fn total_misfit(owned: Wardrobe, garment: Garment) -> Int {
+  var total = 0
+  for area in garment.style.areas() {
+    if estimate(owned, area) is :within(range) { total += misfit(garment.cut(area), area, range) }
+  }
+
+  total
+}
+
+// She's never sent to buy something that she has said is too tight.
+pub proof fn never_what_already_pulls(owned: Wardrobe, answer: Answer) {
+  require owned.answers.has(answer) and answer.feel == :too_tight and not answer.area.is_length
+  claim if advise(owned, answer.garment.style) returns advice {
+    advice != :buy(answer.garment.size)
+  }
+
+  if advise(owned, answer.garment.style) returns :buy(size) and size == answer.garment.size {
+    prove not must_pull(owned, answer.garment, answer.area)
+    if estimate(owned, answer.area) is :within(range) { prove range.has(range.up_to) }
+  }
+}
+
+// What she's sent to buy can stretch round some measurement that agrees with all her answers.
+pub proof fn the_cloth_can_reach(owned: Wardrobe, garment: Garment, area: Area) {
+  require advise(owned, garment.style) == :buy(garment.size) and can_be_tight(garment.style, area)
+
+  spec cut = garment.cut(area)
+  claim any body: Int {
+    could_measure(owned, area, body) and body * 100 <= cut.measure * (100 + cut.stretch)
+  }
+
+  // The smallest body in her range is one.
+  prove not must_pull(owned, garment, area)
+  if estimate(owned, area) is :within(range) {
+    smallest = range.above + 1
+    prove range.has(smallest) and could_measure(owned, area, smallest)
+    prove smallest <= garment.bands(area).snug
+    prove smallest * 100 <= cut.measure * (100 + cut.stretch)
+  }
+}

@@ -1,0 +1,77 @@
+import ./helpers { said, wardrobe_of }
+
+fn right_all_over(style: Style, size: LabelSize) -> List<Answer> {
+  style.areas().map(area => said(style, size, area, :right))
+}
+
+test "a garment that's right all over is recommended again" {
+  for style in Style.all {
+    for size in LabelSize.all {
+      expect advise(wardrobe_of(right_all_over(style, size)), style) == :buy(size)
+    }
+  }
+}
+
+test "a brand that runs small is bought a size up" {
+  expect advise(wardrobe_of(right_all_over(:oxford, :m)), :dress) == :buy(:l)
+}
+
+test "one area that must pull outweighs three that are right" {
+  owned = wardrobe_of(right_all_over(:oxford, :m) + [said(:oxford, :m, :chest, :too_tight)])
+  expect LabelSize.all.filter(size => is_ruled_out(owned, Garment { style: :oxford, size }))
+    == [:xs, :s, :m]
+  expect advise(owned, :oxford) == :buy(:l)
+}
+
+test "a single shirt that pulls doesn't send her to the largest size" {
+  expect advise(wardrobe_of([said(:oxford, :s, :chest, :too_tight)]), :oxford) == :buy(:l)
+}
+
+test "no size is recommended if even the largest pulls" {
+  owned = wardrobe_of([said(:oxford, :xxxl, :chest, :too_tight)])
+  expect advise(owned, :blazer) == :all_too_tight
+  expect advise(owned, :sweater) == :buy(:xxxl)
+}
+
+test "a sleeve that's too short doesn't rule a size out" {
+  owned = wardrobe_of(right_all_over(:oxford, :s) + [said(:oxford, :s, :arm, :too_tight)])
+  expect advise(owned, :oxford) == :buy(:s)
+}
+
+test "lengths and other parts of the body aren't enough to go on" {
+  expect advise(Wardrobe(), :oxford) == :tell_more
+  owned = wardrobe_of([said(:oxford, :m, :arm, :right), said(:jeans, :m, :hips, :right)])
+  expect advise(owned, :oxford) == :tell_more
+}
+
+test "a clash holds up just the styles that cover its area" {
+  clashing = [said(:oxford, :m, :chest, :right), said(:blazer, :l, :chest, :too_tight)]
+  owned = wardrobe_of(right_all_over(:chinos, :m) + clashing)
+  expect advise(owned, :dress) == :correct_answers
+  expect advise(owned, :chinos) == :buy(:m)
+}
+
+// How far a shopper is from the standard M in one area, in thousandths.
+type Build = Int where -200 <= it <= 400
+
+test "a truthful shopper is never contradicted, and clothes feel as forecast" (
+  builds: [Build; 7],
+  clothes: List<Garment>,
+  wanted: Garment,
+) {
+  medium = [390, 920, 760, 1000, 570, 590, 780]
+  tape = List.filled_by(7, i => medium[i] * (1000 + builds[i]) / 1000)
+  var owned = Wardrobe()
+  for garment in clothes {
+    for area in garment.style.areas() {
+      feel = garment.bands(area).feel(tape[Int(area)])
+      owned = owned.after(:tell(Answer { garment, area, feel }))
+    }
+  }
+
+  for area in wanted.style.areas() {
+    expected = forecast(owned, wanted, area) else panic("true answers can't clash")
+    feel = wanted.bands(area).feel(tape[Int(area)])
+    expect Int(expected.tightest) <= Int(feel) <= Int(expected.loosest)
+  }
+}

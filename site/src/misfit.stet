@@ -1,0 +1,42 @@
+// How badly a size is likely to fit. This is a matter of taste, and only ranks the sizes that
+// advice.stet has already allowed.
+import ./body { Area }
+import ./fit { Cut, Feel }
+import ./range { Range }
+
+// Tight is worse than loose, and a hem or a cuff matters less than either, since it can be turned
+// up.
+table penalty(is_length: Bool, feel: Feel) -> Int {
+  _     | :right     => 0
+  false | :too_tight => 4000
+  false | :snug      => 600
+  false | :loose     => 500
+  false | :too_loose => 1400
+  true  | :too_tight => 900
+  true  | :snug      => 300
+  true  | :loose     => 150
+  true  | :too_loose => 500
+}
+
+// "More than 100 cm" is likelier to be 104 than 140, so an open end is taken to be near the other.
+fn likely_part(range: Range, area: Area) -> Range? {
+  reach = 3 * area.margin
+  match (range.has_floor(), range.has_ceiling()) {
+    (true, true) => range
+    (true, false) => Range { ..range, up_to: range.above + reach }
+    (false, true) => Range { ..range, above: range.up_to - reach }
+    (false, false) => none
+  }
+}
+
+// The average penalty over the range. Ties go to the size that was made for the nearest body.
+pub fn misfit(cut: Cut, area: Area, range: Range) -> Int {
+  require not range.is_empty()
+
+  likely = likely_part(range, area) else return 0
+  bands = cut.bands(area)
+  var total = 0
+  for body in likely.above + 1..=likely.up_to { total += penalty(area.is_length, bands.feel(body)) }
+  middle = (likely.above + likely.up_to) / 2
+  total / (likely.up_to - likely.above) + (middle - cut.intended_body()).abs()
+}
