@@ -37,3 +37,29 @@ body {
 .tile { display: flex; flex-direction: column; gap: 0.3rem; align-items: center; justify-content: start; padding: 0.5rem; border: 1px solid transparent; border-radius: 10px; line-height: 1.2; text-align: center; white-space: normal; }
 .tile:hover { background: var(--paper); }
 .tile[aria-pressed="true"] { border-color: var(--primary-text); background: var(--paper); }
+
+.about-her { display: grid; grid-template-columns: minmax(0, 1fr); gap: 1.25rem; }
+
+@media (min-width: 60rem) {
+  .page > main { grid-template-columns: 25rem minmax(0, 1fr); }
+}
+
+/* Each feel has one color wherever it shows: warm for tight, and cool for loose. */
+.tag, .choice, [data-feel] {
+  --feel: #857b74;
+  --feel-text: color-mix(in oklab, var(--feel) 62%, light-dark(black, white));
+  --feel-wash: color-mix(in oklab, var(--feel) 17%, var(--panel));
+}
+
+[data-feel="too_tight"] { --feel: #cf3a36; }
+[data-feel="snug"] { --feel: #ec9420; }
+[data-feel="right"] { --feel: #2f9162; }
+[data-feel="loose"] { --feel: #4b9fe3; }
+[data-feel="too_loose"] { --feel: #6552c4; }
+
+.tag { display: inline-block; padding: 0.15rem 0.55rem; border: 1px solid transparent; border-radius: 1rem; background: var(--feel-wash); color: var(--feel-text); font-size: 0.8rem; line-height: 1.45; }
+
+/* A band marks one area of a figure, and its halo sets it off from the cloth. */
+.band, .halo { fill: none; stroke-linecap: round; }
+.band { stroke: var(--feel, #7a3558); stroke-width: 16; transition: stroke 0.2s; }
+.halo { stroke: #fffdf9; stroke-width: 20; }

@@ -1,3 +1,5 @@
+import ./views/closet { Closet }
+import ./views/interview { Interview }
 import ./views/shop { Shop }
 
 view Page() {
@@ -9,10 +11,14 @@ view Page() {
       </hgroup>
     </header>
     <main>
+      <div class="about-her">
+        <Closet/>
+      </div>
       <Shop/>
     </main>
     <footer class="muted">
       "The brands and clothes are made up. Your answers stay in this browser."
     </footer>
+    <Interview/>
   </div>
 }

@@ -1,5 +1,7 @@
 // The drawings of the clothes, and of the figure that wears them.
+import ../body { Area }
 import ../catalog { Style }
+import ../fit { Feel }
 import ./shapes
 
 // The halves overlap a little, or a hairline would show between them.
@@ -27,4 +29,13 @@ pub view Mannequin(wearing: Style) {
     <path class="hair" d="M-21 46Q-25 16 0 16Q25 16 21 46Q14 36 5 27Q-6 39 -21 46Z"/>
   </g>
   <Cloth style={wearing}/>
+}
+
+// The figure, with the area that a question is about picked out.
+pub view Spotlight(wearing: Style, area: Area, feel: Feel?) {
+  <svg viewBox="-108 0 216 552" aria-hidden="true">
+    <Mannequin wearing={wearing}/>
+    <path class="halo" d={shapes.band(area)}/>
+    <path class="band" data-feel={feel?.name} d={shapes.band(area)}/>
+  </svg>
 }

@@ -1,4 +1,5 @@
 // The drawings' SVG paths. Each is the right half of a figure that stands on x = 0 and is 550 tall.
+import ../body { Area }
 import ../catalog { Style }
 
 pub const body_outline = "M0 60H9V80Q12 91 44 98Q56 101 59 118L76 200L93 282Q104 296 99 314"
@@ -75,4 +76,15 @@ pub table frame(style: Style) -> Literal {
   :boiler_suit                   => "-110 72 220 452"
   :jeans or :chinos or :trousers => "-110 198 220 340"
   :skirt                         => "-110 184 220 240"
+}
+
+// The line along which an area is marked. Unlike the other paths, these are whole.
+pub table band(area: Area) -> Literal {
+  :shoulders => "M-54 111Q0 101 54 111"
+  :chest     => "M-42 154Q0 162 42 154"
+  :waist     => "M-35 211Q0 217 35 211"
+  :hips      => "M-48 266Q0 274 48 266"
+  :thigh     => "M-46 336L-10 338M46 336L10 338"
+  :arm       => "M-70 212L-87 274M70 212L87 274"
+  :leg       => "M-25 440L-23 508M25 440L23 508"
 }

@@ -1,0 +1,25 @@
+// The things that a shopper does on the page, for the page tests to share.
+import test_tabs { BrowserTab, css }
+
+pub fn choose(tab: BrowserTab, answer: Str) { tab.click(css(".choice strong", text: answer)) }
+
+pub fn start_garment(tab: BrowserTab, style: Str, size: Str) {
+  tab.click("Add a garment")
+  tab.click(style)
+  tab.click("Size {size}")
+}
+
+// Gives the garment's first few answers, and closes the dialog.
+pub fn add_garment(tab: BrowserTab, style: Str, size: Str, answers: [Str]) {
+  start_garment(tab, style, size)
+  for i, answer in answers {
+    if i > 0 { tab.click("Next") }
+    choose(tab, answer)
+  }
+
+  tab.click("Close")
+}
+
+pub fn garments(tab: BrowserTab) -> List<Text> { tab.texts(css(".owned h3")) }
+
+pub fn answers_given(tab: BrowserTab) -> List<Text> { tab.texts(css(".owned .tag")) }

@@ -1,0 +1,113 @@
+// The dialog that asks about a garment, one area at a time. Each answer is saved as it's given, so
+// closing the dialog halfway loses nothing.
+import icons { Icon }
+import widgets/dialog
+import ../body { Area }
+import ../catalog { Garment, LabelSize, Style }
+import ../state
+import ../wardrobe { Answer }
+import ../words
+import ./pictures { Spotlight, Thumbnail }
+
+type Step = which_style | which_size(Style) | how_it_fits(Garment, Area)
+
+var step: Step? = none
+
+pub fn start() { @step = :which_style }
+
+pub fn ask(garment: Garment, area: Area) { @step = :how_it_fits(garment, area) }
+
+fn ask_from_the_top(garment: Garment) { ask(garment, garment.style.areas()[0]) }
+
+fn close() { @step = none }
+
+pub view Interview() {
+  current = @step else return
+  title = if current is :how_it_fits(garment, _) {
+    "Your {garment.title()}"
+  } else {
+    "Add a garment you own"
+  }
+
+  <dialog.Dialog class="interview" aria-label={title} on.close={close()}>
+    <div class="top">
+      <h2>{title}</h2>
+      <button class="ghost icon" aria-label="Close" on.click={close()}>
+        <Icon name={icons.x}/>
+      </button>
+    </div>
+    match current {
+      :which_style => <StylePicker/>
+      :which_size(style) => <SizePicker of={style}/>
+      :how_it_fits(garment, area) => <Question key={area} garment={garment} area={area}/>
+    }
+  </dialog.Dialog>
+}
+
+view StylePicker() {
+  <h3 tabindex="-1" autofocus>"Which of these do you have?"</h3>
+  <p class="muted">"One that fits badly tells as much as one that fits well."</p>
+  <div class="styles">
+    for style in Style.all {
+      <button class="plain tile" aria-label={style.title} on.click={@step = :which_size(style)}>
+        <Thumbnail of={style}/>
+        {style.title}
+        <small class="muted">{style.brand.title}</small>
+      </button>
+    }
+  </div>
+}
+
+view SizePicker(of: Style) {
+  <h3 tabindex="-1" autofocus>"What size is on the label?"</h3>
+  <div class="picked">
+    <Thumbnail of={of}/>
+    <p><strong>"{of.title} by {of.brand.title}"</strong><br/>{of.blurb}</p>
+  </div>
+  <div class="sizes">
+    for size in LabelSize.all {
+      garment = Garment { style: of, size }
+      <button aria-label="Size {size.title}" on.click={ask_from_the_top(garment)}>
+        {size.title}
+        if state.owned.has(garment) { <small>"added"</small> }
+      </button>
+    }
+  </div>
+  <div class="bottom"><button class="ghost" on.click={start()}>"Back"</button></div>
+}
+
+view Question(garment: Garment, area: Area) {
+  areas = garment.style.areas()
+  at = areas.find(area) else return
+  given = state.owned.answer(garment, area)
+
+  <div class="question">
+    <div class="spotlight"><Spotlight wearing={garment.style} area={area} feel={given?.feel}/></div>
+    <div class="choices" role="radiogroup" aria-labelledby="question">
+      <h3 id="question" tabindex="-1" autofocus>{words.question(area)}</h3>
+      for i, feel in words.choices key i {
+        answer = Answer { garment, area, feel }
+        <Choice answer={answer} is_chosen={given == answer}/>
+      }
+    </div>
+  </div>
+  <div class="bottom">
+    if at > 0 {
+      <button class="ghost" on.click={ask(garment, areas[at - 1])}>"Back"</button>
+    }
+    <span class="progress muted">"{at + 1} of {areas.size}"</span>
+    if areas.get(at + 1) is some(next) {
+      <button class="primary" disabled={given is none} on.click={ask(garment, next)}>"Next"</button>
+    } else {
+      <button class="primary" disabled={given is none} on.click={close()}>"Done"</button>
+    }
+  </div>
+}
+
+view Choice(answer: Answer, is_chosen: Bool) {
+  <label class="choice" data-feel={answer.feel?.name}>
+    <input type="radio" name="feel" checked={is_chosen} on.change={state.tell(answer)}/>
+    <strong>{words.capitalized(words.answer(answer.area, answer.feel))}</strong>
+    <span class="muted">{words.sign(answer.area, answer.feel)}</span>
+  </label>
+}

@@ -1,0 +1,71 @@
+import test_tabs { css, open_tab }
+import ../steps { add_garment, answers_given, choose, garments, start_garment }
+
+with test_tabs
+
+test "a garment is asked about one area at a time, and is remembered" {
+  tab = open_tab("/")
+  start_garment(tab, "Pencil skirt", "L")
+  expect tab.is_visible("How is it at the waist?") and tab.is_visible("1 of 2")
+  expect tab.is_disabled("Next")
+  choose(tab, "Snug")
+  tab.click("Next")
+  expect tab.is_focused(css("h3", text: "How is it over the hips?"))
+  expect tab.is_disabled("Done")
+  choose(tab, "Not sure")
+  tab.click("Done")
+  expect tab.count(css("dialog")) == 0
+  tab.reload()
+  expect garments(tab) == ["Pencil skirt in L"]
+  expect answers_given(tab) == ["Waist snug", "Hips not sure"]
+}
+
+test "leaving halfway keeps what was said, and the rest can be answered later" {
+  tab = open_tab("/")
+  start_garment(tab, "Oxford shirt", "M")
+  choose(tab, "Right")
+  tab.press("escape")
+  expect answers_given(tab) == ["Shoulders right", "Chest?", "Waist?", "Sleeves?"]
+  tab.click("Oxford shirt in M: Sleeves?")
+  choose(tab, "Too long")
+  tab.click("Done")
+  expect answers_given(tab) == ["Shoulders right", "Chest?", "Waist?", "Sleeves too long"]
+}
+
+test "leaving before the first answer adds nothing" {
+  tab = open_tab("/")
+  add_garment(tab, "Oxford shirt", "M", [])
+  expect garments(tab) == []
+}
+
+test "going back shows the answer, and another replaces it" {
+  tab = open_tab("/")
+  start_garment(tab, "Pencil skirt", "L")
+  choose(tab, "Snug")
+  tab.click("Next")
+  expect not tab.is_checked(css(".choice[data-feel=snug] input"))
+  tab.click("Back")
+  expect tab.is_checked(css(".choice[data-feel=snug] input"))
+  choose(tab, "Baggy")
+  tab.click("Close")
+  expect answers_given(tab) == ["Waist baggy", "Hips?"]
+}
+
+test "adding the same garment twice changes the first" {
+  tab = open_tab("/")
+  add_garment(tab, "Pencil skirt", "L", ["Snug", "Right"])
+  add_garment(tab, "Pencil skirt", "L", ["Loose"])
+  expect answers_given(tab) == ["Waist loose", "Hips right"]
+}
+
+test "two tabs that answer by turns keep each other's answers" {
+  (first, second) = (open_tab("/"), open_tab("/"))
+  start_garment(first, "Pencil skirt", "L")
+  start_garment(second, "Pencil skirt", "S")
+  choose(first, "Loose")
+  choose(second, "Snug")
+  first.click("Next")
+  choose(first, "Right")
+  second.click("Close")
+  expect answers_given(second) == ["Waist snug", "Hips?", "Waist loose", "Hips right"]
+}

@@ -1,0 +1,68 @@
+// How the page words its questions and answers.
+import ./body { Area }
+import ./fit { Feel }
+
+pub fn capitalized(text: Str) -> Text { text[..1].upper_ascii() + text[1..] }
+
+// What a garment calls the part of it that covers an area.
+pub table part(area: Area) -> Str {
+  :shoulders => "shoulders"
+  :chest     => "chest"
+  :waist     => "waist"
+  :hips      => "hips"
+  :thigh     => "thighs"
+  :arm       => "sleeves"
+  :leg       => "legs"
+}
+
+pub table question(area: Area) -> Str {
+  :shoulders => "How is it across the shoulders?"
+  :chest     => "How is it around the chest?"
+  :waist     => "How is it at the waist?"
+  :hips      => "How is it over the hips?"
+  :thigh     => "How is it around the thighs?"
+  :arm       => "How long are the sleeves?"
+  :leg       => "How long are the legs?"
+}
+
+table feel_word(is_length: Bool, feel: Feel) -> Str {
+  _     | :right     => "right"
+  false | :too_tight => "too tight"
+  false | :snug      => "snug"
+  false | :loose     => "loose"
+  false | :too_loose => "baggy"
+  true  | :too_tight => "too short"
+  true  | :snug      => "short"
+  true  | :loose     => "long"
+  true  | :too_loose => "too long"
+}
+
+pub fn answer(area: Area, feel: Feel?) -> Str {
+  feel_word(area.is_length, feel else return "not sure")
+}
+
+// What she can look for in a mirror.
+table sign_of(area: Area, feel: Feel) -> Str {
+  :shoulders   | :too_tight => "It strains when I reach forward"
+  :shoulders   | :snug      => "I feel the seams, but I can move"
+  :shoulders   | :loose     => "The seams sit lower than they should"
+  :shoulders   | :too_loose => "It slides off my shoulders"
+  :arm         | :too_tight => "They stop well up my forearms"
+  :arm         | :snug      => "I keep tugging them down"
+  :arm         | :loose     => "They get in the way of my hands"
+  :leg         | :too_tight => "They look as if they've shrunk"
+  :leg         | :snug      => "I'd like a little more length"
+  :leg         | :loose     => "They bunch at my ankles"
+  :arm or :leg | :right     => "They end where they're meant to"
+  :arm or :leg | :too_loose => "I have to roll them up"
+  _            | :too_tight => "It pulls, digs in or won't close"
+  _            | :snug      => "Closer than it's meant to be, but wearable"
+  _            | :right     => "It sits the way it's meant to"
+  _            | :loose     => "Roomier than it's meant to be"
+  _            | :too_loose => "It hangs off me"
+}
+
+pub fn sign(area: Area, feel: Feel?) -> Str { sign_of(area, feel else return "Leave this one out") }
+
+// The answers that a question offers, in order.
+pub const choices: List<Feel?> = [:too_tight, :snug, :right, :loose, :too_loose, none]
