@@ -1,5 +1,8 @@
+import ./state
+import ./units { Unit }
 import ./views/closet { Closet }
 import ./views/interview { Interview }
+import ./views/measurements { Measurements }
 import ./views/shop { Shop }
 
 view Page() {
@@ -9,10 +12,12 @@ view Page() {
         <h1>"My Size " <em>"Without a Tape"</em></h1>
         <p>"Your clothes have already measured you. Say how they fit, and see what size to buy."</p>
       </hgroup>
+      <UnitSwitch/>
     </header>
     <main>
       <div class="about-her">
         <Closet/>
+        <Measurements/>
       </div>
       <Shop/>
     </main>
@@ -20,5 +25,15 @@ view Page() {
       "The brands and clothes are made up. Your answers stay in this browser."
     </footer>
     <Interview/>
+  </div>
+}
+
+view UnitSwitch() {
+  <div class="segmented" role="group" aria-label="Units">
+    for unit in Unit.all {
+      <button aria-pressed={unit == state.unit} on.click={state.measure_in(unit)}>
+        {unit.name}
+      </button>
+    }
   </div>
 }

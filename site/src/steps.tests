@@ -23,3 +23,6 @@ pub fn add_garment(tab: BrowserTab, style: Str, size: Str, answers: [Str]) {
 pub fn garments(tab: BrowserTab) -> List<Text> { tab.texts(css(".owned h3")) }
 
 pub fn answers_given(tab: BrowserTab) -> List<Text> { tab.texts(css(".owned .tag")) }
+
+// In order: shoulders, chest, waist, hips, thigh, arm and inside leg.
+pub fn measurements(tab: BrowserTab) -> List<Text> { tab.texts(css("main .measurement strong")) }

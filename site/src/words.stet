@@ -1,6 +1,7 @@
 // How the page words its questions and answers.
 import ./body { Area }
-import ./fit { Feel }
+import ./fit { Cut, Feel }
+import ./units { Unit }
 
 pub fn capitalized(text: Str) -> Text { text[..1].upper_ascii() + text[1..] }
 
@@ -66,3 +67,22 @@ pub fn sign(area: Area, feel: Feel?) -> Str { sign_of(area, feel else return "Le
 
 // The answers that a question offers, in order.
 pub const choices: List<Feel?> = [:too_tight, :snug, :right, :loose, :too_loose, none]
+
+pub fn describe_cut(cut: Cut, area: Area, unit: Unit) -> Text {
+  size = "It measures {unit.length(cut.measure)} here"
+  intent = describe_ease(cut.ease, area, unit)
+  if area.is_length { return "{size}, and is meant to {intent}." }
+  give = if cut.stretch == 0 { "doesn't stretch" } else { "stretches by {cut.stretch}%" }
+  "{size}, is meant to {intent}, and {give}."
+}
+
+fn describe_ease(ease: Int, area: Area, unit: Unit) -> Text {
+  if ease == 0 { return "fit exactly" }
+  amount = unit.length(ease.abs())
+  match (area.is_length, ease > 0) {
+    (true, true) => "hang {amount} long"
+    (true, false) => "stop {amount} short"
+    (false, true) => "leave {amount} of room"
+    (false, false) => "be {amount} smaller than you"
+  }
+}

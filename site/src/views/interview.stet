@@ -8,6 +8,7 @@ import ../state
 import ../wardrobe { Answer }
 import ../words
 import ./pictures { Spotlight, Thumbnail }
+import ./reasoning { Reasoning }
 
 type Step = which_style | which_size(Style) | how_it_fits(Garment, Area)
 
@@ -46,7 +47,7 @@ pub view Interview() {
 
 view StylePicker() {
   <h3 tabindex="-1" autofocus>"Which of these do you have?"</h3>
-  <p class="muted">"One that fits badly tells as much as one that fits well."</p>
+  <p class="muted">"One that fits badly is useful too."</p>
   <div class="styles">
     for style in Style.all {
       <button class="plain tile" aria-label={style.title} on.click={@step = :which_size(style)}>
@@ -91,6 +92,7 @@ view Question(garment: Garment, area: Area) {
       }
     </div>
   </div>
+  <Reasoning garment={garment} area={area}/>
   <div class="bottom">
     if at > 0 {
       <button class="ghost" on.click={ask(garment, areas[at - 1])}>"Back"</button>
