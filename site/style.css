@@ -63,3 +63,7 @@ body {
 .band, .halo { fill: none; stroke-linecap: round; }
 .band { stroke: var(--feel, #7a3558); stroke-width: 16; transition: stroke 0.2s; }
 .halo { stroke: #fffdf9; stroke-width: 20; }
+
+/* A garment's name, with its buttons at the end of the line. */
+.titled { display: flex; gap: 0.5rem; align-items: center; justify-content: space-between; }
+.tools { display: flex; color: var(--muted-foreground); }

@@ -1,3 +1,5 @@
+import widgets/toasts
+import widgets/tooltips
 import ./state
 import ./units { Unit }
 import ./views/closet { Closet }
@@ -25,6 +27,8 @@ view Page() {
       "The brands and clothes are made up. Your answers stay in this browser."
     </footer>
     <Interview/>
+    <toasts.ToastList/>
+    <tooltips.Tooltips/>
   </div>
 }
 

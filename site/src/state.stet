@@ -1,7 +1,9 @@
 // All that the page remembers.
 import json { Json }
 import storage
-import ./catalog { Style }
+import widgets/toasts
+import ./catalog { Garment, LabelSize, Style }
+import ./corrections { relabeled, restored }
 import ./units { Unit }
 import ./wardrobe { Answer, Wardrobe }
 
@@ -22,3 +24,17 @@ pub fn measure_in(chosen: Unit) { @choices.change(it => it.unit = chosen) }
 pub fn want(style: Style) { @choices.change(it => it.wanted = style) }
 
 pub fn tell(answer: Answer) { @saved.change(it => it = it.after(:tell(answer))) }
+
+pub fn relabel(garment: Garment, size: LabelSize) {
+  @saved.change(it => it = relabeled(it, garment, size))
+}
+
+pub action remove(garment: Garment) {
+  overlap if running
+
+  removed = @owned.answers_about(garment)
+  @saved.change(it => it = it.after(:remove(garment)))
+  if await toasts.show_with_button("Removed the {garment.title()}.", "Undo") {
+    @saved.change(it => it = restored(it, removed))
+  }
+}

@@ -3,6 +3,7 @@ import icons { Icon }
 import ../catalog { Garment }
 import ../state
 import ../words
+import ./garment_tools { GarmentTools }
 import ./interview
 import ./pictures { Thumbnail }
 
@@ -33,7 +34,7 @@ view Owned(garment: Garment) {
   <li class="owned">
     <Thumbnail of={garment.style}/>
     <div>
-      <h3>{garment.title()}</h3>
+      <div class="titled"><h3>{garment.title()}</h3><GarmentTools garment={garment}/></div>
       <div class="answers">
         for area in garment.style.areas() {
           given = state.owned.answer(garment, area)

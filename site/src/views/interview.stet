@@ -10,7 +10,7 @@ import ../words
 import ./pictures { Spotlight, Thumbnail }
 import ./reasoning { Reasoning }
 
-type Step = which_style | which_size(Style) | how_it_fits(Garment, Area)
+type Step = which_style | which_size(Style) | other_size(Garment) | how_it_fits(Garment, Area)
 
 var step: Step? = none
 
@@ -20,14 +20,20 @@ pub fn ask(garment: Garment, area: Area) { @step = :how_it_fits(garment, area) }
 
 fn ask_from_the_top(garment: Garment) { ask(garment, garment.style.areas()[0]) }
 
+pub fn ask_size_again(garment: Garment) { @step = :other_size(garment) }
+
+fn relabel(garment: Garment, size: LabelSize) {
+  state.relabel(garment, size)
+  close()
+}
+
 fn close() { @step = none }
 
 pub view Interview() {
   current = @step else return
-  title = if current is :how_it_fits(garment, _) {
-    "Your {garment.title()}"
-  } else {
-    "Add a garment you own"
+  title = match current {
+    :which_style | :which_size(_) => "Add a garment you own"
+    :other_size(garment) | :how_it_fits(garment, _) => "Your {garment.title()}"
   }
 
   <dialog.Dialog class="interview" aria-label={title} on.close={close()}>
@@ -39,7 +45,15 @@ pub view Interview() {
     </div>
     match current {
       :which_style => <StylePicker/>
-      :which_size(style) => <SizePicker of={style}/>
+      :which_size(style) => <SizePicker
+        of={style}
+        on.pick={ask_from_the_top(Garment { style, size: value })}
+      />
+      :other_size(garment) => <SizePicker
+        of={garment.style}
+        current={garment.size}
+        on.pick={relabel(garment, value)}
+      />
       :how_it_fits(garment, area) => <Question key={area} garment={garment} area={area}/>
     }
   </dialog.Dialog>
@@ -59,7 +73,8 @@ view StylePicker() {
   </div>
 }
 
-view SizePicker(of: Style) {
+// `current` is the size that she gave before, if she's correcting that.
+view SizePicker(of: Style, current: LabelSize? = none, on.pick: LabelSize) {
   <h3 tabindex="-1" autofocus>"What size is on the label?"</h3>
   <div class="picked">
     <Thumbnail of={of}/>
@@ -67,14 +82,21 @@ view SizePicker(of: Style) {
   </div>
   <div class="sizes">
     for size in LabelSize.all {
-      garment = Garment { style: of, size }
-      <button aria-label="Size {size.title}" on.click={ask_from_the_top(garment)}>
+      is_added = size != current and state.owned.has(Garment { style: of, size })
+      <button
+        aria-label="Size {size.title}"
+        class.primary={size == current}
+        disabled={is_added and current is not none}
+        on.click={on.pick(size)}
+      >
         {size.title}
-        if state.owned.has(garment) { <small>"added"</small> }
+        if is_added { <small>"added"</small> }
       </button>
     }
   </div>
-  <div class="bottom"><button class="ghost" on.click={start()}>"Back"</button></div>
+  if current is none {
+    <div><button class="ghost" on.click={start()}>"Back"</button></div>
+  }
 }
 
 view Question(garment: Garment, area: Area) {
