@@ -2,6 +2,7 @@ import widgets/toasts
 import widgets/tooltips
 import ./state
 import ./units { Unit }
+import ./views/clashes { Clashes }
 import ./views/closet { Closet }
 import ./views/interview { Interview }
 import ./views/measurements { Measurements }
@@ -17,6 +18,7 @@ view Page() {
       <UnitSwitch/>
     </header>
     <main>
+      <Clashes/>
       <div class="about-her">
         <Closet/>
         <Measurements/>

@@ -2,8 +2,10 @@
 import json { Json }
 import storage
 import widgets/toasts
+import ./body { Area }
 import ./catalog { Garment, LabelSize, Style }
 import ./corrections { relabeled, restored }
+import ./estimate { estimate }
 import ./units { Unit }
 import ./wardrobe { Answer, Wardrobe }
 
@@ -14,6 +16,7 @@ live choices = storage.slot("choices", Choices {})
 live saved = storage.slot("wardrobe", Wardrobe())
 
 pub live owned = @saved.value
+pub live has_clashes = Area.all.any(area => estimate(@owned, area) is :impossible(_))
 pub live unit = @choices.value.unit
 
 // The style that she's thinking of buying.

@@ -14,7 +14,7 @@ test "removing a garment leaves the page and its storage as if it had never been
   add_garment(tab, "Tailored blazer", "L", ["Right", "Too tight", "Loose", "Long"])
   add_garment(tab, "Pencil skirt", "M", ["Right", "Snug"])
   expect tab.screen() != without.screen()
-  tab.click("Remove the Tailored blazer in L")
+  tab.click(css(".owned [aria-label='Remove the Tailored blazer in L']"))
 
   // The toast has to go, and so does the tooltip of the button that's now under the pointer.
   tab.hover(css("h1"))

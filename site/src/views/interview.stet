@@ -27,7 +27,10 @@ fn relabel(garment: Garment, size: LabelSize) {
   close()
 }
 
-fn close() { @step = none }
+fn close() {
+  @step = none
+  if state.has_clashes { Window.focus("clashes") }
+}
 
 pub view Interview() {
   current = @step else return

@@ -14,7 +14,7 @@ pub view Reasoning(garment: Garment, area: Area) {
         " " <strong>"So you measure {state.unit.range(implied_by(answer))}."</strong>
         if state.owned.answers.any(other => clash(answer, other)) {
           <span class="danger">
-            " That disagrees with another answer. You can compare them next."
+            " That disagrees with another answer. You can compare them when you finish."
           </span>
         }
       }

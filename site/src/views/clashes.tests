@@ -1,0 +1,57 @@
+import test_tabs { BrowserTab, css, open_tab }
+import ../steps { add_garment, choose, measurements, start_garment }
+
+with test_tabs
+
+// At the waist, the skirt clashes with both the chinos and the trousers. The jeans agree with all.
+fn open_with_clash() -> BrowserTab {
+  tab = open_tab("/")
+  add_garment(tab, "Pencil skirt", "L", ["Too tight"])
+  add_garment(tab, "Skinny jeans", "XS", ["Too tight"])
+  add_garment(tab, "Straight chinos", "M", ["Right"])
+  add_garment(tab, "Wide trousers", "M", ["Right"])
+  tab
+}
+
+test "answers that clash are shown together, with what each implies, and give no range" {
+  tab = open_with_clash()
+  expect tab.is_focused(css("#clashes"))
+  expect tab.texts(css(".clash h4"))
+    == ["Straight chinos in M", "Wide trousers in M", "Pencil skirt in L"]
+  expect tab.texts(css(".clash [aria-pressed=true]")) == ["Right", "Right", "Too tight"]
+  expect tab.texts(css(".clash strong")) == ["73.5–77.5 cm", "75.5–79.5 cm", "over 89 cm"]
+  expect measurements(tab)[2] == "answers disagree"
+  expect tab.count(css(".measurement .possible")) == 0
+}
+
+test "a clash stays until every part of it is corrected" {
+  tab = open_with_clash()
+  tab.click("Straight chinos in M, waist: not sure")
+  tab.reload()
+  expect tab.texts(css(".clash h4")) == ["Wide trousers in M", "Pencil skirt in L"]
+  tab.click("Pencil skirt in L, waist: loose")
+  expect tab.count(css("#clashes")) == 0
+  expect tab.is_visible("Your answers about the waist agree now.")
+  expect measurements(tab)[2] == "76.5–79.5 cm"
+}
+
+test "removing the odd garment out ends the clash" {
+  tab = open_with_clash()
+  tab.click(css(".suspect:last-child [data-tip=Remove]"))
+  expect measurements(tab)[2] == "75.5–77.5 cm"
+}
+
+test "she's told of a clash as she answers, and each area's is listed apart" {
+  tab = open_tab("/")
+  add_garment(tab, "Pencil skirt", "L", ["Too tight", "Too tight"])
+  start_garment(tab, "Pencil skirt", "S")
+  choose(tab, "Too tight")
+  expect not tab.has_text(css(".reasoning"), "disagrees")
+  choose(tab, "Loose")
+  expect tab.has_text(css(".reasoning"), "disagrees")
+  tab.click("Next")
+  choose(tab, "Loose")
+  tab.click("Done")
+  expect tab.count(css(".clash[data-area=waist] .suspect")) == 2
+  expect tab.count(css(".clash[data-area=hips] .suspect")) == 2
+}
