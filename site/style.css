@@ -4,10 +4,27 @@
 
 :root {
   --font-heading: "Iowan Old Style", "Palatino Linotype", Palatino, Georgia, "Liberation Serif", serif;
-  --paper: light-dark(#f6f0e6, #191614);
-  --panel: light-dark(#fffdf9, #24201d);
+  --paper: #f6f0e6;
+  --panel: #fffdf9;
   --tape: #f3cb52;
   --tape-ink: #453c38;
+  --blank-tape: #f0e8da;
+  --marked-tape: #efb81f;
+  --figure: #ece2d5;
+  --figure-edge: #bcab96;
+  --alarm: #a5231f;
+}
+
+@media screen and (prefers-color-scheme: dark) {
+  :root {
+    --paper: #191614;
+    --panel: #24201d;
+    --blank-tape: #332d29;
+    --marked-tape: #94700c;
+    --figure: #4b433d;
+    --figure-edge: #70655b;
+    --alarm: #ffa49e;
+  }
 }
 
 /* A tape measure runs along the top of the page. */
@@ -47,7 +64,7 @@ body {
 /* Each feel has one color wherever it shows: warm for tight, and cool for loose. */
 .tag, .choice, [data-feel] {
   --feel: #857b74;
-  --feel-text: color-mix(in oklab, var(--feel) 62%, light-dark(black, white));
+  --feel-text: color-mix(in oklab, var(--feel) 55%, var(--foreground));
   --feel-wash: color-mix(in oklab, var(--feel) 17%, var(--panel));
 }
 

@@ -1,5 +1,5 @@
-.panel { grid-column: 1 / -1; border-color: light-dark(#e0a39d, #8a403b); outline: none; background: light-dark(#fff6f3, #2b1d1b); scroll-margin: 1rem; }
-h2 { color: light-dark(#a5231f, #ffa49e); }
+.panel { grid-column: 1 / -1; border-color: color-mix(in oklab, var(--alarm) 45%, var(--panel)); outline: none; background: color-mix(in oklab, var(--alarm) 6%, var(--panel)); scroll-margin: 1rem; }
+h2 { color: var(--alarm); }
 h3, h4 { font-size: 0.95rem; }
 
 .clash { display: grid; gap: 0.4rem; }
