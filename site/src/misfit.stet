@@ -1,7 +1,7 @@
 // How badly a size is likely to fit. This is a matter of taste, and only ranks the sizes that
 // advice.stet has already allowed.
 import ./body { Area }
-import ./fit { Cut, Feel }
+import ./fit { Bands, Cut, Feel }
 import ./range { Range }
 
 // Tight is worse than loose, and a hem or a cuff matters less than either, since it can be turned
@@ -16,6 +16,13 @@ table penalty(is_length: Bool, feel: Feel) -> Int {
   true  | :snug      => 300
   true  | :loose     => 150
   true  | :too_loose => 500
+}
+
+// Past the last band the penalty keeps growing, or every baggy size would be as good as the next.
+fn discomfort(bands: Bands, area: Area, body: Int) -> Int {
+  overshoot = max(0, max(bands.too_loose - body, body - bands.snug))
+  per_millimeter = if area.is_length { 3 } else { 20 }
+  penalty(area.is_length, bands.feel(body)) + overshoot * per_millimeter
 }
 
 // "More than 100 cm" is likelier to be 104 than 140, so an open end is taken to be near the other.
@@ -36,7 +43,7 @@ pub fn misfit(cut: Cut, area: Area, range: Range) -> Int {
   likely = likely_part(range, area) else return 0
   bands = cut.bands(area)
   var total = 0
-  for body in likely.above + 1..=likely.up_to { total += penalty(area.is_length, bands.feel(body)) }
+  for body in likely.above + 1..=likely.up_to { total += discomfort(bands, area, body) }
   middle = (likely.above + likely.up_to) / 2
   total / (likely.up_to - likely.above) + (middle - cut.intended_body()).abs()
 }

@@ -2,6 +2,7 @@
 import json { Json }
 import storage
 import widgets/toasts
+import ./advice { advise }
 import ./body { Area }
 import ./catalog { Garment, LabelSize, Style }
 import ./corrections { relabeled, restored }
@@ -21,6 +22,8 @@ pub live unit = @choices.value.unit
 
 // The style that she's thinking of buying.
 pub live wanted = @choices.value.wanted
+pub live advice = advise(@owned, @wanted)
+pub live recommended: LabelSize? = if @advice is :buy(size) { size } else { none }
 
 pub fn measure_in(chosen: Unit) { @choices.change(it => it.unit = chosen) }
 

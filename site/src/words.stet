@@ -86,3 +86,10 @@ fn describe_ease(ease: Int, area: Area, unit: Unit) -> Text {
     (false, false) => "be {amount} smaller than you"
   }
 }
+
+// Such as "chest, waist and hips".
+pub fn parts(areas: [Area], conjunction: Str) -> Text {
+  names = areas.map(area => part(area))
+  if names.size < 2 { return names.join("") }
+  "{names[..names.size - 1].join(", ")} {conjunction} {names[names.size - 1]}"
+}

@@ -1,26 +1,55 @@
-// The new garment: the rail that it's picked from, and how it will fit.
+// The new garment: the rail that it's picked from, and the size to buy.
 import ../catalog { Style }
 import ../state
+import ../verdict { verdict }
 import ./pictures { Mannequin, Thumbnail }
 
 pub view Shop() {
   <section class="panel shop" aria-labelledby="shop-title">
     <h2 id="shop-title"><span class="step">"3"</span>"Try on something new"</h2>
-    <div class="rail" role="group" aria-label="The new garment">
-      for style in Style.all {
-        <button
-          class="plain tile"
-          aria-label="Try on the {style.title}"
-          aria-pressed={style == state.wanted}
-          on.click={state.want(style)}
-        >
-          <Thumbnail of={style}/>
-          {style.title}
-        </button>
-      }
+    <Rail/>
+    <div class="fitting-room">
+      <div class="advice">
+        <hgroup>
+          <h3>{state.wanted.title}</h3>
+          <p>"{state.wanted.blurb} {state.wanted.brand.title} {state.wanted.brand.habit}."</p>
+        </hgroup>
+        <Recommendation/>
+      </div>
+      <svg viewBox="-230 0 460 552"><Mannequin wearing={state.wanted}/></svg>
     </div>
-    <svg viewBox="-230 0 460 552" height="480" role="img" aria-label={state.wanted.title}>
-      <Mannequin wearing={state.wanted}/>
-    </svg>
   </section>
+}
+
+view Rail() {
+  <div class="rail" role="group" aria-label="The new garment">
+    for style in Style.all {
+      <button
+        class="plain tile"
+        aria-label="Try on the {style.title}"
+        aria-pressed={style == state.wanted}
+        on.click={state.want(style)}
+      >
+        <Thumbnail of={style}/>
+        {style.title}
+      </button>
+    }
+  </div>
+}
+
+view Recommendation() {
+  said = verdict(state.owned, state.wanted, state.advice)
+
+  <div class="verdict" role="status">
+    <div class="headline">
+      <span class="swing-tag" class.blank={state.recommended is none} aria-hidden="true">
+        {state.recommended?.title else "?"}
+      </span>
+      <strong>{said.headline}</strong>
+    </div>
+    for note in said.notes { <p>{note}</p> }
+  </div>
+  if state.advice == :correct_answers {
+    <div><button on.click={Window.focus("clashes")}>"Compare those answers"</button></div>
+  }
 }

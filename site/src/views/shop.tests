@@ -1,0 +1,71 @@
+import test_tabs { BrowserTab, css, open_tab }
+import ../steps { add_garment }
+
+with test_tabs
+
+fn advice_for(tab: BrowserTab, style: Str) -> List<Text> {
+  tab.click("Try on the {style}")
+  tab.texts(css(".verdict strong, .verdict p"))
+}
+
+test "with nothing to go on, it says what it needs" {
+  expect advice_for(open_tab("/"), "Skinny jeans")
+    == ["No size yet", "First say how something you own fits in the waist, hips or thighs."]
+}
+
+test "a skirt that pulls at the hips rules out its size, though the waist is right" {
+  tab = open_tab("/")
+  add_garment(tab, "Pencil skirt", "M", ["Right", "Too tight"])
+  expect advice_for(tab, "Pencil skirt") == [
+    "The best guess is L",
+    "It could still be too tight in the hips.",
+    "It will be loose in the waist.",
+    "M and smaller would be too tight in the hips.",
+  ]
+  expect tab.texts(css(".swing-tag")) == ["L"]
+}
+
+test "a size is only called hers when it can't be too tight" {
+  tab = open_tab("/")
+  add_garment(tab, "Oxford shirt", "M", ["Right", "Snug", "Right", "Long"])
+  expect advice_for(tab, "Oxford shirt") == [
+    "Your size is M",
+    "It will be snug in the chest.",
+    "The sleeves will be long.",
+    "S and smaller would be too tight in the chest.",
+  ]
+  for_coat = advice_for(tab, "Trench coat")
+  expect for_coat[0] == "The best guess is M"
+    and for_coat.has("Nothing is known yet about the hips.")
+}
+
+test "a size that must be baggy is only the closest" {
+  tab = open_tab("/")
+  add_garment(tab, "Slouchy sweater", "XS", ["Baggy", "Baggy", "Short"])
+  expect advice_for(tab, "Slouchy sweater") == [
+    "The closest is XS",
+    "It will be baggy in the shoulders and chest.",
+    "The sleeves will be short.",
+  ]
+}
+
+test "nothing is recommended if every size would pull" {
+  tab = open_tab("/")
+  add_garment(tab, "Pencil skirt", "3XL", ["Too tight", "Right"])
+  expect advice_for(tab, "Pencil skirt") == [
+    "This one isn't made in your size",
+    "Even the largest would be too tight in the waist. A roomier or stretchier style may fit.",
+  ]
+  expect tab.texts(css(".swing-tag")) == ["?"]
+}
+
+test "a clash holds up the styles that it bears on, and leads to the answers" {
+  tab = open_tab("/")
+  add_garment(tab, "Pencil skirt", "M", ["Right", "Baggy"])
+  add_garment(tab, "Straight chinos", "M", ["Right", "Too tight"])
+  expect advice_for(tab, "Oxford shirt")[0] == "The best guess is M"
+  expect advice_for(tab, "Tea dress")
+    == ["No size until your answers agree", "Your answers about the hips can't all be true."]
+  tab.click("Compare those answers")
+  expect tab.is_focused(css("#clashes"))
+}
