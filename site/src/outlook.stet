@@ -21,6 +21,8 @@ pub fn outlook(bands: Bands, range: Range) -> Outlook {
   Outlook { tightest: bands.feel(range.up_to), loosest: bands.feel(range.above + 1) }
 }
 
-pub fn Outlook.is_certain(self) -> Bool { @tightest == @loosest }
+pub fn Outlook.certain_feel(self) -> Feel? {
+  if @tightest == @loosest { @tightest } else { none }
+}
 
 pub fn Outlook.is_unknown(self) -> Bool { @tightest == :too_tight and @loosest == :too_loose }

@@ -1,6 +1,7 @@
 // How the page words its questions and answers.
 import ./body { Area }
 import ./fit { Cut, Feel }
+import ./outlook { Outlook }
 import ./units { Unit }
 
 pub fn capitalized(text: Str) -> Text { text[..1].upper_ascii() + text[1..] }
@@ -92,4 +93,16 @@ pub fn parts(areas: [Area], conjunction: Str) -> Text {
   names = areas.map(area => part(area))
   if names.size < 2 { return names.join("") }
   "{names[..names.size - 1].join(", ")} {conjunction} {names[names.size - 1]}"
+}
+
+// An outlook is none where the answers clash.
+pub fn forecast(area: Area, outlook: Outlook?) -> Text {
+  known = outlook else return "disputed"
+  if known.is_unknown() { return "not known" }
+  (tightest, loosest) = (answer(area, known.tightest), answer(area, known.loosest))
+  match Int(known.loosest) - Int(known.tightest) {
+    0 => tightest
+    1 => "{tightest} or {loosest}"
+    else => "{tightest} to {loosest}"
+  }
 }

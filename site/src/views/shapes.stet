@@ -1,6 +1,7 @@
 // The drawings' SVG paths. Each is the right half of a figure that stands on x = 0 and is 550 tall.
 import ../body { Area }
 import ../catalog { Style }
+import ../fit { Feel }
 
 pub const body_outline = "M0 60H9V80Q12 91 44 98Q56 101 59 118L76 200L93 282Q104 296 99 314"
   + "Q92 320 86 306L82 286L58 207L43 146Q46 165 39 185Q33 205 34 215Q37 235 47 256Q53 280 49 320"
@@ -85,6 +86,27 @@ pub table band(area: Area) -> Literal {
   :waist     => "M-35 211Q0 217 35 211"
   :hips      => "M-48 266Q0 274 48 266"
   :thigh     => "M-46 336L-10 338M46 336L10 338"
-  :arm       => "M-70 212L-87 274M70 212L87 274"
-  :leg       => "M-25 440L-23 508M25 440L23 508"
+  :arm       => "M70 212L87 274"
+  :leg       => "M-25 440L-23 508"
+}
+
+// Where an area's sign goes on its band, and which side of the figure its label is on.
+pub data Pin { x: Int, y: Int, is_on_left: Bool }
+
+pub table pin(area: Area) -> Pin {
+  :shoulders => Pin { x: 0, y: 106, is_on_left: true }
+  :chest     => Pin { x: 0, y: 158, is_on_left: false }
+  :waist     => Pin { x: 0, y: 214, is_on_left: true }
+  :hips      => Pin { x: 0, y: 270, is_on_left: true }
+  :thigh     => Pin { x: 28, y: 337, is_on_left: false }
+  :arm       => Pin { x: 79, y: 244, is_on_left: false }
+  :leg       => Pin { x: -24, y: 474, is_on_left: true }
+}
+
+// A sign for each feel, so that color isn't the only clue. Arrows press in or fall away.
+pub table sign(feel: Feel) -> Literal {
+  :too_tight           => "M-4-4L4 4M4-4L-4 4"
+  :snug                => "M-6-4L-2 0L-6 4M6-4L2 0L6 4"
+  :right               => "M-5 0L-1 4L5-4"
+  :loose or :too_loose => "M-2-4L-6 0L-2 4M2-4L6 0L2 4"
 }

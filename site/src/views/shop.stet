@@ -2,7 +2,8 @@
 import ../catalog { Style }
 import ../state
 import ../verdict { verdict }
-import ./pictures { Mannequin, Thumbnail }
+import ./mirror { Mirror }
+import ./pictures { Thumbnail }
 
 pub view Shop() {
   <section class="panel shop" aria-labelledby="shop-title">
@@ -16,7 +17,11 @@ pub view Shop() {
         </hgroup>
         <Recommendation/>
       </div>
-      <svg viewBox="-230 0 460 552"><Mannequin wearing={state.wanted}/></svg>
+      <Mirror
+        key={(state.wanted, state.recommended)}
+        of={state.wanted}
+        recommended={state.recommended}
+      />
     </div>
   </section>
 }

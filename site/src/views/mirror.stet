@@ -1,0 +1,34 @@
+// Lets her see any size of the new garment on the figure.
+import widgets/tabs
+import ../advice { is_ruled_out }
+import ../catalog { Garment, LabelSize, Style }
+import ../state
+import ./fit_drawing { FitDrawing }
+
+// Give this a key that changes with its parameters, so that it goes back to the recommended size.
+pub view Mirror(of: Style, recommended: LabelSize?) {
+  var shown: LabelSize = recommended else :m
+
+  <div class="mirror">
+    <tabs.Tabs
+      id="sizes"
+      aria-label="Size to show"
+      items={LabelSize.all}
+      selected={@shown}
+      on.select={@shown = value}
+    >
+      view label(size) {
+        if is_ruled_out(state.owned, Garment { style: of, size }) {
+          <s>{size.title}</s>
+          <span class="sr-only">", too tight"</span>
+        } else if size == recommended {
+          <b>{size.title}</b>
+          <span class="sr-only">", recommended"</span>
+        } else {
+          {size.title}
+        }
+      }
+    </tabs.Tabs>
+    <tabs.Panel id="sizes"><FitDrawing garment={Garment { style: of, size: @shown }}/></tabs.Panel>
+  </div>
+}
