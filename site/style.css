@@ -46,7 +46,7 @@ body {
 .masthead em { color: var(--primary-text); font-weight: 400; }
 
 .panel { display: grid; grid-template-columns: minmax(0, 1fr); gap: 1rem; padding: clamp(0.9rem, 2vw, 1.25rem); border: 1px solid var(--border); border-radius: 14px; background: var(--panel); }
-.panel > header { display: flex; flex-wrap: wrap; gap: 0.5rem; align-items: center; justify-content: space-between; }
+:where(.panel, dialog) :where(h2, h3, h4, p) { margin: 0; }
 .panel h2 { display: flex; gap: 0.6rem; align-items: center; font-family: var(--font-heading); font-size: 1.35rem; }
 .step { display: grid; flex: none; place-items: center; width: 1.6rem; height: 1.6rem; border-radius: 50%; background: var(--tape); color: var(--tape-ink); font: 700 0.85rem var(--font-sans); }
 

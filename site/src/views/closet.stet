@@ -12,6 +12,11 @@ pub view Closet() {
 
   <section class="panel" aria-labelledby="closet-title" tabindex="-1">
     <h2 id="closet-title"><span class="step">"1"</span>"Clothes you own"</h2>
+    if state.is_example {
+      <p class="alert">"This is an example. Change any answer to see what it does."</p>
+    } else if state.is_unreadable {
+      <p class="alert warning">"The answers that were saved here couldn't be read."</p>
+    }
     if garments.is_empty() {
       <p>
         "Does one shirt pull at the chest? Is another long in the sleeve? That's all it takes. "
@@ -23,11 +28,23 @@ pub view Closet() {
       </ul>
     }
     <div class="row">
-      <button class="primary" on.click={interview.start()}>
-        <Icon name={icons.plus}/>"Add a garment"
-      </button>
+      if state.is_example {
+        <button class="primary" on.click={use_her_own()}>"Use my own clothes"</button>
+      } else {
+        <button class="primary" on.click={interview.start()}>
+          <Icon name={icons.plus}/>"Add a garment"
+        </button>
+        if garments.is_empty() {
+          <button on.click={state.show_example(true)}>"See an example"</button>
+        }
+      }
     </div>
   </section>
+}
+
+fn use_her_own() {
+  state.show_example(false)
+  interview.start()
 }
 
 view Owned(garment: Garment) {

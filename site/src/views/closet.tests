@@ -56,3 +56,29 @@ test "a misread label can be corrected, but not to a size that she has also desc
   expect garments(tab) == ["Oxford shirt in XS", "Oxford shirt in L"]
   expect measurements(tab)[1] == "over 106 cm"
 }
+
+test "the example can be played with, and none of it ends up among her own clothes" {
+  tab = open_tab("/")
+  tab.click("See an example")
+  expect measurements(tab) == [
+    "39–40.5 cm", "95.5–101.5 cm", "77–79.5 cm", "103.5–113 cm", "63.5–66 cm", "56.5–58.5 cm",
+    "76–80 cm",
+  ]
+  tab.click("Remove the Oxford shirt in S")
+  expect garments(tab) == ["Tailored blazer in L", "Skinny jeans in XL"] and tab.is_visible("Undo")
+  tab.click("Use my own clothes")
+  tab.click("Close")
+  expect garments(tab) == [] and not tab.is_visible("Undo")
+  expect tab.stored(:local, "wardrobe") is none
+}
+
+test "saved answers that make no sense are set aside, and she's told" {
+  tab = open_tab("/")
+  add_garment(tab, "Pencil skirt", "M", ["Right", "Snug"])
+  saved = tab.stored(:local, "wardrobe") else ""
+  tab.store(:local, "wardrobe", saved.replace("hips", each("arm", "waist", "tail")))
+  tab.reload()
+  expect tab.is_visible("The answers that were saved here couldn't be read.")
+  add_garment(tab, "Pencil skirt", "S", ["Right"])
+  expect garments(tab) == ["Pencil skirt in S"] and tab.count(css(".alert")) == 0
+}

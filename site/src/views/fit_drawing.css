@@ -1,4 +1,4 @@
-.fit { display: block; width: 100%; max-height: 31rem; overflow: visible; }
+.fit { display: block; width: 100%; max-height: 31rem; margin-top: 0.9rem; overflow: visible; }
 
 .stripes { stroke-dasharray: 6; stroke-linecap: butt; }
 .unknown .base { --feel: #968c84; }
