@@ -32,3 +32,5 @@ h3 { font-family: var(--font-heading); font-size: 1.6rem; }
 }
 
 .swing-tag.blank { background-color: var(--blank-tape); color: var(--muted-foreground); }
+
+.surer { display: grid; gap: 0.4rem; justify-items: start; padding: 0.9rem; border: 1px dashed var(--figure-edge); border-radius: 10px; font-size: 0.9rem; }

@@ -1,7 +1,10 @@
 // The new garment: the rail that it's picked from, and the size to buy.
-import ../catalog { Style }
+import ../catalog { Garment, Style }
+import ../next_question { next_question }
 import ../state
 import ../verdict { verdict }
+import ../words
+import ./interview
 import ./mirror { Mirror }
 import ./pictures { Thumbnail }
 
@@ -16,6 +19,7 @@ pub view Shop() {
           <p>"{state.wanted.blurb} {state.wanted.brand.title} {state.wanted.brand.habit}."</p>
         </hgroup>
         <Recommendation/>
+        <ToBeSurer/>
       </div>
       <Mirror
         key={(state.wanted, state.recommended)}
@@ -57,4 +61,26 @@ view Recommendation() {
   if state.advice == :correct_answers {
     <div><button on.click={Window.focus("clashes")}>"Compare those answers"</button></div>
   }
+}
+
+view ToBeSurer() {
+  size = state.recommended else return
+  next = next_question(state.owned, Garment { style: state.wanted, size }) else return
+  part = words.part(next.area)
+
+  <div class="surer">
+    <h4>"To be surer of the {part}"</h4>
+    if next.about is some(garment) {
+      <p>"Say how your {garment.title()} fits there."</p>
+      <button on.click={interview.ask(garment, next.area)}>"Answer that"</button>
+    } else {
+      <p>
+        "Add something else that covers the {part}."
+        if not next.area.is_length { " A close cut with little stretch tells the most." }
+      </p>
+      if not state.is_example {
+        <button on.click={interview.start()}>"Add another"</button>
+      }
+    }
+  </div>
 }

@@ -1,5 +1,5 @@
 import test_tabs { BrowserTab, css, open_tab }
-import ../steps { add_garment }
+import ../steps { add_garment, choose }
 
 with test_tabs
 
@@ -68,4 +68,25 @@ test "a clash holds up the styles that it bears on, and leads to the answers" {
     == ["No size until your answers agree", "Your answers about the hips can't all be true."]
   tab.click("Compare those answers")
   expect tab.is_focused(css("#clashes"))
+}
+
+test "it offers the question that matters most, until there's no doubt left" {
+  tab = open_tab("/")
+  tab.click("Try on the Oxford shirt")
+  add_garment(tab, "Oxford shirt", "M", ["Right", "Right"])
+  expect tab.texts(css(".surer :is(h4, p)"))
+    == ["To be surer of the waist", "Say how your Oxford shirt in M fits there."]
+  tab.click("Answer that")
+  expect tab.is_visible("How is it at the waist?")
+  choose(tab, "Not sure")
+  tab.click("Close")
+
+  // She isn't asked again what she has said that she doesn't know.
+  expect tab.texts(css(".surer h4")) == ["To be surer of the sleeves"]
+  tab.click("Answer that")
+  choose(tab, "Right")
+  tab.click("Done")
+  expect tab.texts(css(".surer :is(h4, button)")) == ["To be surer of the waist", "Add another"]
+  add_garment(tab, "Straight chinos", "M", ["Right"])
+  expect tab.count(css(".surer")) == 0
 }
