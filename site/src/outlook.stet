@@ -26,3 +26,7 @@ pub fn Outlook.certain_feel(self) -> Feel? {
 }
 
 pub fn Outlook.is_unknown(self) -> Bool { @tightest == :too_tight and @loosest == :too_loose }
+
+pub fn Outlook.if_known(self) -> Outlook? {
+  if @is_unknown() { none } else { self }
+}

@@ -36,7 +36,7 @@ pub view FitDrawing(garment: Garment) {
 
 // An uncertain area is striped in the colors of the tightest and the loosest that it could be.
 view Mark(area: Area, outlook: Outlook?) {
-  known = if outlook?.is_unknown() == false { outlook } else { none }
+  known = outlook?.if_known()
   certain = outlook?.certain_feel()
   pin = shapes.pin(area)
 

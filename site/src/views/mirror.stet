@@ -17,18 +17,20 @@ pub view Mirror(of: Style, recommended: LabelSize?) {
       selected={@shown}
       on.select={@shown = value}
     >
-      view label(size) {
-        if is_ruled_out(state.owned, Garment { style: of, size }) {
-          <s>{size.title}</s>
-          <span class="sr-only">", too tight"</span>
-        } else if size == recommended {
-          <b>{size.title}</b>
-          <span class="sr-only">", recommended"</span>
-        } else {
-          {size.title}
-        }
-      }
+      view label(size) { <SizeName garment={Garment { style: of, size }}/> }
     </tabs.Tabs>
     <tabs.Panel id="sizes"><FitDrawing garment={Garment { style: of, size: @shown }}/></tabs.Panel>
   </div>
+}
+
+pub view SizeName(garment: Garment) {
+  if is_ruled_out(state.owned, garment) {
+    <s>{garment.size.title}</s>
+    <span class="sr-only">", too tight"</span>
+  } else if garment.size == state.recommended {
+    <b>{garment.size.title}</b>
+    <span class="sr-only">", recommended"</span>
+  } else {
+    {garment.size.title}
+  }
 }

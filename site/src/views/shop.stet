@@ -7,6 +7,7 @@ import ../words
 import ./interview
 import ./mirror { Mirror }
 import ./pictures { Thumbnail }
+import ./size_chart { SizeChart }
 
 pub view Shop() {
   <section class="panel shop" aria-labelledby="shop-title">
@@ -27,6 +28,7 @@ pub view Shop() {
         recommended={state.recommended}
       />
     </div>
+    <SizeChart key={state.wanted} of={state.wanted}/>
   </section>
 }
 
