@@ -25,6 +25,7 @@ pub fn Outlook.certain_feel(self) -> Feel? {
   if @tightest == @loosest { @tightest } else { none }
 }
 
+// Whether it could have any feel at all. A wide range can leave that open, as well as no range.
 pub fn Outlook.is_unknown(self) -> Bool { @tightest == :too_tight and @loosest == :too_loose }
 
 pub fn Outlook.if_known(self) -> Outlook? {

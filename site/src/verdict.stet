@@ -48,9 +48,10 @@ table Caveat | before: Str                          | after: Str {
   snug       | "It will be snug in the"             | "."
   loose      | "It will be loose in the"            | "."
   baggy      | "It will be baggy in the"            | "."
+  too_short  | "The"                                | " will be too short."
   short      | "The"                                | " will be short."
   long       | "The"                                | " will be long."
-  unknown    | "Nothing is known yet about the"     | "."
+  unknown    | "Too little is known about the"      | "."
 }
 
 fn caveat(area: Area, outlook: Outlook) -> Caveat? {
@@ -60,7 +61,8 @@ fn caveat(area: Area, outlook: Outlook) -> Caveat? {
     (false, _, :snug) => :snug
     (false, :loose, _) => :loose
     (false, :too_loose, _) => :baggy
-    (true, _, :too_tight | :snug) => :short
+    (true, _, :too_tight) => :too_short
+    (true, _, :snug) => :short
     (true, :loose | :too_loose, _) => :long
     else => none
   }

@@ -98,7 +98,7 @@ pub fn parts(areas: [Area], conjunction: Str) -> Text {
 // An outlook is none where the answers clash.
 pub fn forecast(area: Area, outlook: Outlook?) -> Text {
   known = outlook else return "disputed"
-  if known.is_unknown() { return "not known" }
+  if known.is_unknown() { return "can't tell" }
   (tightest, loosest) = (answer(area, known.tightest), answer(area, known.loosest))
   match Int(known.loosest) - Int(known.tightest) {
     0 => tightest

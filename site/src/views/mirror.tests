@@ -24,7 +24,7 @@ fn description(tab: BrowserTab) -> Text { tab.attribute(css(".fit"), "aria-label
 
 test "with no answers, every area is uncertain and no size is picked out" {
   tab = open_tab("/")
-  expect tab.texts(css(".mark .feel")) == List.filled(7, "not known")
+  expect tab.texts(css(".mark .feel")) == List.filled(7, "can't tell")
   expect colors(tab, "chest") == ["gray", "gray"]
   expect tab.count(css("[role=tab] :is(b, s)")) == 0
 }
@@ -35,13 +35,13 @@ test "the drawing marks what's snug, loose and uncertain in each size" {
   // That's shoulders of 37.5 to 40.5 cm, a chest of 96 to 100, and a waist of 68.5 to 73.5.
   add_garment(tab, "Oxford shirt", "M", ["Right", "Snug", "Loose"])
   tab.click("Try on the Oxford shirt")
-  expect labels(tab) == ["Shoulders right", "Chest snug", "Waist loose", "Sleeves not known"]
+  expect labels(tab) == ["Shoulders right", "Chest snug", "Waist loose", "Sleeves can't tell"]
   expect colors(tab, "chest") == ["snug"] and colors(tab, "waist") == ["loose"]
   expect tab.texts(css("[role=tab] s")) == ["XS", "S"] and tab.texts(css("[role=tab] b")) == ["M"]
 
   show_size(tab, :s)
   expect labels(tab)
-    == ["Shoulders snug or right", "Chest too tight", "Waist right", "Sleeves not known"]
+    == ["Shoulders snug or right", "Chest too tight", "Waist right", "Sleeves can't tell"]
   expect colors(tab, "shoulders") == ["snug", "right"] and colors(tab, "chest") == ["too_tight"]
 }
 

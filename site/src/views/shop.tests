@@ -36,7 +36,7 @@ test "a size is only called hers when it can't be too tight" {
   ]
   for_coat = advice_for(tab, "Trench coat")
   expect for_coat[0] == "The best guess is M"
-    and for_coat.has("Nothing is known yet about the hips.")
+    and for_coat.has("Too little is known about the hips.")
 }
 
 test "a size that must be baggy is only the closest" {
@@ -89,4 +89,16 @@ test "it offers the question that matters most, until there's no doubt left" {
   expect tab.texts(css(".surer :is(h4, button)")) == ["To be surer of the waist", "Add another"]
   add_garment(tab, "Straight chinos", "M", ["Right"])
   expect tab.count(css(".surer")) == 0
+}
+
+test "it warns of a range that's too wide to help, and of a sleeve that's too short" {
+  tab = open_tab("/")
+  add_garment(tab, "Oxford shirt", "XS", ["Too tight"])
+  add_garment(tab, "Oxford shirt", "3XL", ["Not sure", "Right", "Right", "Too short"])
+  expect advice_for(tab, "Oxford shirt") == [
+    "The best guess is 3XL",
+    "The sleeves will be too short.",
+    "Too little is known about the shoulders.",
+    "XL and smaller would be too tight in the chest.",
+  ]
 }
