@@ -38,7 +38,7 @@ body {
 }
 
 .page { display: grid; grid-template-columns: minmax(0, 1fr); gap: 1.25rem; max-width: 82rem; margin-inline: auto; padding: 2.25rem clamp(0.6rem, 2vw, 1.5rem) 2rem; }
-.page > main { display: grid; grid-template-columns: minmax(0, 1fr); gap: 1.25rem; align-items: start; }
+.page > main { display: grid; grid-template-columns: minmax(0, 1fr); gap: 1.25rem; align-items: start; outline: none; }
 .page > footer { font-size: 0.85rem; text-align: center; }
 
 .masthead { display: flex; flex-wrap: wrap; gap: 0.75rem; align-items: end; justify-content: space-between; }

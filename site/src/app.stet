@@ -17,7 +17,7 @@ view Page() {
       </hgroup>
       <UnitSwitch/>
     </header>
-    <main>
+    <main tabindex="-1">
       <Clashes/>
       <div class="about-her">
         <Closet/>

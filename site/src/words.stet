@@ -58,7 +58,7 @@ table sign_of(area: Area, feel: Feel) -> Str {
   :arm or :leg | :right     => "They end where they're meant to"
   :arm or :leg | :too_loose => "I have to roll them up"
   _            | :too_tight => "It pulls, digs in or won't close"
-  _            | :snug      => "Closer than it's meant to be, but wearable"
+  _            | :snug      => "Closer than it's meant to be"
   _            | :right     => "It sits the way it's meant to"
   _            | :loose     => "Roomier than it's meant to be"
   _            | :too_loose => "It hangs off me"

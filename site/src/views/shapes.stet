@@ -106,7 +106,7 @@ pub table pin(area: Area) -> Pin {
 // A sign for each feel, so that color isn't the only clue. Arrows press in or fall away.
 pub table sign(feel: Feel) -> Literal {
   :too_tight           => "M-4-4L4 4M4-4L-4 4"
-  :snug                => "M-6-4L-2 0L-6 4M6-4L2 0L6 4"
+  :snug                => "M-7-3L-4 0L-7 3M0-5V5M7-3L4 0L7 3"
   :right               => "M-5 0L-1 4L5-4"
   :loose or :too_loose => "M-2-4L-6 0L-2 4M2-4L6 0L2 4"
 }
