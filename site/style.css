@@ -37,21 +37,83 @@ body {
     var(--paper);
 }
 
-.page { display: grid; grid-template-columns: minmax(0, 1fr); gap: 1.25rem; max-width: 82rem; margin-inline: auto; padding: 2.25rem clamp(0.6rem, 2vw, 1.5rem) 2rem; }
-.page > main { display: grid; grid-template-columns: minmax(0, 1fr); gap: 1.25rem; align-items: start; outline: none; }
+.page {
+  display: grid;
+  grid-template-columns: minmax(0, 1fr);
+  gap: 1.25rem;
+  max-width: 82rem;
+  margin-inline: auto;
+  padding: 2.25rem clamp(0.6rem, 2vw, 1.5rem) 2rem;
+}
+
+.page > main {
+  display: grid;
+  grid-template-columns: minmax(0, 1fr);
+  gap: 1.25rem;
+  align-items: start;
+  outline: none;
+}
+
 .page > footer { font-size: 0.85rem; text-align: center; }
 
-.masthead { display: flex; flex-wrap: wrap; gap: 0.75rem; align-items: end; justify-content: space-between; }
+.masthead {
+  display: flex;
+  flex-wrap: wrap;
+  gap: 0.75rem;
+  align-items: end;
+  justify-content: space-between;
+}
+
 .masthead h1 { font-size: clamp(1.9rem, 4vw, 2.6rem); font-weight: 600; line-height: 1.1; }
 .masthead em { color: var(--primary-text); font-weight: 400; }
 
-.panel { display: grid; grid-template-columns: minmax(0, 1fr); gap: 1rem; padding: clamp(0.9rem, 2vw, 1.25rem); border: 1px solid var(--border); border-radius: 14px; background: var(--panel); }
+.panel {
+  display: grid;
+  grid-template-columns: minmax(0, 1fr);
+  gap: 1rem;
+  padding: clamp(0.9rem, 2vw, 1.25rem);
+  border: 1px solid var(--border);
+  border-radius: 14px;
+  background: var(--panel);
+}
+
 :where(.panel, dialog) :where(h2, h3, h4, p) { margin: 0; }
-.panel h2 { display: flex; gap: 0.6rem; align-items: center; font-family: var(--font-heading); font-size: 1.35rem; }
-.step { display: grid; flex: none; place-items: center; width: 1.6rem; height: 1.6rem; border-radius: 50%; background: var(--tape); color: var(--tape-ink); font: 700 0.85rem var(--font-sans); }
+
+.panel h2 {
+  display: flex;
+  gap: 0.6rem;
+  align-items: center;
+  font-family: var(--font-heading);
+  font-size: 1.35rem;
+}
+
+.step {
+  display: grid;
+  flex: none;
+  place-items: center;
+  width: 1.6rem;
+  height: 1.6rem;
+  border-radius: 50%;
+  background: var(--tape);
+  color: var(--tape-ink);
+  font: 700 0.85rem var(--font-sans);
+}
 
 /* A button that's a picture with a caption. */
-.tile { display: flex; flex-direction: column; gap: 0.3rem; align-items: center; justify-content: start; padding: 0.5rem; border: 1px solid transparent; border-radius: 10px; line-height: 1.2; text-align: center; white-space: normal; }
+.tile {
+  display: flex;
+  flex-direction: column;
+  gap: 0.3rem;
+  align-items: center;
+  justify-content: start;
+  padding: 0.5rem;
+  border: 1px solid transparent;
+  border-radius: 10px;
+  line-height: 1.2;
+  text-align: center;
+  white-space: normal;
+}
+
 .tile:hover { background: var(--paper); }
 .tile[aria-pressed="true"] { border-color: var(--primary-text); background: var(--paper); }
 
@@ -74,7 +136,16 @@ body {
 [data-feel="loose"] { --feel: #4b9fe3; }
 [data-feel="too_loose"] { --feel: #6552c4; }
 
-.tag { display: inline-block; padding: 0.15rem 0.55rem; border: 1px solid transparent; border-radius: 1rem; background: var(--feel-wash); color: var(--feel-text); font-size: 0.8rem; line-height: 1.45; }
+.tag {
+  display: inline-block;
+  padding: 0.15rem 0.55rem;
+  border: 1px solid transparent;
+  border-radius: 1rem;
+  background: var(--feel-wash);
+  color: var(--feel-text);
+  font-size: 0.8rem;
+  line-height: 1.45;
+}
 
 /* A band marks one area of a figure, and its halo sets it off from the cloth. */
 .band, .halo { fill: none; stroke-linecap: round; }

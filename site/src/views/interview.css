@@ -1,8 +1,26 @@
 /* It hangs from the top of the window, so that it doesn't jump as its height changes. */
-.interview { display: grid; grid-template-columns: minmax(0, 1fr); gap: 0.75rem; width: min(44rem, 100vw - 1rem); max-width: none; max-height: 94dvh; margin-top: 3dvh; overflow-y: auto; background: var(--panel); }
+.interview {
+  display: grid;
+  grid-template-columns: minmax(0, 1fr);
+  gap: 0.75rem;
+  width: min(44rem, 100vw - 1rem);
+  max-width: none;
+  max-height: 94dvh;
+  margin-top: 3dvh;
+  overflow-y: auto;
+  background: var(--panel);
+}
+
 .interview > * { margin: 0; }
 .top, .bottom { display: flex; gap: 0.75rem; align-items: center; justify-content: space-between; }
-.bottom { position: sticky; bottom: 0; background: var(--panel); box-shadow: 0 1rem 0 1.4rem var(--panel); }
+
+.bottom {
+  position: sticky;
+  bottom: 0;
+  background: var(--panel);
+  box-shadow: 0 1rem 0 1.4rem var(--panel);
+}
+
 .progress { margin-inline-start: auto; }
 h2 { margin: 0; color: var(--primary-text); font-size: 1rem; }
 h3 { outline: none; font-family: var(--font-heading); font-size: 1.5rem; line-height: 1.2; }
@@ -12,10 +30,28 @@ h3 { outline: none; font-family: var(--font-heading); font-size: 1.5rem; line-he
 .sizes { display: grid; grid-template-columns: repeat(auto-fit, minmax(4rem, 1fr)); gap: 0.5rem; }
 .sizes button { flex-direction: column; gap: 0; height: 3.5rem; font-size: 1.1rem; }
 
-.question { display: grid; grid-template-columns: 9rem minmax(0, 1fr); gap: 1.25rem; align-items: center; }
+.question {
+  display: grid;
+  grid-template-columns: 9rem minmax(0, 1fr);
+  gap: 1.25rem;
+  align-items: center;
+}
+
 .choices { display: grid; gap: 0.35rem; }
 .choices h3 { margin-bottom: 0.35rem; }
-.choice { display: grid; grid-template-columns: auto 5rem 1fr; gap: 0 0.6rem; align-items: center; width: auto; padding: 0.6rem 0.75rem; border: 1px solid var(--border); border-radius: 10px; cursor: pointer; }
+
+.choice {
+  display: grid;
+  grid-template-columns: auto 5rem 1fr;
+  gap: 0 0.6rem;
+  align-items: center;
+  width: auto;
+  padding: 0.6rem 0.75rem;
+  border: 1px solid var(--border);
+  border-radius: 10px;
+  cursor: pointer;
+}
+
 .choice > * { grid-area: auto; margin: 0; }
 .choice strong { color: var(--feel-text); }
 .choice:hover { background: var(--paper); }

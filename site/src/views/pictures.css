@@ -6,6 +6,13 @@
 }
 
 .seams { fill: none; opacity: 0.4; }
-.thumbnail { display: block; flex: none; width: var(--thumbnail, 3.5rem); height: var(--thumbnail, 3.5rem); }
+
+.thumbnail {
+  display: block;
+  flex: none;
+  width: var(--thumbnail, 3.5rem);
+  height: var(--thumbnail, 3.5rem);
+}
+
 .mannequin { fill: var(--figure); stroke: var(--figure-edge); }
 .hair { fill: var(--figure-edge); }

@@ -1,4 +1,9 @@
-.reasoning { display: grid; gap: 0.4rem; padding-top: 0.75rem; border-top: 1px solid var(--border); }
+.reasoning {
+  display: grid;
+  gap: 0.4rem;
+  padding-top: 0.75rem;
+  border-top: 1px solid var(--border);
+}
 
 /* There's room for the conclusion, so that the buttons below don't move when it appears. */
 p { min-height: 2lh; font-size: 0.9rem; }

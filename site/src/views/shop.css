@@ -1,19 +1,45 @@
 .shop { container-type: inline-size; }
-.rail { display: grid; grid-template-columns: repeat(4, minmax(0, 1fr)); gap: 2px; --thumbnail: 3.2rem; }
+
+.rail {
+  display: grid;
+  grid-template-columns: repeat(4, minmax(0, 1fr));
+  gap: 2px;
+  --thumbnail: 3.2rem;
+}
+
 .rail .tile { padding-inline: 0; font-size: 0.72rem; }
 
 @container (min-width: 26rem) { .rail { grid-template-columns: repeat(6, minmax(0, 1fr)); } }
 @container (min-width: 45rem) { .rail { grid-template-columns: repeat(12, minmax(0, 1fr)); } }
 
-.fitting-room { display: grid; grid-template-columns: minmax(0, 1fr); gap: 1.25rem; align-items: start; padding-top: 1rem; border-top: 1px solid var(--border); }
+.fitting-room {
+  display: grid;
+  grid-template-columns: minmax(0, 1fr);
+  gap: 1.25rem;
+  align-items: start;
+  padding-top: 1rem;
+  border-top: 1px solid var(--border);
+}
+
 .advice { display: grid; gap: 1.1rem; }
 h3 { font-family: var(--font-heading); font-size: 1.6rem; }
 
-@container (min-width: 40rem) { .fitting-room { grid-template-columns: minmax(0, 2fr) minmax(0, 3.3fr); } }
+@container (min-width: 40rem) {
+  .fitting-room { grid-template-columns: minmax(0, 2fr) minmax(0, 3.3fr); }
+}
 
 .verdict { display: grid; gap: 0.5rem; }
 .verdict p { padding-left: 0.7rem; border-left: 2px solid var(--tape); font-size: 0.92rem; }
-.headline { display: flex; gap: 0.9rem; align-items: center; margin-bottom: 0.6rem; font-family: var(--font-heading); font-size: 1.3rem; line-height: 1.15; }
+
+.headline {
+  display: flex;
+  gap: 0.9rem;
+  align-items: center;
+  margin-bottom: 0.6rem;
+  font-family: var(--font-heading);
+  font-size: 1.3rem;
+  line-height: 1.15;
+}
 
 .swing-tag {
   display: grid;
@@ -33,4 +59,12 @@ h3 { font-family: var(--font-heading); font-size: 1.6rem; }
 
 .swing-tag.blank { background-color: var(--blank-tape); color: var(--muted-foreground); }
 
-.surer { display: grid; gap: 0.4rem; justify-items: start; padding: 0.9rem; border: 1px dashed var(--figure-edge); border-radius: 10px; font-size: 0.9rem; }
+.surer {
+  display: grid;
+  gap: 0.4rem;
+  justify-items: start;
+  padding: 0.9rem;
+  border: 1px dashed var(--figure-edge);
+  border-radius: 10px;
+  font-size: 0.9rem;
+}

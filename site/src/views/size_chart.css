@@ -6,4 +6,9 @@ details :global(:is(td, th)) { padding: 0.35rem 0.3rem; text-align: center; }
 
 /* A tag shades from the tightest that it could be, which its cell has, to the loosest. */
 .cell[data-feel] { --tightest-wash: var(--feel-wash); }
-.cell[data-feel] .tag { border: 0; background: linear-gradient(90deg, var(--tightest-wash) 35%, var(--feel-wash) 65%); color: var(--foreground); }
+
+.cell[data-feel] .tag {
+  border: 0;
+  background: linear-gradient(90deg, var(--tightest-wash) 35%, var(--feel-wash) 65%);
+  color: var(--foreground);
+}
