@@ -17,6 +17,14 @@ pub type Advice =
 pub fn forecast(owned: Wardrobe, garment: Garment, area: Area) -> Outlook? {
   require garment.style.covers(area)
 
+  // It allows for how the garment would feel on anyone who could have given the answers.
+  claim every body: Int {
+    if could_measure(owned, area, body) {
+      result is some(it)
+        and Int(it.tightest) <= Int(garment.bands(area).feel(body)) <= Int(it.loosest)
+    }
+  }
+
   :within(range) = estimate(owned, area) else return none
   outlook(garment.bands(area), range)
 }

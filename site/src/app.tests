@@ -1,5 +1,9 @@
+import json
 import test_tabs { css, open_tab }
+import ./catalog { LabelSize, Style }
+import ./helpers { said, wardrobe_of }
 import ./steps { choose }
+import ./wardrobe { Answer }
 
 with test_tabs
 
@@ -30,4 +34,20 @@ test "random steps don't break the page" {
   tab = open_tab("/")
   tab.click(each("See an example", "Add a garment"))
   tab.run_random_steps(120)
+}
+
+test "the page copes with every garment in the catalog, all said to be right" {
+  set_time_limit(120s)
+  var answers = List<Answer>()
+  for style in Style.all {
+    for size in LabelSize.all {
+      for area in style.areas() { answers.push(said(style, size, area, :right)) }
+    }
+  }
+
+  tab = open_tab("/")
+  tab.store(:local, "wardrobe", json.encode(wardrobe_of(answers)))
+  tab.reload()
+  expect tab.count(css(".owned")) == 84 and tab.count(css(".suspect")) == answers.size
+  expect tab.is_visible("No size until your answers agree")
 }

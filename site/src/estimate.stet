@@ -29,7 +29,14 @@ pub fn implied_by(answer: Answer) -> Range {
 
 // Whether no one could give both answers.
 pub fn clash(one: Answer, other: Answer) -> Bool {
-  one.area == other.area and implied_by(one).overlap(implied_by(other)).is_empty()
+  claim result
+    == (one.area == other.area
+      and every body: Int { not (is_true_of(one, body) and is_true_of(other, body)) })
+
+  if one.area != other.area { return false }
+  shared = implied_by(one).overlap(implied_by(other))
+  prove shared.is_empty() or (is_true_of(one, shared.up_to) and is_true_of(other, shared.up_to))
+  shared.is_empty()
 }
 
 pub fn estimate(owned: Wardrobe, area: Area) -> Estimate {
