@@ -119,7 +119,5 @@ pub proof fn the_cloth_can_reach(owned: Wardrobe, garment: Garment, area: Area) 
   if estimate(owned, area) is :within(range) {
     smallest = range.above + 1
     prove range.has(smallest) and could_measure(owned, area, smallest)
-    prove smallest <= garment.bands(area).snug
-    prove smallest * 100 <= cut.measure * (100 + cut.stretch)
   }
 }

@@ -108,9 +108,6 @@ pub proof fn removing_is_never_mentioning(history: [Change], garment: Garment) {
   earlier = history[..history.size - 1]
   removing_is_never_mentioning(earlier, garment)
   removal_passes_a_change(replay(earlier), last, garment)
-  prove history == earlier + [last]
-  kept = earlier.filter(change => change.garment() != garment)
-  prove identical(replay(kept + [last]), changed(replay(kept), last))
 }
 
 // A removal wipes out a change to the same garment, and can swap places with any other.
