@@ -22,6 +22,9 @@ test "answers that clash are shown together, with what each implies, and give no
   expect tab.texts(css(".clash strong")) == ["73.5–77.5 cm", "75.5–79.5 cm", "over 89 cm"]
   expect measurements(tab)[2] == "answers disagree"
   expect tab.count(css(".measurement .possible")) == 0
+
+  // 89 cm is the middle of the waist's tape.
+  expect tab.attribute(css(".suspect:last-child .possible"), "style") == "left: 50%; width: 50%;"
 }
 
 test "a clash stays until every part of it is corrected" {

@@ -13,6 +13,7 @@ test "each answer gives its own area a range, in either unit" {
     == ["40.5–42 cm", "over 100 cm", unknown, unknown, unknown, "at most 54.5 cm", unknown]
   tab.click("inches")
   tab.reload()
+  expect tab.texts(css("[data-area=arm] .tick")) == ["20", "22", "24", "26", "28"]
   expect measurements(tab)
     == ["15.9–16.5 in", "over 39.4 in", unknown, unknown, unknown, "at most 21.5 in", unknown]
 }

@@ -1,5 +1,6 @@
 import test_tabs { BrowserTab, css, open_tab }
 import ../steps { add_garment }
+import ./shapes
 
 with test_tabs
 
@@ -38,6 +39,8 @@ test "the drawing marks what's snug, loose and uncertain in each size" {
   expect labels(tab) == ["Shoulders right", "Chest snug", "Waist loose", "Sleeves can't tell"]
   expect colors(tab, "chest") == ["snug"] and colors(tab, "waist") == ["loose"]
   expect tab.texts(css("[role=tab] s")) == ["XS", "S"] and tab.texts(css("[role=tab] b")) == ["M"]
+  expect tab.attribute(css(".mark[data-area=chest] .sign path"), "d") == shapes.sign(:snug)
+  expect tab.texts(css(".mark[data-area=arm] .sign")) == ["?"]
 
   show_size(tab, :s)
   expect labels(tab)
