@@ -131,3 +131,12 @@ pub fn Garment.bands(self, area: Area) -> Bands {
 
   @cut(area).bands(area)
 }
+
+// On any body, a smaller size is never looser than a larger one of the same style.
+pub proof fn smaller_is_never_looser(smaller: Garment, larger: Garment, area: Area) {
+  require smaller.style == larger.style and Int(smaller.size) <= Int(larger.size)
+  require larger.style.covers(area)
+  claim every body: Int {
+    Int(smaller.bands(area).feel(body)) <= Int(larger.bands(area).feel(body))
+  }
+}

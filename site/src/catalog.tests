@@ -1,3 +1,5 @@
+import ./model
+
 test "a cut follows from the size, the brand's habit and the style" {
   shirt = Garment { style: :oxford, size: :m }
   expect shirt.cut(:chest) == Cut { measure: 1000, ease: 80, stretch: 0 }
@@ -23,5 +25,15 @@ test "each size of every style is larger all over than the one before" {
         expect smaller.loose < larger.loose and smaller.snug < larger.snug
       }
     }
+  }
+}
+
+test "every cut has the numbers in the model's chart, and feels as the model says on every body" {
+  garment = Garment { style: each(Style.all), size: each(LabelSize.all) }
+  expect garment.style.areas() == model.areas(garment.style)
+  for area in garment.style.areas() {
+    expect garment.cut(area) == model.cut(garment, area)
+    bands = garment.bands(area)
+    for body in model.tape { expect bands.feel(body) == model.feel(garment, area, body) }
   }
 }

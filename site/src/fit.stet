@@ -28,6 +28,9 @@ pub fn Cut.bands(self, area: Area) -> Bands {
   // A garment is too tight on a body that's bigger than its cloth can stretch,
   claim area.is_length or result.snug * 100 <= @measure * (100 + @stretch)
 
+  // but not on one that leaves it half a centimeter to spare,
+  claim area.is_length or (result.snug + 5) * 100 > @measure * (100 + @stretch)
+
   // and is just right on the body that it was made for.
   claim result.feel(@intended_body()) == :right
   claim never panics
