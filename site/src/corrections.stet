@@ -1,11 +1,28 @@
 // Changes to a wardrobe that take several steps.
 import ./catalog { Garment, LabelSize }
-import ./wardrobe { Answer, Wardrobe }
+import ./wardrobe { Answer, Change, Wardrobe, changed, removing_is_never_mentioning, replay }
 
 // Puts back answers that were removed. One that she has given again since then is newer, and stays.
 pub fn restored(owned: Wardrobe, removed: [Answer]) -> Wardrobe {
+  proved require every later in 0..removed.size {
+    every earlier in 0..later {
+      not removed[earlier].is_about(removed[later].garment, removed[later].area)
+    }
+  }
+
+  // What she has stays as it is, and each open question gets back just the answer that it had.
+  claim identical(
+    result.answers,
+    owned.answers + removed.filter(answer => is_open(owned.answers, answer)),
+  )
+
   var updated = owned
-  for answer in removed {
+  for at, answer in removed {
+    invariant identical(
+      updated.answers,
+      owned.answers + removed[..at].filter(it => is_open(owned.answers, it)),
+    )
+
     if updated.answer(answer.garment, answer.area) is none {
       updated = updated.after(:tell(answer))
     }
@@ -16,8 +33,86 @@ pub fn restored(owned: Wardrobe, removed: [Answer]) -> Wardrobe {
 
 // Moves a garment's answers to another size, unless she has described that size too.
 pub fn relabeled(owned: Wardrobe, garment: Garment, size: LabelSize) -> Wardrobe {
+  spec corrected = Garment { ..garment, size }
+  claim if owned.has(corrected) { identical(result, owned) }
+
+  // Every feel moves with its area, and the other garments' answers stay as they are.
+  claim if not owned.has(corrected) {
+    identical(
+      result.answers,
+      owned.answers.filter(answer => answer.garment != garment)
+        + under_label(owned.answers, garment, corrected),
+    )
+  }
+
   actual = Garment { ..garment, size }
   if owned.has(actual) { return owned }
   moved = owned.answers_about(garment).map(answer => Answer { ..answer, garment: actual })
   restored(owned.after(:remove(garment)), moved)
+}
+
+// Whether none of the answers is to the same question as `other`.
+spec fn is_open(answers: [Answer], other: Answer) -> Bool {
+  not answers.any(answer => answer.is_about(other.garment, other.area))
+}
+
+// The answers about `garment`, as if they'd been given about `corrected`.
+spec fn under_label(answers: [Answer], garment: Garment, corrected: Garment) -> [Answer] {
+  require corrected.style == garment.style
+
+  answers
+    .filter(answer => answer.garment == garment)
+    .map(answer => Answer { garment: corrected, area: answer.area, feel: answer.feel })
+}
+
+// Undo, straight after a removal, brings back all that she had said, and nothing else.
+pub proof fn undo_takes_back_a_removal(owned: Wardrobe, garment: Garment, answer: Answer) {
+  claim if restored(owned.after(:remove(garment)), owned.answers_about(garment)) returns undone {
+    undone.answers.has(answer) == owned.answers.has(answer)
+  }
+}
+
+// If she corrects a garment's size, makes any other changes and then removes it, she has the very
+// wardrobe that she'd have if she had never mentioned it under either label.
+pub proof fn relabeling_leaves_no_trace(
+  owned: Wardrobe,
+  garment: Garment,
+  size: LabelSize,
+  later: [Change],
+) {
+  spec corrected = Garment { ..garment, size }
+
+  require not owned.has(corrected)
+
+  claim if relabeled(owned, garment, size) returns updated {
+    identical(
+      changed(replay(updated.answers, later), :remove(corrected)),
+      replay(
+        owned.answers.filter(answer => answer.garment != garment),
+        later.filter(change => change.garment() != corrected),
+      ),
+    )
+  }
+
+  if relabeled(owned, garment, size) returns updated {
+    kept = owned.answers.filter(answer => answer.garment != garment)
+
+    // Removing it takes every answer that moved, and no other. Without this, the search is long.
+    prove identical(updated.answers.filter(answer => answer.garment != corrected), kept) by {
+      filter_all(kept, answer => answer.garment != corrected)
+      filter_none(
+        under_label(owned.answers, garment, corrected),
+        answer => answer.garment != corrected,
+      )
+    }
+
+    removing_is_never_mentioning(updated.answers, later, corrected)
+  }
+}
+
+// An Undo touches no other garment, whatever has changed since the removal.
+pub proof fn undo_leaves_the_rest_alone(before: Wardrobe, garment: Garment, owned: Wardrobe) {
+  claim if restored(owned, before.answers_about(garment)) returns undone {
+    identical(changed(undone.answers, :remove(garment)), changed(owned.answers, :remove(garment)))
+  }
 }

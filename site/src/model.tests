@@ -6,54 +6,54 @@ import ./fit { Cut, Feel }
 
 // What an M measures, what each size adds, the room that it's meant to leave, and its stretch.
 table chart(style: Style, area: Area) -> (Int, Int, Int, Int)? {
-  :oxford | :shoulders => (420, 15, 30, 0)
-  :oxford | :chest => (1000, 60, 80, 0)
-  :oxford | :waist => (900, 60, 140, 0)
-  :oxford | :arm => (600, 10, 10, 0)
-  :tee | :shoulders => (390, 15, 10, 10)
-  :tee | :chest => (920, 60, 40, 12)
-  :tee | :waist => (820, 60, 100, 12)
-  :turtleneck | :shoulders => (370, 15, -10, 10)
-  :turtleneck | :chest => (840, 60, -40, 22)
-  :turtleneck | :waist => (720, 60, 0, 22)
-  :turtleneck | :arm => (580, 10, 10, 22)
-  :sweater | :shoulders => (465, 15, 70, 5)
-  :sweater | :chest => (1140, 60, 200, 5)
-  :sweater | :arm => (645, 10, 30, 5)
-  :blazer | :shoulders => (410, 15, 20, 0)
-  :blazer | :chest => (990, 60, 70, 0)
-  :blazer | :waist => (830, 60, 70, 0)
-  :blazer | :arm => (600, 10, 10, 0)
-  :coat | :shoulders => (435, 15, 40, 0)
-  :coat | :chest => (1080, 60, 140, 0)
-  :coat | :hips => (1160, 60, 140, 0)
-  :coat | :arm => (645, 10, 30, 0)
-  :dress | :shoulders => (400, 15, 20, 0)
-  :dress | :chest => (930, 60, 50, 0)
-  :dress | :waist => (760, 60, 40, 0)
-  :dress | :hips => (1140, 60, 180, 0)
+  :oxford      | :shoulders => (420, 15, 30, 0)
+  :oxford      | :chest     => (1000, 60, 80, 0)
+  :oxford      | :waist     => (900, 60, 140, 0)
+  :oxford      | :arm       => (600, 10, 10, 0)
+  :tee         | :shoulders => (390, 15, 10, 10)
+  :tee         | :chest     => (920, 60, 40, 12)
+  :tee         | :waist     => (820, 60, 100, 12)
+  :turtleneck  | :shoulders => (370, 15, -10, 10)
+  :turtleneck  | :chest     => (840, 60, -40, 22)
+  :turtleneck  | :waist     => (720, 60, 0, 22)
+  :turtleneck  | :arm       => (580, 10, 10, 22)
+  :sweater     | :shoulders => (465, 15, 70, 5)
+  :sweater     | :chest     => (1140, 60, 200, 5)
+  :sweater     | :arm       => (645, 10, 30, 5)
+  :blazer      | :shoulders => (410, 15, 20, 0)
+  :blazer      | :chest     => (990, 60, 70, 0)
+  :blazer      | :waist     => (830, 60, 70, 0)
+  :blazer      | :arm       => (600, 10, 10, 0)
+  :coat        | :shoulders => (435, 15, 40, 0)
+  :coat        | :chest     => (1080, 60, 140, 0)
+  :coat        | :hips      => (1160, 60, 140, 0)
+  :coat        | :arm       => (645, 10, 30, 0)
+  :dress       | :shoulders => (400, 15, 20, 0)
+  :dress       | :chest     => (930, 60, 50, 0)
+  :dress       | :waist     => (760, 60, 40, 0)
+  :dress       | :hips      => (1140, 60, 180, 0)
   :boiler_suit | :shoulders => (420, 15, 30, 2)
-  :boiler_suit | :chest => (1000, 60, 80, 2)
-  :boiler_suit | :waist => (840, 60, 80, 2)
-  :boiler_suit | :hips => (1050, 60, 50, 2)
-  :boiler_suit | :thigh => (620, 30, 50, 2)
-  :boiler_suit | :arm => (600, 10, 10, 2)
-  :boiler_suit | :leg => (780, 10, 0, 2)
-  :jeans | :waist => (720, 60, 0, 6)
-  :jeans | :hips => (940, 60, -20, 12)
-  :jeans | :thigh => (530, 30, -20, 12)
-  :jeans | :leg => (730, 10, -30, 12)
-  :chinos | :waist => (780, 60, 20, 2)
-  :chinos | :hips => (1040, 60, 40, 2)
-  :chinos | :thigh => (610, 30, 40, 2)
-  :chinos | :leg => (780, 10, 0, 2)
-  :trousers | :waist => (810, 60, 30, 0)
-  :trousers | :hips => (1120, 60, 100, 0)
-  :trousers | :thigh => (740, 30, 160, 0)
-  :trousers | :leg => (825, 10, 20, 0)
-  :skirt | :waist => (790, 60, 10, 5)
-  :skirt | :hips => (1040, 60, 20, 5)
-  _ | _ => none
+  :boiler_suit | :chest     => (1000, 60, 80, 2)
+  :boiler_suit | :waist     => (840, 60, 80, 2)
+  :boiler_suit | :hips      => (1050, 60, 50, 2)
+  :boiler_suit | :thigh     => (620, 30, 50, 2)
+  :boiler_suit | :arm       => (600, 10, 10, 2)
+  :boiler_suit | :leg       => (780, 10, 0, 2)
+  :jeans       | :waist     => (720, 60, 0, 6)
+  :jeans       | :hips      => (940, 60, -20, 12)
+  :jeans       | :thigh     => (530, 30, -20, 12)
+  :jeans       | :leg       => (730, 10, -30, 12)
+  :chinos      | :waist     => (780, 60, 20, 2)
+  :chinos      | :hips      => (1040, 60, 40, 2)
+  :chinos      | :thigh     => (610, 30, 40, 2)
+  :chinos      | :leg       => (780, 10, 0, 2)
+  :trousers    | :waist     => (810, 60, 30, 0)
+  :trousers    | :hips      => (1120, 60, 100, 0)
+  :trousers    | :thigh     => (740, 30, 160, 0)
+  :trousers    | :leg       => (825, 10, 20, 0)
+  :skirt       | :waist     => (790, 60, 10, 5)
+  :skirt       | :hips      => (1040, 60, 20, 5)
+  _            | _          => none
 }
 
 pub fn areas(style: Style) -> List<Area> { Area.all.filter(area => chart(style, area) is not none) }
@@ -66,8 +66,8 @@ pub fn cut(garment: Garment, area: Area) -> Cut {
 pub fn is_length(area: Area) -> Bool { area is :arm | :leg }
 
 table margin(area: Area) -> Int {
-  :shoulders or :arm => 15
-  :thigh or :leg => 20
+  :shoulders or :arm        => 15
+  :thigh or :leg            => 20
   :chest or :waist or :hips => 25
 }
 

@@ -70,6 +70,8 @@ pub fn Wardrobe.answers_about(self, garment: Garment) -> List<Answer> {
 }
 
 pub fn Wardrobe.has(self, garment: Garment) -> Bool {
+  claim result == any area: Area { @answer(garment, area) is not none }
+
   @answers.any(answer => answer.garment == garment)
 }
 
@@ -83,31 +85,34 @@ pub fn Wardrobe.garments(self) -> List<Garment> {
   garments.sorted_by(garment => garment.place())
 }
 
-spec fn changed(answers: [Answer], change: Change) -> [Answer] {
+pub spec fn changed(answers: [Answer], change: Change) -> [Answer] {
   match change {
     :tell(told) => answers.filter(answer => not answer.is_about(told.garment, told.area)) + [told]
     :remove(garment) => answers.filter(answer => answer.garment != garment)
   }
 }
 
-// What a new wardrobe holds after these changes.
-spec fn replay(history: [Change]) -> [Answer] {
-  last = history.last() else return []
-  changed(replay(history[..history.size - 1]), last)
+// What a wardrobe that held `start` holds after these changes.
+pub spec fn replay(start: [Answer], history: [Change]) -> [Answer] {
+  last = history.last() else return start
+  changed(replay(start, history[..history.size - 1]), last)
 }
 
 // Whatever was said, corrected or removed before, and in whatever order, removing a garment leaves
 // the very wardrobe that the same history would have made without any mention of it.
-pub proof fn removing_is_never_mentioning(history: [Change], garment: Garment) {
+pub proof fn removing_is_never_mentioning(start: [Answer], history: [Change], garment: Garment) {
   claim identical(
-    changed(replay(history), :remove(garment)),
-    replay(history.filter(change => change.garment() != garment)),
+    changed(replay(start, history), :remove(garment)),
+    replay(
+      start.filter(answer => answer.garment != garment),
+      history.filter(change => change.garment() != garment),
+    ),
   )
 
   last = history.last() else return
   earlier = history[..history.size - 1]
-  removing_is_never_mentioning(earlier, garment)
-  removal_passes_a_change(replay(earlier), last, garment)
+  removing_is_never_mentioning(start, earlier, garment)
+  removal_passes_a_change(replay(start, earlier), last, garment)
 }
 
 // A removal wipes out a change to the same garment, and can swap places with any other.
