@@ -2,7 +2,7 @@
 import ./body { Area }
 import ./catalog { Garment, LabelSize, Style }
 import ./estimate { could_measure, estimate }
-import ./misfit { misfit }
+import ./misfit { distance, misfit }
 import ./outlook { Outlook, outlook }
 import ./range { anything }
 import ./wardrobe { Answer, Wardrobe }
@@ -79,17 +79,20 @@ pub fn advise(owned: Wardrobe, style: Style) -> Advice {
   }
 
   allowed = LabelSize.all.filter(size => not is_ruled_out(owned, Garment { style, size }))
-  best = allowed.min_by(size => total_misfit(owned, Garment { style, size }))
+  best = allowed.min_by(size => rank(owned, Garment { style, size }))
   :buy(best else return :all_too_tight)
 }
 
-fn total_misfit(owned: Wardrobe, garment: Garment) -> Int {
-  var total = 0
+// The garment's misfit, and then its distance. Less is better.
+fn rank(owned: Wardrobe, garment: Garment) -> (Int, Int) {
+  var total_misfit = 0, total_distance = 0
   for area in garment.style.areas() {
-    if estimate(owned, area) is :within(range) { total += misfit(garment.cut(area), area, range) }
+    :within(range) = estimate(owned, area) else continue
+    total_misfit += misfit(garment.cut(area), area, range)
+    total_distance += distance(garment.cut(area), area, range)
   }
 
-  total
+  (total_misfit, total_distance)
 }
 
 // She's never sent to buy something that she has said is too tight.

@@ -1,4 +1,6 @@
 import ./helpers { said, wardrobe_of }
+import ./model { Figure }
+import ./shoppers { shopper }
 
 fn right_all_over(style: Style, size: LabelSize) -> List<Answer> {
   style.areas().map(area => said(style, size, area, :right))
@@ -73,5 +75,49 @@ test "a truthful shopper is never contradicted, and clothes feel as forecast" (
     expected = forecast(owned, wanted, area) else panic("true answers can't clash")
     feel = wanted.bands(area).feel(tape[Int(area)])
     expect Int(expected.tightest) <= Int(feel) <= Int(expected.loosest)
+  }
+}
+
+// The tee puts her nearer the body that the 2XL is made for, but its sleeves might be long.
+test "a size that's right all over beats one that's made for a nearer body" {
+  tee = Style.tee.areas().map(area => said(:tee, :l, area, :snug))
+  expect advise(wardrobe_of(right_all_over(:turtleneck, :xl) + tee), :turtleneck) == :buy(:xl)
+}
+
+test "the size that's picked is the one that the model finds best" (seed: u32) {
+  set_time_limit(120s)
+  owned = shopper(seed, slips: 5)
+  figure = Figure(owned.answers)
+  for style in Style.all {
+    areas = model.areas(style)
+    expected: Advice = if areas.any(
+      area => figure.feels(Garment { style, size: :m }, area).is_empty()
+    ) {
+      :correct_answers
+    } else if areas.all(area => model.is_length(area) or not figure.is_known(area)) {
+      :tell_more
+    } else if figure.best_size(style) is some(size) {
+      :buy(size)
+    } else {
+      :all_too_tight
+    }
+
+    expect advise(owned, style) == expected
+  }
+}
+
+// This one doesn't depend on how the sizes are scored.
+test "a size isn't roomy everywhere if a smaller one can't be snug anywhere" (seed: u32) {
+  set_time_limit(120s)
+  owned = shopper(seed)
+  figure = Figure(owned.answers)
+  for style in Style.all {
+    :buy(size) = advise(owned, style) else continue
+    if size == :xs { continue }
+    (picked, smaller) =
+      (Garment { style, size }, Garment { style, size: LabelSize.all[Int(size) - 1] })
+    known = model.areas(style).filter(area => figure.is_known(area))
+    expect known.any(area => figure.feels(picked, area)[0] is not :loose | :too_loose)
+      or known.any(area => figure.feels(smaller, area)[0] is :too_tight | :snug)
   }
 }

@@ -36,7 +36,7 @@ fn likely_part(range: Range, area: Area) -> Range? {
   }
 }
 
-// The average penalty over the range. Ties go to the size that was made for the nearest body.
+// The average penalty over the range. It's rounded up, so that any chance of a misfit counts.
 pub fn misfit(cut: Cut, area: Area, range: Range) -> Int {
   require not range.is_empty()
 
@@ -44,6 +44,11 @@ pub fn misfit(cut: Cut, area: Area, range: Range) -> Int {
   bands = cut.bands(area)
   var total = 0
   for body in likely.above + 1..=likely.up_to { total += discomfort(bands, area, body) }
-  middle = (likely.above + likely.up_to) / 2
-  total / (likely.up_to - likely.above) + (middle - cut.intended_body()).abs()
+  total.ceil_div(likely.up_to - likely.above)
+}
+
+// How far she's likely to be from the body that a cut was made for. This only settles ties.
+pub fn distance(cut: Cut, area: Area, range: Range) -> Int {
+  likely = likely_part(range, area) else return 0
+  ((likely.above + likely.up_to) / 2 - cut.intended_body()).abs()
 }

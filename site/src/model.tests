@@ -1,8 +1,9 @@
 // A slow, plain model of the page's reasoning, for the tests to compare with. It shares only types
 // with the real code, and has to stay that way, or one slip would change both.
 import ./body { Area }
-import ./catalog { Garment, Style }
+import ./catalog { Garment, LabelSize, Style }
 import ./fit { Cut, Feel }
+import ./wardrobe { Answer }
 
 // What an M measures, what each size adds, the room that it's meant to leave, and its stretch.
 table chart(style: Style, area: Area) -> (Int, Int, Int, Int)? {
@@ -94,3 +95,84 @@ fn feel_of_slack(area: Area, slack: Int) -> Feel {
 
 // Every measurement, from well below the smallest garment to well above the largest.
 pub const tape: List<Int> = List.filled_by(1400, i => 200 + i)
+
+fn agrees(answer: Answer, body: Int) -> Bool {
+  answer.feel is none or answer.feel == feel(answer.garment, answer.area, body)
+}
+
+// For each area, the measurements on the tape that agree with every answer.
+pub type Figure { bodies: List<List<Int>> }
+
+pub fn Figure.new(answers: [Answer]) -> Figure {
+  var bodies = List<List<Int>>()
+  for area in Area.all {
+    about = answers.filter(answer => answer.area == area)
+    bodies.push(tape.filter(body => about.all(answer => agrees(answer, body))))
+  }
+
+  Figure { bodies }
+}
+
+pub fn Figure.is_known(self, area: Area) -> Bool { @bodies[Int(area)].size < tape.size }
+
+// How the garment could feel, from tightest to loosest. It's empty if the answers clash.
+pub fn Figure.feels(self, garment: Garment, area: Area) -> List<Feel> {
+  bodies = @bodies[Int(area)]
+  var found = List<Feel>()
+
+  // A feel only changes at a half centimeter.
+  for i in 0..bodies.size by 5 {
+    felt = feel(garment, area, bodies[i])
+    if not found.has(felt) { found.insert(0, felt) }
+  }
+
+  found
+}
+
+pub fn Figure.must_pull(self, garment: Garment) -> List<Area> {
+  areas(garment.style).filter(area => not is_length(area) and @feels(garment, area) == [:too_tight])
+}
+
+// The most comfortable size that might fit, and of equals, the one that's made for the nearest
+// body.
+pub fn Figure.best_size(self, style: Style) -> LabelSize? {
+  allowed = LabelSize.all.filter(size => @must_pull(Garment { style, size }).is_empty())
+  allowed.min_by(size => @score(Garment { style, size }))
+}
+
+fn Figure.score(self, garment: Garment) -> (Int, Int) {
+  var total = 0, distance = 0
+  for area in areas(garment.style).filter(area => @is_known(area)) {
+    likely = @likely(area)
+    total += likely.sum(body => discomfort(garment, area, body)).ceil_div(likely.size)
+    made_for = cut(garment, area).measure - cut(garment, area).ease
+    distance += (likely[likely.size / 2 - 1] - made_for).abs()
+  }
+
+  (total, distance)
+}
+
+// Where the answers leave one end open, she's taken to be within three margins of the other.
+fn Figure.likely(self, area: Area) -> List<Int> {
+  bodies = @bodies[Int(area)]
+  reach = 3 * margin(area)
+  if bodies.last() == tape.last() { return bodies[..reach] }
+  if bodies.first() == tape.first() { bodies[bodies.size - reach..] } else { bodies }
+}
+
+fn discomfort(garment: Garment, area: Area, body: Int) -> Int {
+  felt = feel(garment, area, body)
+  penalties = if is_length(area) { [900, 300, 0, 150, 500] } else { [4000, 600, 0, 500, 1400] }
+
+  // How far she is above the largest body that it's snug on, or below the largest that it's baggy
+  // on.
+  var beyond = 0
+  if felt is :too_tight | :too_loose {
+    (start, toward) = if felt == :too_tight { (body + 1, -1) } else { (body, 1) }
+    for stride in [100, 10, 1] {
+      while feel(garment, area, start + toward * (beyond + stride)) == felt { beyond += stride }
+    }
+  }
+
+  penalties[Int(felt)] + beyond * if is_length(area) { 3 } else { 20 }
+}

@@ -1,0 +1,36 @@
+// Made-up shoppers. Answers that are picked at random nearly always clash, so these describe
+// clothes of about their own size on one body.
+import random
+import ./body { Area }
+import ./catalog { Garment, LabelSize, Style }
+import ./fit { Feel }
+import ./helpers { wardrobe_of }
+import ./model
+import ./wardrobe { Answer, Wardrobe }
+
+// `slips` is how many percent of her answers are picked at random.
+pub fn shopper(seed: Int, slips: Int = 0) -> Wardrobe {
+  var rng = random.new(seed), answers = List<Answer>()
+
+  // Her build is in hundredths of a size, from below XS to above 3XL, and each area strays from it.
+  build = rng.below(800) - 100
+  bodies = Area.all.map(area => body_of_size(area, build + rng.below(240) - 120))
+  for _ in 0..=rng.below(5) {
+    size = LabelSize.all[(build / 100 + rng.below(3) - 1).clamp(0, 6)]
+    garment = Garment { style: Style.all[rng.below(Style.all.size)], size }
+    for area in model.areas(garment.style) {
+      var feel: Feel? = model.feel(garment, area, bodies[Int(area)])
+      if rng.below(100) < slips { feel = Feel.all[rng.below(Feel.all.size)] }
+      if rng.below(10) == 0 { feel = none }
+      if rng.below(10) > 0 { answers.push(Answer { garment, area, feel }) }
+    }
+  }
+
+  wardrobe_of(answers)
+}
+
+fn body_of_size(area: Area, hundredths: Int) -> Int {
+  smallest = model.cut(Garment { style: :boiler_suit, size: :xs }, area)
+  step = model.cut(Garment { style: :boiler_suit, size: :s }, area).measure - smallest.measure
+  smallest.measure - smallest.ease + step * hundredths / 100
+}
