@@ -2,7 +2,7 @@
 import ./body { Area }
 import ./catalog { Garment, LabelSize, Style }
 import ./estimate { could_measure, estimate }
-import ./misfit { distance, misfit }
+import ./misfit { distance, misfit, worst }
 import ./outlook { Outlook, outlook }
 import ./range { anything }
 import ./wardrobe { Answer, Wardrobe }
@@ -53,6 +53,21 @@ pub fn advise(owned: Wardrobe, style: Style) -> Advice {
   // A size that's certain to be too tight anywhere is never recommended.
   claim if result is :buy(size) { not is_ruled_out(owned, Garment { style, size }) }
 
+  // Of the other sizes, none ranks better.
+  claim if result is :buy(size) {
+    every other: LabelSize {
+      is_ruled_out(owned, Garment { style, size: other })
+        or rank(owned, Garment { style, size }) <= rank(owned, Garment { style, size: other })
+    }
+  }
+
+  // It takes some answer about an area where the style could be tight.
+  claim if result is :buy(_) {
+    any area: Area {
+      can_be_tight(style, area) and estimate(owned, area) != :within(anything)
+    }
+  }
+
   // No size is recommended on the strength of answers that clash, and each refusal has its reason.
   claim (result is :correct_answers) == any area: Area {
     style.covers(area) and estimate(owned, area) is :impossible(_)
@@ -85,14 +100,29 @@ pub fn advise(owned: Wardrobe, style: Style) -> Advice {
 
 // The garment's misfit, and then its distance. Less is better.
 fn rank(owned: Wardrobe, garment: Garment) -> (Int, Int) {
+  claim result.0 >= 0
+  claim (result.0 == 0) == every area: Area { has_no_misfit(owned, garment, area) }
+
   var total_misfit = 0, total_distance = 0
-  for area in garment.style.areas() {
+  for at, area in Area.all {
+    invariant 0 <= total_misfit <= at * worst and 0 <= total_distance <= at * worst
+    invariant (total_misfit == 0) == every done: Area {
+      if Int(done) < at { has_no_misfit(owned, garment, done) }
+    }
+
+    if not garment.style.covers(area) { continue }
     :within(range) = estimate(owned, area) else continue
     total_misfit += misfit(garment.cut(area), area, range)
     total_distance += distance(garment.cut(area), area, range)
   }
 
   (total_misfit, total_distance)
+}
+
+spec fn has_no_misfit(owned: Wardrobe, garment: Garment, area: Area) -> Bool {
+  if not garment.style.covers(area) { return true }
+  :within(range) = estimate(owned, area) else return true
+  misfit(garment.cut(area), area, range) == 0
 }
 
 // She's never sent to buy something that she has said is too tight.
@@ -122,5 +152,59 @@ pub proof fn the_cloth_can_reach(owned: Wardrobe, garment: Garment, area: Area) 
   if estimate(owned, area) is :within(range) {
     smallest = range.above + 1
     prove range.has(smallest) and could_measure(owned, area, smallest)
+  }
+}
+
+// Whether the garment is right in this area on everyone who could have given the answers.
+spec fn must_be_right(owned: Wardrobe, garment: Garment, area: Area) -> Bool {
+  every body: Int {
+    if garment.style.covers(area) and could_measure(owned, area, body) {
+      garment.bands(area).feel(body) == :right
+    }
+  }
+}
+
+// If some size is sure to be right wherever anything is known of her, then so is the one that she's
+// sent to buy.
+pub proof fn a_sure_fit_wins(owned: Wardrobe, sure: Garment, size: LabelSize, area: Area) {
+  require every other: Area {
+    estimate(owned, other) == :within(anything) or must_be_right(owned, sure, other)
+  }
+
+  require advise(owned, sure.style) == :buy(size)
+
+  claim estimate(owned, area) == :within(anything)
+    or must_be_right(owned, Garment { ..sure, size }, area)
+
+  prove every other: Area {
+    has_no_misfit(owned, sure, other) and not must_pull(owned, sure, other)
+  } by {
+    a_sure_fit_has_no_misfit(owned, sure, other)
+  }
+
+  prove not is_ruled_out(owned, sure)
+  prove rank(owned, sure).0 == 0
+  prove rank(owned, Garment { ..sure, size }).0 == 0
+
+  no_misfit_is_a_sure_fit(owned, sure, Garment { ..sure, size }, area)
+}
+
+proof fn a_sure_fit_has_no_misfit(owned: Wardrobe, sure: Garment, area: Area) {
+  require estimate(owned, area) == :within(anything) or must_be_right(owned, sure, area)
+  claim has_no_misfit(owned, sure, area) and not must_pull(owned, sure, area)
+
+  if estimate(owned, area) is :within(range) { prove could_measure(owned, area, range.above + 1) }
+}
+
+// A range has both of its ends if any size is sure to be right on it, so all of it is scored.
+proof fn no_misfit_is_a_sure_fit(owned: Wardrobe, sure: Garment, garment: Garment, area: Area) {
+  require garment.style == sure.style and has_no_misfit(owned, garment, area)
+  require estimate(owned, area) == :within(anything) or must_be_right(owned, sure, area)
+  claim estimate(owned, area) == :within(anything) or must_be_right(owned, garment, area)
+
+  if sure.style.covers(area) and estimate(owned, area) is :within(range) and range != anything {
+    prove could_measure(owned, area, range.up_to) and could_measure(owned, area, range.above + 1)
+    prove range.has_floor() and range.has_ceiling()
+    prove misfit(garment.cut(area), area, range) == 0
   }
 }

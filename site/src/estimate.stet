@@ -45,6 +45,10 @@ pub fn estimate(owned: Wardrobe, area: Area) -> Estimate {
     not range.is_empty() and every body: Int { range.has(body) == could_measure(owned, area, body) }
   }
 
+  claim if result is :within(range) {
+    anything.above <= range.above and range.up_to <= anything.up_to
+  }
+
   // Otherwise there is none, and every answer that contradicts another is listed.
   claim if result is :impossible(_) {
     every body: Int { not could_measure(owned, area, body) }

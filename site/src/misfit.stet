@@ -2,7 +2,7 @@
 // advice.stet has already allowed.
 import ./body { Area }
 import ./fit { Bands, Cut, Feel }
-import ./range { Range }
+import ./range { Range, anything }
 
 // Tight is worse than loose, and a hem or a cuff matters less than either, since it can be turned
 // up.
@@ -18,8 +18,15 @@ table penalty(is_length: Bool, feel: Feel) -> Int {
   true  | :too_loose => 500
 }
 
+// No penalty reaches this, which shows that their sums can't overflow.
+pub const worst = 1_000_000
+
 // Past the last band the penalty keeps growing, or every baggy size would be as good as the next.
 fn discomfort(bands: Bands, area: Area, body: Int) -> Int {
+  require -10_000 <= body <= 10_000
+  claim 0 <= result <= worst and (result == 0) == (bands.feel(body) == :right)
+  claim never panics
+
   overshoot = max(0, max(bands.too_loose - body, body - bands.snug))
   per_millimeter = if area.is_length { 3 } else { 20 }
   penalty(area.is_length, bands.feel(body)) + overshoot * per_millimeter
@@ -27,6 +34,9 @@ fn discomfort(bands: Bands, area: Area, body: Int) -> Int {
 
 // "More than 100 cm" is likelier to be 104 than 140, so an open end is taken to be near the other.
 fn likely_part(range: Range, area: Area) -> Range? {
+  require anything.above <= range.above < range.up_to <= anything.up_to
+  claim never panics
+
   reach = 3 * area.margin
   match (range.has_floor(), range.has_ceiling()) {
     (true, true) => range
@@ -38,17 +48,36 @@ fn likely_part(range: Range, area: Area) -> Range? {
 
 // The average penalty over the range. It's rounded up, so that any chance of a misfit counts.
 pub fn misfit(cut: Cut, area: Area, range: Range) -> Int {
-  require not range.is_empty()
+  require anything.above <= range.above < range.up_to <= anything.up_to
+  claim never panics
+
+  // Nothing counts against a cut that's sure to be right, and something does if it might not be.
+  spec is_right = every body: Int {
+    if range.has(body) { cut.bands(area).feel(body) == :right }
+  }
+
+  claim 0 <= result <= worst
+  claim if is_right or range == anything { result == 0 }
+  claim if result == 0 and range.has_floor() and range.has_ceiling() { is_right }
 
   likely = likely_part(range, area) else return 0
   bands = cut.bands(area)
   var total = 0
-  for body in likely.above + 1..=likely.up_to { total += discomfort(bands, area, body) }
+  for body in likely.above + 1..likely.up_to + 1 {
+    invariant 0 <= total <= (body - likely.above - 1) * worst
+
+    total += discomfort(bands, area, body)
+  }
+
   total.ceil_div(likely.up_to - likely.above)
 }
 
 // How far she's likely to be from the body that a cut was made for. This only settles ties.
 pub fn distance(cut: Cut, area: Area, range: Range) -> Int {
+  require anything.above <= range.above < range.up_to <= anything.up_to
+  claim 0 <= result <= worst
+  claim never panics
+
   likely = likely_part(range, area) else return 0
   ((likely.above + likely.up_to) / 2 - cut.intended_body()).abs()
 }
