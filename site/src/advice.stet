@@ -1,6 +1,6 @@
 // Which size of a new garment to buy.
 import ./body { Area }
-import ./catalog { Garment, LabelSize, Style }
+import ./catalog { Garment, LabelSize, Style, smaller_is_never_looser }
 import ./estimate { could_measure, estimate }
 import ./misfit { distance, misfit, worst }
 import ./outlook { Outlook, outlook }
@@ -39,6 +39,16 @@ pub fn must_pull(owned: Wardrobe, garment: Garment, area: Area) -> Bool {
       })
 
   can_be_tight(garment.style, area) and forecast(owned, garment, area)?.loosest == :too_tight
+}
+
+// Whether it's too tight there on anyone who could have given them.
+pub fn might_pull(owned: Wardrobe, garment: Garment, area: Area) -> Bool {
+  claim result
+    == (can_be_tight(garment.style, area) and any body: Int {
+      could_measure(owned, area, body) and garment.bands(area).feel(body) == :too_tight
+    })
+
+  can_be_tight(garment.style, area) and forecast(owned, garment, area)?.tightest == :too_tight
 }
 
 fn can_be_tight(style: Style, area: Area) -> Bool { style.covers(area) and not area.is_length }
@@ -136,6 +146,14 @@ pub proof fn never_what_already_pulls(owned: Wardrobe, answer: Answer) {
     prove not must_pull(owned, answer.garment, answer.area)
     if estimate(owned, answer.area) is :within(range) { prove range.has(range.up_to) }
   }
+}
+
+// Where a size must pull, so must every smaller one.
+pub proof fn smaller_pulls_too(owned: Wardrobe, garment: Garment, area: Area, size: LabelSize) {
+  require must_pull(owned, garment, area) and Int(size) <= Int(garment.size)
+  claim must_pull(owned, Garment { ..garment, size }, area)
+
+  smaller_is_never_looser(Garment { ..garment, size }, garment, area)
 }
 
 // What she's sent to buy can stretch round some measurement that agrees with all her answers.

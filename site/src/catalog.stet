@@ -109,7 +109,11 @@ table stretch(style: Style, area: Area) -> Int {
 
 pub fn Style.covers(self, area: Area) -> Bool { ease(self, area) is not none }
 
-pub fn Style.areas(self) -> List<Area> { Area.all.filter(area => @covers(area)) }
+pub fn Style.areas(self) -> List<Area> {
+  claim every area: Area { result.has(area) == @covers(area) }
+
+  Area.all.filter(area => @covers(area))
+}
 
 fn Garment.intended_body(self, area: Area) -> Int {
   (medium, step) = standard(area)

@@ -1,8 +1,9 @@
 // The advice, put into sentences with its reasons and its doubts.
-import ./advice { Advice, forecast, is_ruled_out, must_pull }
+import ./advice { Advice, forecast, is_ruled_out, might_pull, must_pull, smaller_pulls_too }
 import ./body { Area }
 import ./catalog { Garment, LabelSize, Style }
-import ./estimate { estimate }
+import ./estimate { could_measure, estimate }
+import ./fit { Feel }
 import ./outlook { Outlook }
 import ./wardrobe { Wardrobe }
 import ./words
@@ -27,7 +28,7 @@ pub fn verdict(owned: Wardrobe, style: Style, advice: Advice) -> Verdict {
       }
     }
     :all_too_tight => {
-      pulling = parts(style, area => must_pull(owned, Garment { style, size: :xxxl }, area), "and")
+      pulling = words.parts(areas_that_pull(owned, Garment { style, size: :xxxl }), "and")
       Verdict {
         headline: "This one isn't made in your size",
         notes: [
@@ -68,13 +69,44 @@ fn caveat(area: Area, outlook: Outlook) -> Caveat? {
   }
 }
 
+// Whether a caveat's words are true of a feel. "Loose" takes in baggy, and "short" too short.
+spec fn describes(kind: Caveat, area: Area, feel: Feel) -> Bool {
+  match kind {
+    :snug => not area.is_length and feel == :snug
+    :loose => not area.is_length and feel is :loose | :too_loose
+    :baggy => not area.is_length and feel == :too_loose
+    :too_short => area.is_length and feel == :too_tight
+    :short => area.is_length and feel is :snug | :too_tight
+    :long => area.is_length and feel is :loose | :too_loose
+    :may_pull | :unknown => true
+  }
+}
+
 fn areas_with(wanted: Caveat, owned: Wardrobe, garment: Garment) -> List<Area> {
+  claim every area: Area {
+    result.has(area)
+      == (garment.style.covers(area)
+        and forecast(owned, garment, area) is some(outlook)
+        and caveat(area, outlook) == wanted)
+  }
+
+  // What "will be" is so on everyone who could have given the answers.
+  claim every area in result {
+    garment.style.covers(area) and every body: Int {
+      if could_measure(owned, area, body) {
+        describes(wanted, area, garment.bands(area).feel(body))
+      }
+    }
+  }
+
   garment.style.areas().filter(
     area => forecast(owned, garment, area) is some(outlook) and caveat(area, outlook) == wanted
   )
 }
 
 fn recommendation(owned: Wardrobe, garment: Garment) -> Verdict {
+  claim if result.headline.starts_with("Your size is") { confidence(owned, garment) == :sure }
+
   var notes = List<Text>()
   for kind in Caveat.all {
     areas = areas_with(kind, owned, garment)
@@ -84,21 +116,67 @@ fn recommendation(owned: Wardrobe, garment: Garment) -> Verdict {
   }
 
   if why_not_smaller(owned, garment.style) is some(reason) { notes.push(reason) }
-  Verdict { headline: "{confidence(owned, garment)} {garment.size.title}", notes }
+  Verdict { headline: "{confidence(owned, garment).words} {garment.size.title}", notes }
 }
 
-fn confidence(owned: Wardrobe, garment: Garment) -> Text {
-  if garment.style.areas()
-      .any(area => not area.is_length and forecast(owned, garment, area)?.tightest == :too_tight) {
-    return "The best guess is"
-  }
+table Confidence | words: Str {
+  sure           | "Your size is"
+  closest        | "The closest is"
+  guess          | "The best guess is"
+}
 
-  if areas_with(:baggy, owned, garment).is_empty() { "Your size is" } else { "The closest is" }
+fn confidence(owned: Wardrobe, garment: Garment) -> Confidence {
+  // A size is called a guess just if it might be too tight somewhere.
+  claim (result == :guess) == any area: Area { might_pull(owned, garment, area) }
+
+  if Area.all.any(area => might_pull(owned, garment, area)) { return :guess }
+  if areas_with(:baggy, owned, garment).is_empty() { :sure } else { :closest }
 }
 
 fn why_not_smaller(owned: Wardrobe, style: Style) -> Text? {
   size = try LabelSize.all.last_where(it => is_ruled_out(owned, Garment { style, size: it }))
-  pulling = parts(style, area => must_pull(owned, Garment { style, size }, area), "and")
+  pulling = words.parts(areas_that_pull(owned, Garment { style, size }), "and")
   sizes = if size == :xs { "XS" } else { "{size.title} and smaller" }
   "{sizes} would be too tight in the {pulling}."
+}
+
+fn areas_that_pull(owned: Wardrobe, garment: Garment) -> List<Area> {
+  claim every area: Area { result.has(area) == must_pull(owned, garment, area) }
+
+  // This size and every smaller one are sure to be too tight in each of these areas.
+  claim every area in result {
+    every size: LabelSize {
+      if Int(size) <= Int(garment.size) { must_pull(owned, Garment { ..garment, size }, area) }
+    }
+  }
+
+  pulling = garment.style.areas().filter(area => must_pull(owned, garment, area))
+  prove every area in pulling {
+    every size: LabelSize {
+      if Int(size) <= Int(garment.size) { must_pull(owned, Garment { ..garment, size }, area) }
+    }
+  } by {
+    smaller_pulls_too(owned, garment, area, size)
+  }
+
+  pulling
+}
+
+// Wherever a size might be too tight, she's told so, or else that too little is known there.
+pub proof fn every_risk_is_named(owned: Wardrobe, garment: Garment, area: Area) {
+  require might_pull(owned, garment, area)
+  claim areas_with(:may_pull, owned, garment).has(area)
+    or areas_with(:unknown, owned, garment).has(area)
+}
+
+// A size that isn't called a guess can stretch round every measurement that agrees with her
+// answers.
+pub proof fn her_size_can_reach(owned: Wardrobe, garment: Garment, area: Area, body: Int) {
+  require confidence(owned, garment) != :guess
+  require garment.style.covers(area) and not area.is_length and could_measure(owned, area, body)
+
+  spec cut = garment.cut(area)
+  claim body * 100 <= cut.measure * (100 + cut.stretch)
+
+  prove not might_pull(owned, garment, area)
 }
