@@ -100,6 +100,14 @@ fn agrees(answer: Answer, body: Int) -> Bool {
   answer.feel is none or answer.feel == feel(answer.garment, answer.area, body)
 }
 
+// The answers that no one could give along with some other one.
+pub fn clashing(answers: [Answer], area: Area) -> List<Answer> {
+  about = answers.filter(answer => answer.area == area)
+  about.filter(
+    one => about.any(other => not tape.any(body => agrees(one, body) and agrees(other, body)))
+  )
+}
+
 // For each area, the measurements on the tape that agree with every answer.
 pub type Figure { bodies: List<List<Int>> }
 
@@ -114,6 +122,16 @@ pub fn Figure.new(answers: [Answer]) -> Figure {
 }
 
 pub fn Figure.is_known(self, area: Area) -> Bool { @bodies[Int(area)].size < tape.size }
+
+// The measurement as she should read it, in centimeters.
+pub fn Figure.reading(self, area: Area) -> Text {
+  bodies = @bodies[Int(area)]
+  if bodies.is_empty() { return "answers disagree" }
+  if not @is_known(area) { return "not known yet" }
+  (low, high) = (F64(bodies[0] - 1) / 10.0, F64(bodies[bodies.size - 1]) / 10.0)
+  if bodies.first() == tape.first() { return "at most {high} cm" }
+  if bodies.last() == tape.last() { "over {low} cm" } else { "{low}–{high} cm" }
+}
 
 // How the garment could feel, from tightest to loosest. It's empty if the answers clash.
 pub fn Figure.feels(self, garment: Garment, area: Area) -> List<Feel> {

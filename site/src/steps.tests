@@ -1,5 +1,15 @@
 // The things that a shopper does on the page, for the page tests to share.
-import test_tabs { BrowserTab, css }
+import json
+import test_tabs { BrowserTab, css, open_blank_tab }
+import ./wardrobe { Wardrobe }
+
+// Opens the page as she'd find it if she had given these answers on an earlier visit.
+pub fn open_with(owned: Wardrobe, browser: Str = "tab") -> BrowserTab {
+  tab = open_blank_tab(browser: browser)
+  if not owned.answers.is_empty() { tab.store(:local, "wardrobe", json.encode(owned)) }
+  tab.visit("/")
+  tab
+}
 
 pub fn choose(tab: BrowserTab, answer: Str) { tab.click(css(".choice strong", text: answer)) }
 

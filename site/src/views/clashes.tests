@@ -1,5 +1,9 @@
 import test_tabs { BrowserTab, css, open_tab }
-import ../steps { add_garment, choose, measurements, start_garment }
+import ../catalog { Style }
+import ../helpers { said, wardrobe_of }
+import ../model { Figure }
+import ../shoppers { shopper }
+import ../steps { add_garment, choose, measurements, open_with, start_garment }
 
 with test_tabs
 
@@ -57,4 +61,45 @@ test "she's told of a clash as she answers, and each area's is listed apart" {
   tab.click("Done")
   expect tab.count(css(".clash[data-area=waist] .suspect")) == 2
   expect tab.count(css(".clash[data-area=hips] .suspect")) == 2
+}
+
+test "any wardrobe's clashing answers are all shown, until the last is corrected" (
+  seed: u32,
+  wanted: Style,
+) {
+  set_time_limit(120s)
+  var owned = shopper(seed, slips: 50)
+  tab = open_with(owned)
+
+  // A clash is shown even if it has no bearing on the new garment.
+  tab.click("Try on the {wanted.title}")
+  loop {
+    for area in Area.all {
+      expect_clash_shown(tab, area, model.clashing(owned.answers, area))
+    }
+
+    figure = Figure(owned.answers)
+    expect measurements(tab) == Area.all.map(area => figure.reading(area))
+
+    clashing = Area.all.flat_map(area => model.clashing(owned.answers, area))
+    expect tab.is_visible(css("#clashes")) == not clashing.is_empty()
+    doubted = clashing.get(Int(seed) % max(clashing.size, 1)) else break
+    tab.click("{doubted.garment.title()}, {words.part(doubted.area)}: not sure")
+    owned = owned.after(:tell(Answer { ..doubted, feel: none }))
+  }
+}
+
+fn expect_clash_shown(tab: BrowserTab, area: Area, clashing: [Answer]) {
+  group = "#clashes .clash[data-area={area.name}]"
+  in_order = clashing.sorted_by(it => (Int(it.garment.style), Int(it.garment.size)))
+  expect tab.texts(css("{group} h4")) == in_order.map(it => it.garment.title())
+  expect tab.texts(css("{group} [aria-pressed=true]"))
+    == in_order.map(it => words.capitalized(words.answer(area, it.feel)))
+  expect tab.texts(css("{group} strong")) == in_order.map(it => Figure([it]).reading(area))
+}
+
+test "a clash is shown in whichever one area it's in" {
+  area = each(Area.all)
+  clashing = [said(:boiler_suit, :s, area, :too_loose), said(:boiler_suit, :l, area, :too_tight)]
+  expect_clash_shown(open_with(wardrobe_of(clashing)), area, clashing)
 }

@@ -1,5 +1,9 @@
 import test_tabs { BrowserTab, css, open_tab }
-import ../steps { add_garment, choose }
+import ../advice { advise }
+import ../catalog { LabelSize }
+import ../model { Figure }
+import ../shoppers { shopper }
+import ../steps { add_garment, choose, open_with }
 
 with test_tabs
 
@@ -101,4 +105,39 @@ test "it warns of a range that's too wide to help, and of a sleeve that's too sh
     "Too little is known about the shoulders.",
     "XL and smaller would be too tight in the chest.",
   ]
+}
+
+test "any shopper's advice, size tag, crossed-out sizes and drawing agree" (
+  seed: u32,
+  style: Style,
+) {
+  set_time_limit(120s)
+  owned = shopper(seed, slips: 5)
+  figure = Figure(owned.answers)
+  tab = open_with(owned)
+
+  // advice.tests and verdict.tests compare these two with the model.
+  given = advise(owned, style)
+  said = verdict(owned, style, given)
+  expect advice_for(tab, style.title) == [said.headline] + said.notes
+
+  picked = LabelSize.all.filter(size => given == :buy(size))
+  pulling = LabelSize.all.filter(size => not figure.must_pull(Garment { style, size }).is_empty())
+  expect tab.texts(css(".swing-tag")) == [picked.first()?.title else "?"]
+  expect tab.texts(css("[role=tab] b")) == picked.map(size => copy size.title)
+  expect tab.texts(css("[role=tab] s")) == pulling.map(size => copy size.title)
+
+  drawn = Garment { style, size: picked.first() else :m }
+  for area in model.areas(style) {
+    feels = figure.feels(drawn, area)
+    names: List<Text> = if feels.size == 5 { [] } else { feels.map(feel => "{feel.name}") }
+    (base, stripes) =
+      (css(".mark[data-area={area.name}] .base"), css(".mark[data-area={area.name}] .stripes"))
+    expect tab.attribute(base, "data-feel") == names.first()
+    if feels.size == 1 {
+      expect tab.count(stripes) == 0
+    } else {
+      expect tab.attribute(stripes, "data-feel") == names.last()
+    }
+  }
 }
