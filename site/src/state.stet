@@ -14,8 +14,10 @@ import ./wardrobe { Answer, Wardrobe }
 data Choices { wanted: Style = :boiler_suit, unit: Unit = :centimeters }
 Choices is Json
 
+const wardrobe_key = "wardrobe"
+
 live choices = storage.slot("choices", Choices {})
-live saved = storage.slot("wardrobe", Wardrobe())
+live saved = storage.slot(wardrobe_key, Wardrobe())
 
 // The example stands in for her wardrobe while it's shown, and is never saved.
 var example: Wardrobe? = none
@@ -35,12 +37,23 @@ pub fn measure_in(chosen: Unit) { @choices.change(it => it.unit = chosen) }
 
 pub fn want(style: Style) { @choices.change(it => it.wanted = style) }
 
-fn update(changed: pure fn(Wardrobe) -> Wardrobe) {
+// Returns the wardrobe as it was, which is newer than the one on show if another tab has just
+// saved.
+fn update(changed: pure fn(Wardrobe) -> Wardrobe) -> ignorable Wardrobe {
   if @example is some(example) {
     @example = changed(example)
-  } else {
-    @saved.change(it => it = changed(it))
+    return example
   }
+
+  before = @saved.change(it => replace(edit it, changed(it)))
+
+  // Someone who has never mentioned a garment has nothing saved, not even an empty list. After a
+  // failed save, the slot needs what's stored to stay as it was.
+  if @saved.value.answers.is_empty() and not @saved.has_failed {
+    _ = Storage.set(:local, wardrobe_key, none)
+  }
+
+  before
 }
 
 pub fn tell(answer: Answer) { update(it => it.after(:tell(answer))) }
@@ -50,8 +63,7 @@ pub fn relabel(garment: Garment, size: LabelSize) { update(it => relabeled(it, g
 pub action remove(garment: Garment) {
   overlap if running
 
-  removed = @owned.answers_about(garment)
-  update(it => it.after(:remove(garment)))
+  removed = update(it => it.after(:remove(garment))).answers_about(garment)
   if await toasts.show_with_button("Removed the {garment.title()}.", "Undo") {
     update(it => restored(it, removed))
   }

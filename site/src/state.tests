@@ -1,0 +1,75 @@
+import test_tabs { BrowserTab, css, open_tab, wait }
+import ./helpers { said, wardrobe_of }
+import ./steps { add_garment, answers_given, garments, open_with }
+
+with test_tabs
+
+// Everything that the page has saved, under any key.
+fn all_stored(tab: BrowserTab) -> List<(Text, Text?)> {
+  tab.stored_keys(:local).map(key => (copy key, tab.stored(:local, key)))
+}
+
+fn expect_alike(tab: BrowserTab, other: BrowserTab) {
+  // The toasts have to go, and so does the tooltip of any button that's under the pointer.
+  tab.hover(css("h1"))
+  other.hover(css("h1"))
+  wait(2m)
+  expect tab.screen() == other.screen()
+  expect all_stored(tab) == all_stored(other)
+}
+
+test "removing her only garment leaves nothing saved" {
+  tab = open_tab("/")
+  add_garment(tab, "Pencil skirt", "M", ["Right"])
+  tab.click("Remove the Pencil skirt in M")
+  expect_alike(tab, open_tab("/", browser: "other"))
+}
+
+test "Undo saves her only garment again" {
+  tab = open_tab("/")
+  add_garment(tab, "Pencil skirt", "M", ["Right"])
+  before = all_stored(tab)
+  tab.click("Remove the Pencil skirt in M")
+  tab.click("Undo")
+  expect all_stored(tab) == before and before.size == 1
+}
+
+test "removing what looks like her only garment keeps one that another tab has just added" {
+  (skirt, jeans) = (said(:skirt, :m, :waist, :right), said(:jeans, :l, :hips, :snug))
+  tab = open_with(wardrobe_of([skirt]))
+  tab.store(:local, "wardrobe", json.encode(wardrobe_of([skirt, jeans])), is_heard: false)
+  tab.click("Remove the Pencil skirt in M")
+  tab.reload()
+  expect garments(tab) == ["Skinny jeans in L"]
+}
+
+test "Undo brings back an answer that another tab had only just given" {
+  (waist, hips) = (said(:skirt, :m, :waist, :right), said(:skirt, :m, :hips, :snug))
+  tab = open_with(wardrobe_of([waist]))
+  tab.store(:local, "wardrobe", json.encode(wardrobe_of([waist, hips])), is_heard: false)
+  tab.click("Remove the Pencil skirt in M")
+  tab.click("Undo")
+  expect answers_given(tab) == ["Waist right", "Hips snug"]
+}
+
+test "Undo and correcting a size work in the example, and save nothing" {
+  tab = open_tab("/")
+  tab.click("See an example")
+  given = answers_given(tab)
+  tab.click("Remove the Oxford shirt in S")
+  tab.click("Undo")
+  tab.click("Change the size of the Oxford shirt in S")
+  tab.click("Size M")
+  expect garments(tab)[0] == "Oxford shirt in M" and answers_given(tab) == given
+  expect all_stored(tab).is_empty()
+}
+
+test "Undo works when the browser has no room to save" {
+  tab = open_with(wardrobe_of([said(:skirt, :m, :waist, :right)]))
+  tab.set_storage_full(true)
+  tab.click("Remove the Pencil skirt in M")
+  expect garments(tab) == []
+  tab.click("Undo")
+  wait(1m)
+  expect answers_given(tab) == ["Waist right", "Hips?"]
+}
