@@ -1,22 +1,8 @@
-import test_tabs { BrowserTab, css, open_tab, wait }
+import test_tabs { open_tab, wait }
 import ./helpers { said, wardrobe_of }
-import ./steps { add_garment, answers_given, garments, open_with }
+import ./steps { add_garment, all_stored, answers_given, expect_alike, garments, open_with }
 
 with test_tabs
-
-// Everything that the page has saved, under any key.
-fn all_stored(tab: BrowserTab) -> List<(Text, Text?)> {
-  tab.stored_keys(:local).map(key => (copy key, tab.stored(:local, key)))
-}
-
-fn expect_alike(tab: BrowserTab, other: BrowserTab) {
-  // The toasts have to go, and so does the tooltip of any button that's under the pointer.
-  tab.hover(css("h1"))
-  other.hover(css("h1"))
-  wait(2m)
-  expect tab.screen() == other.screen()
-  expect all_stored(tab) == all_stored(other)
-}
 
 test "removing her only garment leaves nothing saved" {
   tab = open_tab("/")

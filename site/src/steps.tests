@@ -1,6 +1,6 @@
 // The things that a shopper does on the page, for the page tests to share.
 import json
-import test_tabs { BrowserTab, css, open_blank_tab }
+import test_tabs { BrowserTab, css, open_blank_tab, wait }
 import ./wardrobe { Wardrobe }
 
 // Opens the page as she'd find it if she had given these answers on an earlier visit.
@@ -36,3 +36,17 @@ pub fn answers_given(tab: BrowserTab) -> List<Text> { tab.texts(css(".owned .tag
 
 // In order: shoulders, chest, waist, hips, thigh, arm and inside leg.
 pub fn measurements(tab: BrowserTab) -> List<Text> { tab.texts(css("main .measurement strong")) }
+
+// Everything that the page has saved, under any key.
+pub fn all_stored(tab: BrowserTab) -> List<(Text, Text?)> {
+  tab.stored_keys(:local).map(key => (copy key, tab.stored(:local, key)))
+}
+
+pub fn expect_alike(tab: BrowserTab, other: BrowserTab) {
+  // The toasts have to go, and so does the tooltip of any button that's under the pointer.
+  tab.hover(css("h1"))
+  other.hover(css("h1"))
+  wait(2m)
+  expect tab.screen() == other.screen()
+  expect all_stored(tab) == all_stored(other)
+}

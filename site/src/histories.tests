@@ -1,0 +1,137 @@
+// Whole sessions of answers, corrected sizes, removals and Undos, played on the page.
+import json
+import random
+import test_tabs { BrowserTab, css, open_tab }
+import ./catalog { Garment, LabelSize, Style }
+import ./steps { choose, expect_alike, garments, start_garment }
+import ./wardrobe { Answer, Wardrobe }
+import ./words
+
+with test_tabs
+
+// Three things that she owns. Each has two labels that she might give it, and all share a waist.
+table Item    | style: Style | label: LabelSize | other_label: LabelSize {
+  small_skirt | :skirt       | :s               | :m
+  large_skirt | :skirt       | :l               | :xl
+  chinos      | :chinos      | :m               | :l
+}
+
+fn Item.garments(self) -> List<Garment> {
+  [Garment { style: @style, size: @label }, Garment { style: @style, size: @other_label }]
+}
+
+// `area` and `choice` are positions among those that the page offers.
+type Action = answer(area: Int, choice: Int) | correct_size | remove | undo
+
+fn random_action(edit rng: random.Rng) -> Action {
+  match rng.below(8) {
+    0..=2 => :answer(rng.below(2), rng.below(words.choices.size))
+    3..=4 => :correct_size
+    5 => :remove
+    else => :undo
+  }
+}
+
+// A tab, beside a plain list of the answers that it should have, and those that Undo could restore.
+type Session {
+  tab: BrowserTab,
+  answers: List<Answer> = [],
+  removed: Map<Item, List<Answer>> = Map(),
+}
+
+fn Session.listed(self, item: Item) -> List<Garment> {
+  item.garments().filter(garment => @answers.any(it => it.garment == garment))
+}
+
+fn Session.play(edit self, item: Item, action: Action) {
+  match action {
+    :answer(area, choice) => @answer(item, area, choice)
+    :correct_size => @correct_size(item)
+    :remove => @remove(item)
+    :undo => @undo(item)
+  }
+
+  saved = json.try_decode<Wardrobe>(@tab.stored(:local, "wardrobe") else "") else Wardrobe()
+  expect saved.answers == @answers
+  expect garments(@tab).sorted()
+    == Item.all.flat_map(it => @listed(it)).map(it => it.title()).sorted()
+}
+
+fn Session.answer(edit self, item: Item, position: Int, choice: Int) {
+  known = @listed(item).first()
+  garment = known else item.garments()[0]
+  area = item.style.areas()[if known is none { 0 } else { position }]
+  if known is none {
+    start_garment(@tab, item.style.title, garment.size.title)
+  } else {
+    @tab.click(css("[aria-label^='{garment.title()}: {area.title}']"))
+  }
+
+  answer = Answer { garment, area, feel: words.choices[choice] }
+  choose(@tab, words.capitalized(words.answer(area, answer.feel)))
+  @tab.click("Close")
+  if @answers.has(answer) { return }
+  @answers.retain(it => (it.garment, it.area) != (garment, area))
+  @answers.push(answer)
+}
+
+fn Session.correct_size(edit self, item: Item) {
+  [garment] = @listed(item) else return
+  size = if garment.size == item.label { item.other_label } else { item.label }
+  @tab.click(css(".owned [aria-label='Change the size of the {garment.title()}']"))
+  @tab.click("Size {size.title}")
+  for answer in @take_out(garment) {
+    @answers.push(Answer { ..answer, garment: Garment { ..garment, size } })
+  }
+}
+
+fn Session.remove(edit self, item: Item) {
+  garment = @listed(item).first() else return
+
+  // Two toasts with the same words couldn't be told apart.
+  if @removed.get(item) is some(earlier) { @press_in_toast(earlier[0].garment, "×") }
+  @tab.click(css(".owned [aria-label='Remove the {garment.title()}']"))
+  @removed[item] = @take_out(garment)
+}
+
+fn Session.undo(edit self, item: Item) {
+  removed = @removed.swap_remove(item) else return
+  @press_in_toast(removed[0].garment, "Undo")
+  for answer in removed {
+    if not @answers.any(it => (it.garment, it.area) == (answer.garment, answer.area)) {
+      @answers.push(answer)
+    }
+  }
+}
+
+fn Session.take_out(edit self, garment: Garment) -> List<Answer> {
+  taken = @answers.filter(it => it.garment == garment)
+  @answers.retain(it => it.garment != garment)
+  taken
+}
+
+fn Session.press_in_toast(self, garment: Garment, button: Str) {
+  toasts = @tab.texts(css("[data-kind]"))
+  at = toasts.find_where(it => it.starts_with("Removed the {garment.title()}."))
+    else panic("its Undo should still be on offer")
+  @tab.click(css("[data-kind]:nth-child({at + 1}) button", text: button))
+}
+
+test "after any session, removing an item is the same as never having mentioned it" {
+  set_time_limit(120s)
+
+  // A session takes seconds, so the gate plays only this many.
+  var rng = random.new(each(0..16))
+  unwanted = Item.all[rng.below(3)]
+  var mentioned = Session { tab: open_tab("/") }
+  var unmentioned = Session { tab: open_tab("/", browser: "other") }
+  for _ in 0..24 {
+    (item, action) = (Item.all[rng.below(3)], random_action(edit rng))
+    mentioned.play(item, action)
+    if item != unwanted { unmentioned.play(item, action) }
+  }
+
+  // An Undo can leave it listed under both of its labels.
+  while not mentioned.listed(unwanted).is_empty() { mentioned.play(unwanted, :remove) }
+  expect_alike(mentioned.tab, unmentioned.tab)
+}
