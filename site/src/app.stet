@@ -8,6 +8,9 @@ import ./views/interview { Interview }
 import ./views/measurements { Measurements }
 import ./views/shop { Shop }
 
+// No handler saves anything of its own, where a removed garment could linger.
+claim never uses Storage.set except [state.update, state.want, state.measure_in]
+
 view Page() {
   <div class="page">
     <header class="masthead">
