@@ -66,6 +66,11 @@ pub fn misfit(cut: Cut, area: Area, range: Range) -> Int {
   for body in likely.above + 1..likely.up_to + 1 {
     invariant 0 <= total <= (body - likely.above - 1) * worst
 
+    // Stated because the prover doesn't always find it.
+    invariant (total == 0) == every done: Int {
+      if likely.above < done < body { bands.feel(done) == :right }
+    }
+
     total += discomfort(bands, area, body)
   }
 
