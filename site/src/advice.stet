@@ -201,8 +201,6 @@ pub proof fn a_sure_fit_wins(owned: Wardrobe, sure: Garment, size: LabelSize, ar
   }
 
   prove not is_ruled_out(owned, sure)
-  prove rank(owned, sure).0 == 0
-  prove rank(owned, Garment { ..sure, size }).0 == 0
 
   no_misfit_is_a_sure_fit(owned, sure, Garment { ..sure, size }, area)
 }
@@ -210,8 +208,6 @@ pub proof fn a_sure_fit_wins(owned: Wardrobe, sure: Garment, size: LabelSize, ar
 proof fn a_sure_fit_has_no_misfit(owned: Wardrobe, sure: Garment, area: Area) {
   require estimate(owned, area) == :within(anything) or must_be_right(owned, sure, area)
   claim has_no_misfit(owned, sure, area) and not must_pull(owned, sure, area)
-
-  if estimate(owned, area) is :within(range) { prove could_measure(owned, area, range.above + 1) }
 }
 
 // A range has both of its ends if any size is sure to be right on it, so all of it is scored.
@@ -219,10 +215,4 @@ proof fn no_misfit_is_a_sure_fit(owned: Wardrobe, sure: Garment, garment: Garmen
   require garment.style == sure.style and has_no_misfit(owned, garment, area)
   require estimate(owned, area) == :within(anything) or must_be_right(owned, sure, area)
   claim estimate(owned, area) == :within(anything) or must_be_right(owned, garment, area)
-
-  if sure.style.covers(area) and estimate(owned, area) is :within(range) and range != anything {
-    prove could_measure(owned, area, range.up_to) and could_measure(owned, area, range.above + 1)
-    prove range.has_floor() and range.has_ceiling()
-    prove misfit(garment.cut(area), area, range) == 0
-  }
 }

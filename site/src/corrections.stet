@@ -100,10 +100,6 @@ pub proof fn relabeling_leaves_no_trace(
     // Removing it takes every answer that moved, and no other. Without this, the search is long.
     prove identical(updated.answers.filter(answer => answer.garment != corrected), kept) by {
       filter_all(kept, answer => answer.garment != corrected)
-      filter_none(
-        under_label(owned.answers, garment, corrected),
-        answer => answer.garment != corrected,
-      )
     }
 
     removing_is_never_mentioning(updated.answers, later, corrected)

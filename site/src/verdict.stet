@@ -177,6 +177,4 @@ pub proof fn her_size_can_reach(owned: Wardrobe, garment: Garment, area: Area, b
 
   spec cut = garment.cut(area)
   claim body * 100 <= cut.measure * (100 + cut.stretch)
-
-  prove not might_pull(owned, garment, area)
 }
