@@ -25,7 +25,7 @@ Each part of a garment has a measurement, the room that it's meant to leave, and
 and *too tight* on one that's bigger than the cloth can stretch. It's *loose* or *baggy* on a body
 that's smaller by a set margin. An answer runs that backward to a range, and a measurement's range is
 what all of its answers share. Of the sizes that aren't ruled out, the page picks the one that's
-likely to be most comfortable.
+likely to be most comfortable. A tie goes to the size that's made for the body nearest yours.
 
 The brief left these open:
 
@@ -35,6 +35,7 @@ The brief left these open:
 - While answers clash, no size is recommended for a style that covers their area. Other styles still
   get one.
 - A garment is a style in a size, so adding the same one twice edits the first.
+- Undo never replaces an answer that's listed. It brings back the others that the garment had.
 - A range of "96–100 cm" leaves out 96 itself, so it clashes with "89.5–96 cm".
 
 ## The rules, and what's proved
@@ -44,8 +45,24 @@ The proofs are about this model of fit. Its numbers are invented, and haven't be
 **A size that's certain to be too tight anywhere is never recommended.** That's proved, in
 `advice.stet`. It's also proved that you're never told to buy a garment that you've said is too tight,
 and that wherever the recommended size could be tight, it can stretch round some measurement that
-agrees with all your answers. A size is withheld only if answers clash, if nothing is known of where
-the style could be tight, or if every size is certain to be too tight.
+agrees with all your answers. A size is withheld exactly when answers clash, nothing is known of where
+the style could be tight, or every size is certain to be too tight.
+
+**Of the other sizes, you get the best.** It's proved that none scores better. It's also proved that
+if some size is certain to be right wherever anything is known of you, so is the recommended one. How
+the score weighs one misfit against another, and settles a tie, is only tested.
+
+**The advice means what it says.** These are proved, in `verdict.stet`:
+
+- "Your size is" is only said of a size that can't be too tight anywhere, on any measurement that
+  agrees with your answers. A size counts as a best guess exactly when it might be, and each such area
+  is among those that "could still be too tight" or of which "too little is known".
+- An area that "will be" snug, loose, baggy, short or long is so on every such measurement. "Loose"
+  may turn out baggy, "short" too short, and "long" too long.
+- In the areas where "M and smaller would be too tight", every one of those sizes is certain to be.
+
+Apart from "Your size is", those proofs stop short of the words. Putting their findings into sentences,
+with the right size, is only tested.
 
 **Answers that imply an impossible measurement are shown together, and never averaged away.** It's
 proved, in `estimate.stet`, that a range holds exactly the measurements that agree with every answer.
@@ -55,18 +72,40 @@ contradict another. That the page shows that list is only tested.
 **Removing a garment gives exactly the result of never having mentioned it.** It's proved, in
 `wardrobe.stet`, that after any history of answers and removals, removing a garment leaves the same
 answers, in the same order, as that history would without the garment. The page works out the rest
-from those answers. That the screen and the saved data come out the same is only tested.
+from those answers, and the compiler checks that only `state.stet` writes to local or session storage.
+That the screen and the saved data come out the same is only tested.
 
-It's proved too that an area's forecast allows for every measurement that agrees with your answers.
+**Undo and correcting a size lose nothing.** It's proved, in `corrections.stet`, that both leave other
+garments' answers alone, that a corrected garment keeps every feel, and that Undo gives each question
+that's still open the answer that it had. If you correct a garment's size, give or remove any other
+answers and then remove it, nothing is left of it under either label. That the buttons act on the
+right garment, and longer mixes of corrections and Undos, are only tested.
 
-These are only tested: which of the allowed sizes is best, the catalog's numbers, where snug, loose
-and baggy begin, the suggested question, Undo, correcting a size, saving, and all that the page words
-and draws. Page tests read back the ranges, tapes, clashes, advice, drawing and chart.
+It's proved too that an area's forecast allows for every measurement that agrees with your answers,
+that a smaller size is never looser than a larger one, and that "too tight" begins within half a
+centimeter of where the cloth stops stretching.
+
+Saved answers are checked at run time, as they're read. They're set aside if a question has two, or if
+one is about an area that its garment doesn't cover.
+
+## What's only tested
+
+`model.tests` is a slow, plain version of the reasoning, with a size chart of its own. It has the same
+invented numbers, so it catches a slip but not a bad number. Change a number in both places.
+
+- Every cut in the catalog, and where each feel begins on it, is compared with that model.
+- So are the size that's picked and every sentence of the advice, for generated shoppers.
+- Page tests read back the clashes, ranges, advice and drawing for generated shoppers.
+- Sixteen random sessions of answers, corrections, removals and Undos are each played with and without
+  one garment. Once that's removed, the screen and the saved data have to match.
+- Fixed examples check the suggested question, the dialog, the tapes, inches, the chart, the example
+  wardrobe, two tabs at once and full storage.
 
 ## The code
 
 The rules are in `site/src`, in files that have no vars or views. Read `fit`, `catalog`, `wardrobe`,
-`estimate` and `advice`, in that order. `state.stet` has what the page remembers, and `views/` draws it.
+`corrections`, `estimate`, `advice` and `verdict`, in that order. `state.stet` has what the page
+remembers, and `views/` draws it.
 
 The page uses Stet's look, icons, dialog, toasts, tabs, tooltips and data_table. It leaves combobox,
 since twelve garments are easier to pick by their pictures than by typing. It also leaves extra/undo,
