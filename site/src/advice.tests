@@ -29,6 +29,20 @@ test "a single shirt that pulls doesn't send her to the largest size" {
   expect advise(wardrobe_of([said(:oxford, :s, :chest, :too_tight)]), :oxford) == :buy(:l)
 }
 
+test "a sweater that's far too big doesn't send her to a larger size" {
+  chinos = right_all_over(:chinos, :s)
+  sweater = [Area.shoulders, :chest].map(area => said(:sweater, :xxxl, area, :too_loose))
+  expect advise(wardrobe_of(chinos), :oxford) == :buy(:s)
+  expect advise(wardrobe_of(chinos + sweater), :oxford) == :buy(:s)
+}
+
+test "a blazer that's far too small doesn't send her to a smaller size" {
+  chinos = right_all_over(:chinos, :xl)
+  blazer = [Area.shoulders, :chest].map(area => said(:blazer, :xs, area, :too_tight))
+  expect advise(wardrobe_of(chinos), :oxford) == :buy(:xl)
+  expect advise(wardrobe_of(chinos + blazer), :oxford) == :buy(:xl)
+}
+
 test "no size is recommended if even the largest pulls" {
   owned = wardrobe_of([said(:oxford, :xxxl, :chest, :too_tight)])
   expect advise(owned, :blazer) == :all_too_tight
