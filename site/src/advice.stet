@@ -216,3 +216,34 @@ proof fn no_misfit_is_a_sure_fit(owned: Wardrobe, sure: Garment, garment: Garmen
   require estimate(owned, area) == :within(anything) or must_be_right(owned, sure, area)
   claim estimate(owned, area) == :within(anything) or must_be_right(owned, garment, area)
 }
+
+// Say that her answers have fixed both ends of some measurement where the style could be tight, and
+// she then gives the first ones about another area. If those only show that she's over some size,
+// as "too tight" does, she isn't sent to a smaller one. Nor does "baggy" send her to a larger one.
+pub proof fn a_bad_fit_never_misleads(
+  before: Wardrobe,
+  after: Wardrobe,
+  style: Style,
+  area: Area,
+  size: LabelSize,
+  next: LabelSize,
+) {
+  require any other: Area {
+    can_be_tight(style, other)
+      and estimate(before, other) is :within(range)
+      and range.has_floor()
+      and range.has_ceiling()
+  }
+
+  require estimate(before, area) == :within(anything)
+  require every other: Area {
+    other == area or estimate(after, other) == estimate(before, other)
+  }
+
+  require advise(before, style) == :buy(size) and advise(after, style) == :buy(next)
+
+  claim if estimate(after, area) is :within(range) {
+    (range.has_ceiling() or Int(next) >= Int(size))
+      and (range.has_floor() or Int(next) <= Int(size))
+  }
+}

@@ -135,3 +135,24 @@ test "a size isn't roomy everywhere if a smaller one can't be snug anywhere" (se
       or known.any(area => figure.feels(smaller, area)[0] is :too_tight | :snug)
   }
 }
+
+// Nor does this one, which starts from real answers where the proof starts from their ranges.
+test "no garment that's too small lowers her size, and none that's too big raises it" (
+  seed: u32,
+  style: Style,
+) {
+  set_time_limit(120s)
+  owned = shopper(seed)
+  :buy(size) = advise(owned, style) else return
+  figure = Figure(owned.answers)
+  measured = model.areas(style).filter(area => figure.has_both_ends(area))
+  if measured.all(area => model.is_length(area)) { return }
+  for area in model.areas(style).filter(area => not figure.is_known(area)) {
+    for label in LabelSize.all {
+      too_small = advise(owned.after(:tell(said(:boiler_suit, label, area, :too_tight))), style)
+      expect too_small == :all_too_tight or (too_small is :buy(next) and Int(next) >= Int(size))
+      too_big = advise(owned.after(:tell(said(:boiler_suit, label, area, :too_loose))), style)
+      expect too_big is :buy(next) and Int(next) <= Int(size)
+    }
+  }
+}

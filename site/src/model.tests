@@ -123,6 +123,11 @@ pub fn Figure.new(answers: [Answer]) -> Figure {
 
 pub fn Figure.is_known(self, area: Area) -> Bool { @bodies[Int(area)].size < tape.size }
 
+pub fn Figure.has_both_ends(self, area: Area) -> Bool {
+  bodies = @bodies[Int(area)]
+  not bodies.is_empty() and bodies.first() != tape.first() and bodies.last() != tape.last()
+}
+
 // The measurement as she should read it, in centimeters.
 pub fn Figure.reading(self, area: Area) -> Text {
   bodies = @bodies[Int(area)]
