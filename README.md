@@ -27,6 +27,10 @@ that's smaller by a set margin. An answer runs that backward to a range, and a m
 what all of its answers share. Of the sizes that aren't ruled out, the page picks the one that's
 likely to be most comfortable. A tie goes to the size that's made for the body nearest yours.
 
+A range with one end, such as "over 100 cm", is taken to be near that end. But once some area where
+the style could be tight has a range with both ends, "over 100 cm" only counts toward a larger size,
+and "at most 100 cm" toward a smaller one.
+
 The brief left these open:
 
 - A sleeve or a leg that's too short isn't "too tight". It counts against a size, and the page warns
@@ -51,6 +55,11 @@ the style could be tight, or every size is certain to be too tight.
 **Of the other sizes, you get the best.** It's proved that none scores better. It's also proved that
 if some size is certain to be right wherever anything is known of you, so is the recommended one. How
 the score weighs one misfit against another, and settles a tie, is only tested.
+
+**A bad fit doesn't send you the wrong way,** once some area where the style could be tight has a range
+with both ends. It's proved that going from "not known yet" to "over 100 cm" in another area never
+lowers your size, and that going to "at most 100 cm" never raises it. Nothing is promised of answers
+that narrow a range that you already have.
 
 **The advice means what it says.** These are proved, in `verdict.stet`:
 

@@ -2,9 +2,9 @@
 import ./body { Area }
 import ./catalog { Garment, LabelSize, Style, smaller_is_never_looser }
 import ./estimate { could_measure, estimate }
-import ./misfit { distance, misfit, worst }
+import ./misfit { an_end_never_attracts, distance, misfit, one_sided_misfit, worst }
 import ./outlook { Outlook, outlook }
-import ./range { anything }
+import ./range { Range, anything }
 import ./wardrobe { Answer, Wardrobe }
 
 pub type Advice =
@@ -108,31 +108,41 @@ pub fn advise(owned: Wardrobe, style: Style) -> Advice {
   :buy(best else return :all_too_tight)
 }
 
-// The garment's misfit, and then its distance. Less is better.
-fn rank(owned: Wardrobe, garment: Garment) -> (Int, Int) {
+// Less is better. The misfit comes first, then the distance, and then the smaller size.
+fn rank(owned: Wardrobe, garment: Garment) -> (Int, Int, Int) {
   claim result.0 >= 0
   claim (result.0 == 0) == every area: Area { has_no_misfit(owned, garment, area) }
 
-  var total_misfit = 0, total_distance = 0
-  for at, area in Area.all {
-    invariant 0 <= total_misfit <= at * worst and 0 <= total_distance <= at * worst
-    invariant (total_misfit == 0) == every done: Area {
-      if Int(done) < at { has_no_misfit(owned, garment, done) }
-    }
+  scores = Area.all.map(area => score(owned, garment, area))
+  (scores.sum(it => it.misfit), scores.sum(it => it.distance), Int(garment.size))
+}
 
-    if not garment.style.covers(area) { continue }
-    :within(range) = estimate(owned, area) else continue
-    total_misfit += misfit(garment.cut(area), area, range)
-    total_distance += distance(garment.cut(area), area, range)
+data Score { misfit: Int where 0 <= it <= worst = 0, distance: Int where 0 <= it <= worst = 0 }
+
+fn score(owned: Wardrobe, garment: Garment, area: Area) -> Score {
+  if not garment.style.covers(area) { return Score {} }
+  :within(range) = estimate(owned, area) else return Score {}
+
+  // She may be far from a range's only end, so it mustn't draw her away from a firmer measurement.
+  if is_measured_for(owned, garment.style) and not range.has_both_ends() {
+    return Score { misfit: one_sided_misfit(garment, area, range) }
   }
 
-  (total_misfit, total_distance)
+  cut = garment.cut(area)
+  Score { misfit: misfit(cut, area, range), distance: distance(cut, area, range) }
+}
+
+// Whether her range has both of its ends in some area where the style could be tight.
+fn is_measured_for(owned: Wardrobe, style: Style) -> Bool {
+  Area.all.any(
+    area => can_be_tight(style, area)
+      and estimate(owned, area) is :within(range)
+      and range.has_both_ends()
+  )
 }
 
 spec fn has_no_misfit(owned: Wardrobe, garment: Garment, area: Area) -> Bool {
-  if not garment.style.covers(area) { return true }
-  :within(range) = estimate(owned, area) else return true
-  misfit(garment.cut(area), area, range) == 0
+  score(owned, garment, area).misfit == 0
 }
 
 // She's never sent to buy something that she has said is too tight.
@@ -231,8 +241,7 @@ pub proof fn a_bad_fit_never_misleads(
   require any other: Area {
     can_be_tight(style, other)
       and estimate(before, other) is :within(range)
-      and range.has_floor()
-      and range.has_ceiling()
+      and range.has_both_ends()
   }
 
   require estimate(before, area) == :within(anything)
@@ -246,4 +255,50 @@ pub proof fn a_bad_fit_never_misleads(
     (range.has_ceiling() or Int(next) >= Int(size))
       and (range.has_floor() or Int(next) <= Int(size))
   }
+
+  :within(range) = estimate(after, area) else return
+  if size == next or range.has_both_ends() { return }
+  spec kept = Garment { style, size }
+  spec rival = Garment { style, size: next }
+  one_end_only_adds_its_misfit(before, after, kept, area, range)
+  one_end_only_adds_its_misfit(before, after, rival, area, range)
+
+  // A size on the wrong side lost to hers before, and has gained nothing on it.
+  prove not is_ruled_out(before, rival)
+  prove rank(before, kept) < rank(before, rival)
+  if (not range.has_ceiling() and Int(next) < Int(size))
+      or (not range.has_floor() and Int(next) > Int(size)) {
+    if must_pull(after, kept, area) { smaller_pulls_too(after, kept, area, next) }
+    prove not is_ruled_out(after, kept)
+    if style.covers(area) and range != anything { an_end_never_attracts(kept, next, area, range) }
+    prove rank(after, rival) <= rank(after, kept)
+    prove rank(after, kept) < rank(after, rival)
+  }
+}
+
+proof fn one_end_only_adds_its_misfit(
+  before: Wardrobe,
+  after: Wardrobe,
+  garment: Garment,
+  area: Area,
+  range: Range,
+) {
+  require is_measured_for(before, garment.style) and estimate(before, area) == :within(anything)
+  require estimate(after, area) == :within(range) and not range.has_both_ends()
+  require every other: Area {
+    other == area or estimate(after, other) == estimate(before, other)
+  }
+
+  spec added = if garment.style.covers(area) { one_sided_misfit(garment, area, range) } else { 0 }
+  claim rank(after, garment).0 == rank(before, garment).0 + added
+  claim rank(after, garment).1 == rank(before, garment).1
+  claim rank(after, garment).2 == rank(before, garment).2
+
+  prove is_measured_for(after, garment.style)
+  prove every other: Area {
+    other == area or score(after, garment, other) == score(before, garment, other)
+  }
+
+  prove score(before, garment, area) == Score {}
+  prove score(after, garment, area).misfit == added and score(after, garment, area).distance == 0
 }

@@ -1,6 +1,7 @@
 // How badly a size is likely to fit. This is a matter of taste, and only ranks the sizes that
 // advice.stet has already allowed.
 import ./body { Area }
+import ./catalog { Garment, LabelSize }
 import ./fit { Bands, Cut, Feel }
 import ./range { Range, anything }
 
@@ -58,7 +59,7 @@ pub fn misfit(cut: Cut, area: Area, range: Range) -> Int {
 
   claim 0 <= result <= worst
   claim if is_right or range == anything { result == 0 }
-  claim if result == 0 and range.has_floor() and range.has_ceiling() { is_right }
+  claim if result == 0 and range.has_both_ends() { is_right }
 
   likely = likely_part(range, area) else return 0
   bands = cut.bands(area)
@@ -75,6 +76,39 @@ pub fn misfit(cut: Cut, area: Area, range: Range) -> Int {
   }
 
   total.ceil_div(likely.up_to - likely.above)
+}
+
+// "More than 100 cm" can show that a size is too small, but not that one is too big. So this counts
+// a size as no worse than any smaller one, or for "at most 100 cm", than any larger one.
+pub fn one_sided_misfit(garment: Garment, area: Area, range: Range) -> Int {
+  require garment.style.covers(area)
+  require anything.above <= range.above < range.up_to <= anything.up_to
+  claim 0 <= result <= worst
+  claim if range == anything { result == 0 }
+
+  LabelSize.all
+      .filter(size => is_toward_the_end(range, garment.size, size))
+      .map(size => misfit(Garment { ..garment, size }.cut(area), area, range))
+      .min()
+    else panic("the garment's own size is among them")
+}
+
+fn is_toward_the_end(range: Range, from: LabelSize, size: LabelSize) -> Bool {
+  if range.has_floor() { Int(size) <= Int(from) } else { Int(size) >= Int(from) }
+}
+
+// "More than 100 cm" never favors a smaller size, and "at most 100 cm" never favors a larger one.
+pub proof fn an_end_never_attracts(garment: Garment, size: LabelSize, area: Area, range: Range) {
+  require garment.style.covers(area)
+  require anything.above <= range.above < range.up_to <= anything.up_to
+  require if range.has_floor() {
+    Int(size) <= Int(garment.size)
+  } else {
+    Int(size) >= Int(garment.size)
+  }
+
+  claim one_sided_misfit(garment, area, range)
+    <= one_sided_misfit(Garment { ..garment, size }, area, range)
 }
 
 // How far she's likely to be from the body that a cut was made for. This only settles ties.

@@ -164,15 +164,31 @@ pub fn Figure.best_size(self, style: Style) -> LabelSize? {
 }
 
 fn Figure.score(self, garment: Garment) -> (Int, Int) {
+  known = areas(garment.style).filter(area => @is_known(area))
+  has_a_girth = known.any(area => not is_length(area) and @has_both_ends(area))
   var total = 0, distance = 0
-  for area in areas(garment.style).filter(area => @is_known(area)) {
+  for area in known {
+    if has_a_girth and not @has_both_ends(area) {
+      // She may be further toward the open end, so it's as good as any size on the other side.
+      at = Int(garment.size)
+      is_open_above = @bodies[Int(area)].last() == tape.last()
+      sizes = if is_open_above { LabelSize.all[..at + 1] } else { LabelSize.all[at..] }
+      total += sizes.map(size => @mean_discomfort(Garment { ..garment, size }, area)).sorted()[0]
+      continue
+    }
+
+    total += @mean_discomfort(garment, area)
     likely = @likely(area)
-    total += likely.sum(body => discomfort(garment, area, body)).ceil_div(likely.size)
     made_for = cut(garment, area).measure - cut(garment, area).ease
     distance += (likely[likely.size / 2 - 1] - made_for).abs()
   }
 
   (total, distance)
+}
+
+fn Figure.mean_discomfort(self, garment: Garment, area: Area) -> Int {
+  likely = @likely(area)
+  likely.sum(body => discomfort(garment, area, body)).ceil_div(likely.size)
 }
 
 // Where the answers leave one end open, she's taken to be within three margins of the other.

@@ -16,6 +16,8 @@ pub fn Range.has_floor(self) -> Bool { @above > 0 }
 
 pub fn Range.has_ceiling(self) -> Bool { @up_to < beyond_anyone }
 
+pub fn Range.has_both_ends(self) -> Bool { @has_floor() and @has_ceiling() }
+
 pub fn Range.overlap(self, other: Range) -> Range {
   claim every body: Int { result.has(body) == (@has(body) and other.has(body)) }
 
