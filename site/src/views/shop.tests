@@ -53,6 +53,14 @@ test "a size that must be baggy is only the closest" {
   ]
 }
 
+// She could as well be an XS.
+test "a size isn't called hers when all that's known is that a larger one is baggy" {
+  tab = open_tab("/")
+  add_garment(tab, "Pencil skirt", "3XL", ["Baggy", "Baggy"])
+  expect advice_for(tab, "Pencil skirt")
+    == ["The best guess is XL", "It could be baggy in the waist and hips."]
+}
+
 test "nothing is recommended if every size would pull" {
   tab = open_tab("/")
   add_garment(tab, "Pencil skirt", "3XL", ["Too tight", "Right"])
