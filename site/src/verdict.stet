@@ -178,3 +178,11 @@ pub proof fn her_size_can_reach(owned: Wardrobe, garment: Garment, area: Area, b
   spec cut = garment.cut(area)
   claim body * 100 <= cut.measure * (100 + cut.stretch)
 }
+
+// What's called her size is neither too tight nor baggy, on anyone who could have given the
+// answers.
+pub proof fn her_size_is_wearable(owned: Wardrobe, garment: Garment, area: Area, body: Int) {
+  require recommendation(owned, garment).headline.starts_with("Your size is")
+  require garment.style.covers(area) and not area.is_length and could_measure(owned, area, body)
+  claim garment.bands(area).feel(body) is :snug | :right | :loose
+}
