@@ -35,7 +35,7 @@ The brief left these open:
 
 - A sleeve or a leg that's too short isn't "too tight". It counts against a size, and the page warns
   of it, but it doesn't rule the size out.
-- A size that only *might* be too tight can be recommended. It's then called a best guess.
+- A size that only *might* be too tight, or baggy, can be recommended. It's then called a best guess.
 - While answers clash, no size is recommended for a style that covers their area. Other styles still
   get one.
 - A garment is a style in a size, so adding the same one twice edits the first.
@@ -63,11 +63,13 @@ that narrow a range that you already have.
 
 **The advice means what it says.** These are proved, in `verdict.stet`:
 
-- "Your size is" is only said of a size that can't be too tight anywhere, on any measurement that
-  agrees with your answers. A size counts as a best guess exactly when it might be, and each such area
-  is among those that "could still be too tight" or of which "too little is known".
-- An area that "will be" snug, loose, baggy, short or long is so on every such measurement. "Loose"
-  may turn out baggy, "short" too short, and "long" too long.
+- "Your size is" is only said of a size that can't be too tight or baggy anywhere, on any measurement
+  that agrees with your answers. It promises nothing about the length of sleeves or legs.
+- A size counts as a best guess exactly when it might be too tight, or might be baggy and isn't certain
+  to be anywhere. Each area that might be too tight is among those that "could still be too tight" or
+  of which "too little is known". The warning that an area "could be baggy" is only tested.
+- An area that "will be" snug, loose, baggy, short or long is so on every such measurement. "Short"
+  may turn out too short, and "long" too long.
 - In the areas where "M and smaller would be too tight", every one of those sizes is certain to be.
 
 Apart from "Your size is", those proofs stop short of the words. Putting their findings into sentences,

@@ -51,6 +51,16 @@ pub fn might_pull(owned: Wardrobe, garment: Garment, area: Area) -> Bool {
   can_be_tight(garment.style, area) and forecast(owned, garment, area)?.tightest == :too_tight
 }
 
+// Whether it's baggy there on anyone who could have given them.
+pub fn might_hang(owned: Wardrobe, garment: Garment, area: Area) -> Bool {
+  claim result
+    == (can_be_tight(garment.style, area) and any body: Int {
+      could_measure(owned, area, body) and garment.bands(area).feel(body) == :too_loose
+    })
+
+  can_be_tight(garment.style, area) and forecast(owned, garment, area)?.loosest == :too_loose
+}
+
 fn can_be_tight(style: Style, area: Area) -> Bool { style.covers(area) and not area.is_length }
 
 pub fn is_ruled_out(owned: Wardrobe, garment: Garment) -> Bool {

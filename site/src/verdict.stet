@@ -1,5 +1,7 @@
 // The advice, put into sentences with its reasons and its doubts.
-import ./advice { Advice, forecast, is_ruled_out, might_pull, must_pull, smaller_pulls_too }
+import ./advice {
+  Advice, forecast, is_ruled_out, might_hang, might_pull, must_pull, smaller_pulls_too,
+}
 import ./body { Area }
 import ./catalog { Garment, LabelSize, Style }
 import ./estimate { could_measure, estimate }
@@ -46,8 +48,10 @@ fn parts(style: Style, is_meant: fn(Area) -> Bool, conjunction: Str) -> Text {
 // What she should know about a size before she buys it, with the most pressing first.
 table Caveat | before: Str                          | after: Str {
   may_pull   | "It could still be too tight in the" | "."
+  may_hang   | "It could be baggy in the"           | "."
   snug       | "It will be snug in the"             | "."
   loose      | "It will be loose in the"            | "."
+  roomy      | "It will be loose or baggy in the"   | "."
   baggy      | "It will be baggy in the"            | "."
   too_short  | "The"                                | " will be too short."
   short      | "The"                                | " will be short."
@@ -60,7 +64,9 @@ fn caveat(area: Area, outlook: Outlook) -> Caveat? {
   match (area.is_length, outlook.tightest, outlook.loosest) {
     (false, :too_tight, _) => :may_pull
     (false, _, :snug) => :snug
-    (false, :loose, _) => :loose
+    (false, :snug | :right, :too_loose) => :may_hang
+    (false, :loose, :loose) => :loose
+    (false, :loose, :too_loose) => :roomy
     (false, :too_loose, _) => :baggy
     (true, _, :too_tight) => :too_short
     (true, _, :snug) => :short
@@ -69,16 +75,17 @@ fn caveat(area: Area, outlook: Outlook) -> Caveat? {
   }
 }
 
-// Whether a caveat's words are true of a feel. "Loose" takes in baggy, and "short" too short.
+// Whether a caveat's words are true of a feel. "Short" takes in too short, and "long" too long.
 spec fn describes(kind: Caveat, area: Area, feel: Feel) -> Bool {
   match kind {
     :snug => not area.is_length and feel == :snug
-    :loose => not area.is_length and feel is :loose | :too_loose
+    :loose => not area.is_length and feel == :loose
+    :roomy => not area.is_length and feel is :loose | :too_loose
     :baggy => not area.is_length and feel == :too_loose
     :too_short => area.is_length and feel == :too_tight
     :short => area.is_length and feel is :snug | :too_tight
     :long => area.is_length and feel is :loose | :too_loose
-    :may_pull | :unknown => true
+    :may_pull | :may_hang | :unknown => true
   }
 }
 
@@ -126,11 +133,16 @@ table Confidence | words: Str {
 }
 
 fn confidence(owned: Wardrobe, garment: Garment) -> Confidence {
-  // A size is called a guess just if it might be too tight somewhere.
-  claim (result == :guess) == any area: Area { might_pull(owned, garment, area) }
+  // A size is called a guess just if it might be too tight somewhere, or might be baggy without
+  // being sure to.
+  claim (result == :guess)
+    == ((any area: Area { might_pull(owned, garment, area) })
+      or (areas_with(:baggy, owned, garment).is_empty()
+        and any area: Area { might_hang(owned, garment, area) }))
 
   if Area.all.any(area => might_pull(owned, garment, area)) { return :guess }
-  if areas_with(:baggy, owned, garment).is_empty() { :sure } else { :closest }
+  if not areas_with(:baggy, owned, garment).is_empty() { return :closest }
+  if Area.all.any(area => might_hang(owned, garment, area)) { :guess } else { :sure }
 }
 
 fn why_not_smaller(owned: Wardrobe, style: Style) -> Text? {

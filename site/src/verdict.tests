@@ -40,14 +40,21 @@ fn expected_headline(figure: Figure, garment: Garment) -> Text {
   feels = girths.map(area => figure.feels(garment, area))
   size = garment.size.title
   if feels.any(it => it.has(:too_tight)) { return "The best guess is {size}" }
-  if feels.any(it => it == [:too_loose]) { "The closest is {size}" } else { "Your size is {size}" }
+  if feels.any(it => it == [:too_loose]) { return "The closest is {size}" }
+  if feels.any(it => it.has(:too_loose)) {
+    "The best guess is {size}"
+  } else {
+    "Your size is {size}"
+  }
 }
 
 // In the order that they're said. The areas go in place of the star.
 const caveats: List<Text> = [
   "It could still be too tight in the *.",
+  "It could be baggy in the *.",
   "It will be snug in the *.",
   "It will be loose in the *.",
+  "It will be loose or baggy in the *.",
   "It will be baggy in the *.",
   "The * will be too short.",
   "The * will be short.",
@@ -66,7 +73,9 @@ fn expected_caveat(area: Area, feels: [Feel]) -> Text? {
     if feels.has(:too_tight) { return "It could still be too tight in the *." }
     if feels == [:snug] { return "It will be snug in the *." }
     if feels == [:too_loose] { return "It will be baggy in the *." }
-    if is_roomy { return "It will be loose in the *." }
+    if feels == [:loose] { return "It will be loose in the *." }
+    if is_roomy { return "It will be loose or baggy in the *." }
+    if feels.has(:too_loose) { return "It could be baggy in the *." }
   }
 
   none

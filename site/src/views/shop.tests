@@ -23,7 +23,7 @@ test "a skirt that pulls at the hips rules out its size, though the waist is rig
   expect advice_for(tab, "Pencil skirt") == [
     "The best guess is L",
     "It could still be too tight in the hips.",
-    "It will be loose in the waist.",
+    "It will be loose or baggy in the waist.",
     "M and smaller would be too tight in the hips.",
   ]
   expect tab.texts(css(".swing-tag")) == ["L"]
