@@ -1,4 +1,4 @@
-import test_tabs { open_tab, wait }
+import test_tabs { css, open_tab, wait }
 import ./helpers { said, wardrobe_of }
 import ./steps { add_garment, all_stored, answers_given, expect_alike, garments, open_with }
 
@@ -18,6 +18,17 @@ test "Undo saves her only garment again" {
   tab.click("Remove the Pencil skirt in M")
   tab.click("Undo")
   expect all_stored(tab) == before and before.size == 1
+}
+
+test "if she removes a garment twice, no Undo brings back her older answers in place of the newer" {
+  tab = open_tab("/")
+  add_garment(tab, "Pencil skirt", "M", ["Right", "Right"])
+  tab.click("Remove the Pencil skirt in M")
+  add_garment(tab, "Pencil skirt", "M", ["Too tight"])
+  tab.click("Remove the Pencil skirt in M")
+  undo = css("[data-kind]:{each("last", "first")}-child button", text: "Undo")
+  while tab.count(undo) > 0 { tab.click(undo) }
+  expect answers_given(tab) == ["Waist too tight", "Hips?"]
 }
 
 test "removing what looks like her only garment keeps one that another tab has just added" {
