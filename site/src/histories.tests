@@ -36,7 +36,7 @@ fn random_action(edit rng: random.Rng) -> Action {
 type Session {
   tab: BrowserTab,
   answers: List<Answer> = [],
-  removed: Map<Item, List<Answer>> = Map(),
+  removed: Map<Garment, List<Answer>> = Map(),
 }
 
 fn Session.listed(self, item: Item) -> List<Garment> {
@@ -55,6 +55,10 @@ fn Session.play(edit self, item: Item, action: Action) {
   expect saved.answers == @answers
   expect garments(@tab).sorted()
     == Item.all.flat_map(it => @listed(it)).map(it => it.title()).sorted()
+
+  // There's just one Undo for each garment, so she can tell what it will bring back.
+  expect @tab.texts(css("[data-kind]")).sorted()
+    == @removed.keys().map(it => "Removed the {it.title()}. Undo ×").sorted()
 }
 
 fn Session.answer(edit self, item: Item, position: Int, choice: Int) {
@@ -87,16 +91,14 @@ fn Session.correct_size(edit self, item: Item) {
 
 fn Session.remove(edit self, item: Item) {
   garment = @listed(item).first() else return
-
-  // Two toasts with the same words couldn't be told apart.
-  if @removed.get(item) is some(earlier) { @press_in_toast(earlier[0].garment, "×") }
   @tab.click(css(".owned [aria-label='Remove the {garment.title()}']"))
-  @removed[item] = @take_out(garment)
+  @removed[garment] = @take_out(garment)
 }
 
 fn Session.undo(edit self, item: Item) {
-  removed = @removed.swap_remove(item) else return
-  @press_in_toast(removed[0].garment, "Undo")
+  garment = item.garments().first_where(it => @removed.has(it)) else return
+  removed = @removed.swap_remove(garment) else panic("it was just found")
+  @press_undo(garment)
   for answer in removed {
     if not @answers.any(it => (it.garment, it.area) == (answer.garment, answer.area)) {
       @answers.push(answer)
@@ -110,11 +112,11 @@ fn Session.take_out(edit self, garment: Garment) -> List<Answer> {
   taken
 }
 
-fn Session.press_in_toast(self, garment: Garment, button: Str) {
+fn Session.press_undo(self, garment: Garment) {
   toasts = @tab.texts(css("[data-kind]"))
   at = toasts.find_where(it => it.starts_with("Removed the {garment.title()}."))
     else panic("its Undo should still be on offer")
-  @tab.click(css("[data-kind]:nth-child({at + 1}) button", text: button))
+  @tab.click(css("[data-kind]:nth-child({at + 1}) button", text: "Undo"))
 }
 
 test "after any session, removing an item is the same as never having mentioned it" {
