@@ -40,6 +40,7 @@ The brief left these open:
   get one.
 - A garment is a style in a size, so adding the same one twice edits the first.
 - Undo never replaces an answer that's listed. It brings back the others that the garment had.
+- If you remove a garment twice in one tab, only the later removal can be undone.
 - A range of "96–100 cm" leaves out 96 itself, so it clashes with "89.5–96 cm".
 
 ## The rules, and what's proved

@@ -60,13 +60,24 @@ pub fn tell(answer: Answer) { update(it => it.after(:tell(answer))) }
 
 pub fn relabel(garment: Garment, size: LabelSize) { update(it => relabeled(it, garment, size)) }
 
+var times_removed = Map<Garment, Int>()
+
 pub action remove(garment: Garment) {
   overlap if running
 
   removed = update(it => it.after(:remove(garment))).answers_about(garment)
-  if await toasts.show_with_button("Removed the {garment.title()}.", "Undo") {
-    update(it => restored(it, removed))
-  }
+  @times_removed.get_or_insert(garment, 0) += 1
+  this_time = @times_removed[garment]
+
+  // Removing it again withdraws this offer, since she couldn't tell the two apart.
+  wants_it_back = await race(
+    () => await toasts.show_with_button("Removed the {garment.title()}.", "Undo"),
+    () => {
+      await until @times_removed[garment] > this_time
+      false
+    },
+  )
+  if wants_it_back { update(it => restored(it, removed)) }
 }
 
 pub fn show_example(is_shown: Bool) {
