@@ -71,6 +71,7 @@ that narrow a range that you already have.
   of which "too little is known". The warning that an area "could be baggy" is only tested.
 - An area that "will be" snug, loose, baggy, short or long is so on every such measurement. "Short"
   may turn out too short, and "long" too long.
+- Every area that's certain not to be right gets a warning.
 - In the areas where "M and smaller would be too tight", every one of those sizes is certain to be.
 
 Apart from "Your size is", those proofs stop short of the words. Putting their findings into sentences,
@@ -93,9 +94,10 @@ that's still open the answer that it had. If you correct a garment's size, give 
 answers and then remove it, nothing is left of it under either label. That the buttons act on the
 right garment, and longer mixes of corrections and Undos, are only tested.
 
-It's proved too that an area's forecast allows for every measurement that agrees with your answers,
-that a smaller size is never looser than a larger one, and that "too tight" begins within half a
-centimeter of where the cloth stops stretching.
+It's proved too that an area's forecast runs from the tightest to the loosest that your answers allow,
+and that there's none where they clash; that the list of your garments has just those that you've given
+an answer about; that a smaller size is never looser than a larger one; and that "too tight" begins
+within half a centimeter of where the cloth stops stretching.
 
 Saved answers are checked at run time, as they're read. They're set aside if a question has two, or if
 one is about an area that its garment doesn't cover.

@@ -13,16 +13,28 @@ pub type Advice =
   | tell_more        // Nothing is known of any area where this style could be tight.
   | all_too_tight
 
-// This is none if the answers about the area clash.
 pub fn forecast(owned: Wardrobe, garment: Garment, area: Area) -> Outlook? {
   require garment.style.covers(area)
 
-  // It allows for how the garment would feel on anyone who could have given the answers.
+  // Answers that clash get no forecast.
+  claim (result is none) == (estimate(owned, area) is :impossible(_))
+
+  // It allows for how the garment would feel on anyone who could have given the answers,
   claim every body: Int {
     if could_measure(owned, area, body) {
       result is some(it)
         and Int(it.tightest) <= Int(garment.bands(area).feel(body)) <= Int(it.loosest)
     }
+  }
+
+  // and is no vaguer than that.
+  claim if result is some(it) {
+    (any body: Int {
+      could_measure(owned, area, body) and garment.bands(area).feel(body) == it.tightest
+    })
+      and (any body: Int {
+        could_measure(owned, area, body) and garment.bands(area).feel(body) == it.loosest
+      })
   }
 
   :within(range) = estimate(owned, area) else return none

@@ -181,6 +181,26 @@ pub proof fn every_risk_is_named(owned: Wardrobe, garment: Garment, area: Area) 
     or areas_with(:unknown, owned, garment).has(area)
 }
 
+// Wherever it's sure not to be right, as when a sleeve must be too short, she's told something.
+pub proof fn every_flaw_is_named(owned: Wardrobe, garment: Garment, area: Area) {
+  require garment.style.covers(area) and estimate(owned, area) is :within(_)
+  require every body: Int {
+    if could_measure(owned, area, body) { garment.bands(area).feel(body) != :right }
+  }
+
+  claim any kind: Caveat {
+    kind != :unknown and areas_with(kind, owned, garment).has(area)
+  }
+
+  // Her range can't straddle the bodies that it's right on, so it lies to one side of them.
+  prove not could_measure(owned, area, garment.bands(area).right)
+
+  outlook = forecast(owned, garment, area) else return
+  prove Int(outlook.loosest) < Int(Feel.right) or Int(outlook.tightest) > Int(Feel.right)
+  kind = caveat(area, outlook) else return
+  prove kind != :unknown and areas_with(kind, owned, garment).has(area)
+}
+
 // A size that isn't called a guess can stretch round every measurement that agrees with her
 // answers.
 pub proof fn her_size_can_reach(owned: Wardrobe, garment: Garment, area: Area, body: Int) {

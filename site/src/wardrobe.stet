@@ -77,6 +77,9 @@ pub fn Wardrobe.has(self, garment: Garment) -> Bool {
 
 // These are in the catalog's order, so that correcting an answer doesn't move its garment.
 pub fn Wardrobe.garments(self) -> List<Garment> {
+  // No answer counts toward her size without its garment being listed, where she can remove it.
+  claim every garment: Garment { result.has(garment) == @has(garment) }
+
   var garments = List<Garment>()
   for answer in @answers {
     if not garments.has(answer.garment) { garments.push(answer.garment) }
