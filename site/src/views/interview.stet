@@ -104,7 +104,7 @@ view SizePicker(of: Style, current: LabelSize? = none, on.pick: LabelSize) {
 
 view Question(garment: Garment, area: Area) {
   areas = garment.style.areas()
-  at = areas.find(area) else return
+  at = areas.find(area) else panic("she's only asked about an area that the garment covers")
   given = state.owned.answer(garment, area)
 
   <div class="question">
