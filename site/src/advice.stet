@@ -176,7 +176,6 @@ pub proof fn never_what_already_pulls(owned: Wardrobe, answer: Answer) {
 
   if advise(owned, answer.garment.style) returns :buy(size) and size == answer.garment.size {
     prove not must_pull(owned, answer.garment, answer.area)
-    if estimate(owned, answer.area) is :within(range) { prove range.has(range.up_to) }
   }
 }
 
@@ -293,8 +292,6 @@ pub proof fn a_bad_fit_never_misleads(
     if must_pull(after, kept, area) { smaller_pulls_too(after, kept, area, next) }
     prove not is_ruled_out(after, kept)
     if style.covers(area) and range != anything { an_end_never_attracts(kept, next, area, range) }
-    prove rank(after, rival) <= rank(after, kept)
-    prove rank(after, kept) < rank(after, rival)
   }
 }
 

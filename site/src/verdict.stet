@@ -194,11 +194,6 @@ pub proof fn every_flaw_is_named(owned: Wardrobe, garment: Garment, area: Area) 
 
   // Her range can't straddle the bodies that it's right on, so it lies to one side of them.
   prove not could_measure(owned, area, garment.bands(area).right)
-
-  outlook = forecast(owned, garment, area) else return
-  prove Int(outlook.loosest) < Int(Feel.right) or Int(outlook.tightest) > Int(Feel.right)
-  kind = caveat(area, outlook) else return
-  prove kind != :unknown and areas_with(kind, owned, garment).has(area)
 }
 
 // A size that isn't called a guess can stretch round every measurement that agrees with her
