@@ -9,6 +9,24 @@ your answers stay in your browser. It's written in Stet, whose pages are experim
     stet test           # runs the tests, some of them in Chromium
     stet release        # writes the site to site/dist
 
+## Questions for the owner
+
+The brief doesn't settle these. Please decide them before a release.
+
+1. **Does "too tight anywhere" take in too short?** Today it doesn't. Someone whose shirt is right in S
+   but for sleeves that are too short reads "Your size is S. The sleeves will be too short", and the
+   sleeve has the color that the key calls too tight. Ruling such sizes out would leave some tall
+   shoppers with none. A milder change is to say "The closest is S".
+2. **Can answers about different areas be impossible together?** Today each area stands alone, so a
+   thigh that's larger than the hips isn't a clash, and still gets a size. Catching that takes rules
+   about a body's proportions.
+3. **Should ranges that only touch be a clash?** Today "96–100 cm" leaves out 96 itself, so it clashes
+   with "89–96 cm", though 96 seems to agree with both. They could be taken to mean 96, or be worded as
+   "over 96, up to 100 cm".
+4. **What should Undo do once the same style and size is listed again,** by adding it or by correcting
+   another's size? Today it never replaces an answer that's listed, and brings back only the others.
+   So a removed "too tight" that contradicts a listed "right" is dropped without a word. It could ask.
+
 ## How to use it
 
 1. Press **Add a garment**, pick one and its size, and say how it fits, one area at a time. Or press
@@ -31,17 +49,13 @@ A range with one end, such as "over 100 cm", is taken to be near that end. But o
 the style could be tight has a range with both ends, "over 100 cm" only counts toward a larger size,
 and "at most 100 cm" toward a smaller one.
 
-The brief left these open:
+These rules aren't in the brief:
 
-- A sleeve or a leg that's too short isn't "too tight". It counts against a size, and the page warns
-  of it, but it doesn't rule the size out.
 - A size that only *might* be too tight, or baggy, can be recommended. It's then called a best guess.
 - While answers clash, no size is recommended for a style that covers their area. Other styles still
   get one.
 - A garment is a style in a size, so adding the same one twice edits the first.
-- Undo never replaces an answer that's listed. It brings back the others that the garment had.
 - If you remove a garment twice in one tab, only the later removal can be undone.
-- A range of "96–100 cm" leaves out 96 itself, so it clashes with "89.5–96 cm".
 
 ## The rules, and what's proved
 
@@ -60,7 +74,7 @@ the score weighs one misfit against another, and settles a tie, is only tested.
 **A bad fit doesn't send you the wrong way,** once some area where the style could be tight has a range
 with both ends. It's proved that going from "not known yet" to "over 100 cm" in another area never
 lowers your size, and that going to "at most 100 cm" never raises it. Nothing is promised of answers
-that narrow a range that you already have.
+that narrow a range that you already have: giving "over 94 cm" a distant upper end can raise your size.
 
 **The advice means what it says.** These are proved, in `verdict.stet`:
 
@@ -88,11 +102,11 @@ answers, in the same order, as that history would without the garment. The page 
 from those answers, and the compiler checks that only `state.stet` writes to local or session storage.
 That the screen and the saved data come out the same is only tested.
 
-**Undo and correcting a size lose nothing.** It's proved, in `corrections.stet`, that both leave other
-garments' answers alone, that a corrected garment keeps every feel, and that Undo gives each question
-that's still open the answer that it had. If you correct a garment's size, give or remove any other
-answers and then remove it, nothing is left of it under either label. That the buttons act on the
-right garment, and longer mixes of corrections and Undos, are only tested.
+**Undo and correcting a size leave other garments' answers alone.** That's proved, in
+`corrections.stet`. It's also proved that a corrected garment keeps every feel, and that Undo gives
+each question that's still open the answer that it had. If you correct a garment's size, give or
+remove any other answers and then remove it, nothing is left of it under either label. That the
+buttons act on the right garment, and longer mixes of corrections and Undos, are only tested.
 
 It's proved too that an area's forecast runs from the tightest to the loosest that your answers allow,
 and that there's none where they clash; that the list of your garments has just those that you've given
@@ -100,7 +114,8 @@ an answer about; that a smaller size is never looser than a larger one; and that
 within half a centimeter of where the cloth stops stretching.
 
 Saved answers are checked at run time, as they're read. They're set aside if a question has two, or if
-one is about an area that its garment doesn't cover.
+one is about an area that its garment doesn't cover. The browser keeps a copy of saved text that this
+version couldn't read in full. The page never uses it, and removing a garment doesn't erase it.
 
 ## What's only tested
 
