@@ -9,24 +9,6 @@ your answers stay in your browser. It's written in Stet, whose pages are experim
     stet test           # runs the tests, some of them in Chromium
     stet release        # writes the site to site/dist
 
-## Questions for the owner
-
-The brief doesn't settle these. Please decide them before a release.
-
-1. **Does "too tight anywhere" take in too short?** Today it doesn't. Someone whose shirt is right in S
-   but for sleeves that are too short reads "Your size is S. The sleeves will be too short", and the
-   sleeve has the color that the key calls too tight. Ruling such sizes out would leave some tall
-   shoppers with none. A milder change is to say "The closest is S".
-2. **Can answers about different areas be impossible together?** Today each area stands alone, so a
-   thigh that's larger than the hips isn't a clash, and still gets a size. Catching that takes rules
-   about a body's proportions.
-3. **Should ranges that only touch be a clash?** Today "96–100 cm" leaves out 96 itself, so it clashes
-   with "89–96 cm", though 96 seems to agree with both. They could be taken to mean 96, or be worded as
-   "over 96, up to 100 cm".
-4. **What should Undo do once the same style and size is listed again,** by adding it or by correcting
-   another's size? Today it never replaces an answer that's listed, and brings back only the others.
-   So a removed "too tight" that contradicts a listed "right" is dropped without a word. It could ask.
-
 ## How to use it
 
 1. Press **Add a garment**, pick one and its size, and say how it fits, one area at a time. Or press
@@ -54,8 +36,22 @@ These rules aren't in the brief:
 - A size that only *might* be too tight, or baggy, can be recommended. It's then called a best guess.
 - While answers clash, no size is recommended for a style that covers their area. Other styles still
   get one.
+- An answer's range is read as it's printed. "84.5–89.5 cm" takes in both ends, "at most" takes in its
+  end, and "over" leaves its end out.
+- If an area's answers share just one measurement, that's yours, shown as "about 89.5 cm". A garment
+  whose feel changes just there is uncertain between the two feels, and any other has its one feel.
+- A length never rules a size out. But if sleeves or legs are certain to be too short or too long,
+  you're told so, and "Your size is" becomes "The closest is". A best guess stays a best guess.
+- For a style with sleeves or legs to ask about, the drawing's key has the words for a length too.
 - A garment is a style in a size, so adding the same one twice edits the first.
 - If you remove a garment twice in one tab, only the later removal can be undone.
+
+## Limits
+
+- Areas are never compared. A thigh that comes out larger than the hips isn't a clash, and gets a size.
+- Narrowing a range may move your size either way. Giving "over 94 cm" a distant upper end can raise it.
+- The browser keeps a copy of saved text that this version couldn't read in full. The page never uses
+  it, and removing a garment doesn't erase it.
 
 ## The rules, and what's proved
 
@@ -73,8 +69,7 @@ the score weighs one misfit against another, and settles a tie, is only tested.
 
 **A bad fit doesn't send you the wrong way,** once some area where the style could be tight has a range
 with both ends. It's proved that going from "not known yet" to "over 100 cm" in another area never
-lowers your size, and that going to "at most 100 cm" never raises it. Nothing is promised of answers
-that narrow a range that you already have: giving "over 94 cm" a distant upper end can raise your size.
+lowers your size, and that going to "at most 100 cm" never raises it.
 
 **The advice means what it says.** These are proved, in `verdict.stet`:
 
@@ -114,8 +109,7 @@ an answer about; that a smaller size is never looser than a larger one; and that
 within half a centimeter of where the cloth stops stretching.
 
 Saved answers are checked at run time, as they're read. They're set aside if a question has two, or if
-one is about an area that its garment doesn't cover. The browser keeps a copy of saved text that this
-version couldn't read in full. The page never uses it, and removing a garment doesn't erase it.
+one is about an area that its garment doesn't cover.
 
 ## What's only tested
 
