@@ -70,3 +70,15 @@ test "Undo works when the browser has no room to save" {
   wait(1m)
   expect answers_given(tab) == ["Waist right", "Hips?"]
 }
+
+test "correcting another garment to a removed one's size withdraws its Undo" {
+  tab = open_tab("/")
+  add_garment(tab, "Pencil skirt", "M", ["Too tight", "Snug"])
+  add_garment(tab, "Pencil skirt", "L", ["Right"])
+  tab.click("Remove the Pencil skirt in M")
+  expect tab.is_visible("Undo")
+  tab.click("Change the size of the Pencil skirt in L")
+  tab.click("Size M")
+  expect not tab.is_visible("Undo")
+  expect garments(tab) == ["Pencil skirt in M"] and answers_given(tab) == ["Waist right", "Hips?"]
+}
