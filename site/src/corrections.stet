@@ -112,3 +112,15 @@ pub proof fn undo_leaves_the_rest_alone(before: Wardrobe, garment: Garment, owne
     identical(changed(undone.answers, :remove(garment)), changed(owned.answers, :remove(garment)))
   }
 }
+
+// Whatever has changed since the removal, an Undo leaves the garment with just the answers that it
+// had, or else changes nothing.
+pub proof fn undo_is_all_or_nothing(before: Wardrobe, garment: Garment, owned: Wardrobe) {
+  claim if restored(owned, before.answers_about(garment)) returns undone {
+    if owned.has(garment) {
+      identical(undone.answers, owned.answers)
+    } else {
+      identical(undone.answers_about(garment), before.answers_about(garment))
+    }
+  }
+}

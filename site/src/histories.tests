@@ -56,7 +56,8 @@ fn Session.play(edit self, item: Item, action: Action) {
   expect garments(@tab).sorted()
     == Item.all.flat_map(it => @listed(it)).map(it => it.title()).sorted()
 
-  // There's just one Undo for each garment, so she can tell what it will bring back.
+  // There's just one Undo for each garment, and none for one that has been listed again since.
+  for answer in @answers { _ = @removed.swap_remove(answer.garment) }
   expect @tab.texts(css("[data-kind]")).sorted()
     == @removed.keys().map(it => "Removed the {it.title()}. Undo ×").sorted()
 }
@@ -99,11 +100,7 @@ fn Session.undo(edit self, item: Item) {
   garment = item.garments().first_where(it => @removed.has(it)) else return
   removed = @removed.swap_remove(garment) else panic("it was just found")
   @press_undo(garment)
-  for answer in removed {
-    if not @answers.any(it => (it.garment, it.area) == (answer.garment, answer.area)) {
-      @answers.push(answer)
-    }
-  }
+  @answers.extend(removed)
 }
 
 fn Session.take_out(edit self, garment: Garment) -> List<Answer> {

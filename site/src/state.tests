@@ -82,3 +82,39 @@ test "correcting another garment to a removed one's size withdraws its Undo" {
   expect not tab.is_visible("Undo")
   expect garments(tab) == ["Pencil skirt in M"] and answers_given(tab) == ["Waist right", "Hips?"]
 }
+
+test "listing a garment again, either way and in either tab, withdraws its Undo and no other" {
+  given = [
+    said(:skirt, :m, :waist, :too_tight), said(:skirt, :m, :hips, :snug),
+    said(:skirt, :l, :waist, :right), said(:tee, :m, :chest, :right),
+  ]
+  tab = open_with(wardrobe_of(given))
+  acting = if each(true, false) { tab } else { open_tab("/") }
+  tab.click("Remove the Pencil skirt in M")
+  wait(1s)
+  tab.click("Remove the Everyday tee in M")
+  expect tab.count("Undo") == 2
+  if each(true, false) {
+    add_garment(acting, "Pencil skirt", "M", ["Right"])
+  } else {
+    acting.click("Change the size of the Pencil skirt in L")
+    acting.click("Size M")
+  }
+
+  expect tab.texts(css("[data-kind]")) == ["Removed the Everyday tee in M. Undo ×"]
+
+  // It doesn't come back when the size is free again.
+  acting.click(css(".owned [aria-label='Change the size of the Pencil skirt in M']"))
+  acting.click("Size XL")
+  expect tab.texts(css("[data-kind]")) == ["Removed the Everyday tee in M. Undo ×"]
+}
+
+test "Undo changes nothing if another tab has only just listed the garment again" {
+  tab = open_tab("/")
+  add_garment(tab, "Pencil skirt", "M", ["Too tight", "Snug"])
+  tab.click("Remove the Pencil skirt in M")
+  newer = json.encode(wardrobe_of([said(:skirt, :m, :waist, :right)]))
+  tab.store(:local, "wardrobe", newer, is_heard: false)
+  tab.click("Undo")
+  expect answers_given(tab) == ["Waist right", "Hips?"] and tab.stored(:local, "wardrobe") == newer
+}
