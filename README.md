@@ -44,7 +44,8 @@ These rules aren't in the brief:
   you're told so, and "Your size is" becomes "The closest is". A best guess stays a best guess.
 - For a style with sleeves or legs to ask about, the drawing's key has the words for a length too.
 - A garment is a style in a size, so adding the same one twice edits the first.
-- If you remove a garment twice in one tab, only the later removal can be undone.
+- A removal's Undo is withdrawn once that style and size is listed again, in any tab, whether you add
+  it or correct another's size.
 
 ## Limits
 
@@ -97,11 +98,12 @@ answers, in the same order, as that history would without the garment. The page 
 from those answers, and the compiler checks that only `state.stet` writes to local or session storage.
 That the screen and the saved data come out the same is only tested.
 
-**Undo and correcting a size leave other garments' answers alone.** That's proved, in
-`corrections.stet`. It's also proved that a corrected garment keeps every feel, and that Undo gives
-each question that's still open the answer that it had. If you correct a garment's size, give or
-remove any other answers and then remove it, nothing is left of it under either label. That the
-buttons act on the right garment, and longer mixes of corrections and Undos, are only tested.
+**Undo brings back all of a garment's answers, just as they were, or changes nothing.** That's proved,
+in `corrections.stet`, and it only changes nothing if that style and size is listed again. It's also
+proved that Undo and correcting a size leave other garments' answers alone, and that a corrected
+garment keeps every feel. If you correct a garment's size, give or remove any other answers and then
+remove it, nothing is left of it under either label. That the buttons act on the right garment, that an
+Undo is withdrawn, and longer mixes of corrections and Undos, are only tested.
 
 It's proved too that an area's forecast runs from the tightest to the loosest that your answers allow,
 and that there's none where they clash; that the list of your garments has just those that you've given

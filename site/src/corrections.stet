@@ -2,7 +2,8 @@
 import ./catalog { Garment, LabelSize }
 import ./wardrobe { Answer, Change, Wardrobe, changed, removing_is_never_mentioning, replay }
 
-// Puts back answers that were removed. One that she has given again since then is newer, and stays.
+// Puts back answers that were removed, unless their style and size has been listed again. That may
+// be another garment, and the two mustn't be mixed.
 pub fn restored(owned: Wardrobe, removed: [Answer]) -> Wardrobe {
   proved require every later in 0..removed.size {
     every earlier in 0..later {
@@ -10,22 +11,16 @@ pub fn restored(owned: Wardrobe, removed: [Answer]) -> Wardrobe {
     }
   }
 
-  // What she has stays as it is, and each open question gets back just the answer that it had.
-  claim identical(
-    result.answers,
-    owned.answers + removed.filter(answer => is_open(owned.answers, answer)),
-  )
+  spec is_listed = any answer in removed { owned.has(answer.garment) }
+  claim if is_listed { identical(result, owned) }
+  claim if not is_listed { identical(result.answers, owned.answers + removed) }
 
+  if removed.any(answer => owned.has(answer.garment)) { return owned }
   var updated = owned
   for at, answer in removed {
-    invariant identical(
-      updated.answers,
-      owned.answers + removed[..at].filter(it => is_open(owned.answers, it)),
-    )
+    invariant identical(updated.answers, owned.answers + removed[..at])
 
-    if updated.answer(answer.garment, answer.area) is none {
-      updated = updated.after(:tell(answer))
-    }
+    updated = updated.after(:tell(answer))
   }
 
   updated
@@ -49,11 +44,6 @@ pub fn relabeled(owned: Wardrobe, garment: Garment, size: LabelSize) -> Wardrobe
   if owned.has(actual) { return owned }
   moved = owned.answers_about(garment).map(answer => Answer { ..answer, garment: actual })
   restored(owned.after(:remove(garment)), moved)
-}
-
-// Whether none of the answers is to the same question as `other`.
-spec fn is_open(answers: [Answer], other: Answer) -> Bool {
-  not answers.any(answer => answer.is_about(other.garment, other.area))
 }
 
 // The answers about `garment`, as if they'd been given about `corrected`.

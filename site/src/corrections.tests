@@ -10,9 +10,9 @@ test "a size can be corrected twice, and keeps even an answer that was unsure" {
   expect twice.after(:remove(Garment { style: :skirt, size: :s })) == wardrobe_of([jeans])
 }
 
-test "if another garment has taken a removed one's size, Undo only fills its gaps" {
+test "if another garment has taken a removed one's size, Undo changes nothing" {
   removed = [said(:skirt, :m, :waist, :right), said(:skirt, :m, :hips, :snug)]
   other = said(:skirt, :l, :waist, none)
   owned = relabeled(wardrobe_of([other]), other.garment, :m)
-  expect restored(owned, removed).answers == [said(:skirt, :m, :waist, none), removed[1]]
+  expect restored(owned, removed).answers == [said(:skirt, :m, :waist, none)]
 }

@@ -60,20 +60,16 @@ pub fn tell(answer: Answer) { update(it => it.after(:tell(answer))) }
 
 pub fn relabel(garment: Garment, size: LabelSize) { update(it => relabeled(it, garment, size)) }
 
-var times_removed = Map<Garment, Int>()
-
 pub action remove(garment: Garment) {
   overlap if running
 
   removed = update(it => it.after(:remove(garment))).answers_about(garment)
-  @times_removed.get_or_insert(garment, 0) += 1
-  this_time = @times_removed[garment]
 
-  // Removing it again withdraws this offer, since she couldn't tell the two apart.
+  // The offer is withdrawn once that style and size is listed again, in any tab.
   wants_it_back = await race(
     () => await toasts.show_with_button("Removed the {garment.title()}.", "Undo"),
     () => {
-      await until @times_removed[garment] > this_time
+      await until @owned.has(garment)
       false
     },
   )

@@ -24,15 +24,16 @@ test "removing a garment leaves the page and its storage as if it had never been
   expect tab.stored(:local, "wardrobe") is not none
 }
 
-test "Undo brings a garment back, but keeps an answer that's newer" {
+test "Undo is on offer until she adds the garment again and gives an answer" {
   tab = open_tab("/")
   add_garment(tab, "Pencil skirt", "M", ["Right", "Snug"])
   tab.click("Remove the Pencil skirt in M")
   expect garments(tab) == []
+  add_garment(tab, "Pencil skirt", "M", [])
+  expect tab.is_visible("Undo")
   add_garment(tab, "Pencil skirt", "M", ["Loose"])
   expect answers_given(tab) == ["Waist loose", "Hips?"]
-  tab.click("Undo")
-  expect answers_given(tab) == ["Waist loose", "Hips snug"]
+  expect not tab.is_visible("Undo")
 }
 
 test "a double click removes one garment" {
