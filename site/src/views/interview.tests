@@ -1,4 +1,4 @@
-import test_tabs { css, open_tab }
+import test_tabs { BrowserTab, css, open_tab }
 import ../steps { add_garment, answers_given, choose, garments, start_garment }
 
 with test_tabs
@@ -68,4 +68,27 @@ test "two tabs that answer by turns keep each other's answers" {
   choose(first, "Right")
   second.click("Close")
   expect answers_given(second) == ["Waist snug", "Hips?", "Waist loose", "Hips right"]
+}
+
+fn expect_uncovered(tab: BrowserTab) {
+  messages = css("[data-kind]")
+  if tab.count(messages) == 0 { return }
+  controls = tab.bounding_boxes(css(".choice, dialog :is(.top, .bottom) button"))
+  for message in tab.bounding_boxes(messages) {
+    expect controls.filter(control => control.overlaps(message)) == []
+  }
+}
+
+test "on a phone, Undo doesn't cover the next garment's question" {
+  set_time_limit(120s)
+  tab = open_tab("/")
+  tab.resize(360, 640)
+  add_garment(tab, "Pencil skirt", "M", ["Right"])
+  tab.click("Remove the Pencil skirt in M")
+  start_garment(tab, "Oxford shirt", "M")
+  choose(tab, "Right")
+  expect_uncovered(tab)
+  tab.click("Close")
+  tab.click("Undo")
+  expect garments(tab) == ["Oxford shirt in M", "Pencil skirt in M"]
 }
