@@ -1,5 +1,6 @@
-import test_tabs { BrowserTab, css, open_tab }
-import ../steps { add_garment, answers_given, choose, garments, start_garment }
+import test_tabs { BrowserTab, css, open_tab, wait }
+import ../helpers { said, wardrobe_of }
+import ../steps { add_garment, answers_given, choose, garments, open_with, start_garment }
 
 with test_tabs
 
@@ -70,11 +71,12 @@ test "two tabs that answer by turns keep each other's answers" {
   expect answers_given(second) == ["Waist snug", "Hips?", "Waist loose", "Hips right"]
 }
 
+const messages = ":is([data-kind], [role=alert], [role=tooltip])"
+
 fn expect_uncovered(tab: BrowserTab) {
-  messages = css("[data-kind]")
-  if tab.count(messages) == 0 { return }
-  controls = tab.bounding_boxes(css(".choice, dialog :is(.top, .bottom) button"))
-  for message in tab.bounding_boxes(messages) {
+  if tab.count(css(messages)) == 0 { return }
+  controls = tab.bounding_boxes(css("dialog :is(.choice, button):not({messages} *)"))
+  for message in tab.bounding_boxes(css(messages)) {
     expect controls.filter(control => control.overlaps(message)) == []
   }
 }
@@ -91,4 +93,55 @@ test "on a phone, Undo doesn't cover the next garment's question" {
   tab.click("Close")
   tab.click("Undo")
   expect garments(tab) == ["Oxford shirt in M", "Pencil skirt in M"]
+}
+
+type Message = undos | agreement | failed_save
+
+test "no message covers a button or an answer, at any step of the dialog in any window" {
+  set_time_limit(120s)
+  tab = open_with(wardrobe_of(LabelSize.all[..4].map(size => said(:skirt, size, :waist, :right))))
+  (width, height) = each((360, 640), (640, 360), (1024, 640))
+  tab.resize(width, height)
+  match each(Message.all) {
+    :undos => {
+      for size in ["XS", "S", "L"] {
+        tab.click(css(".owned [aria-label='Remove the Pencil skirt in {size}']"))
+        wait(1s)
+      }
+
+      expect tab.count("Undo") == 3
+    }
+    :agreement => {
+      for size in ["XS", "S", "L"] {
+        tab.click("Pencil skirt in {size}, waist: not sure")
+        wait(1s)
+      }
+
+      expect tab.is_visible("Your answers about the waist agree now.")
+    }
+    :failed_save => {
+      tab.set_storage_full(true)
+      start_garment(tab, "Everyday tee", "M")
+      choose(tab, "Right")
+
+      // This one can't wait until the dialog closes.
+      expect tab.has_text(css("[role=alert]"), "couldn't be saved")
+      expect_uncovered(tab)
+      tab.press("escape")
+      expect tab.has_text(css("[role=alert]"), "couldn't be saved")
+    }
+  }
+
+  for target in [
+    css(".owned [aria-label='Change the size of the Pencil skirt in M']"),
+    "Close",
+    "Add a garment",
+    "Oxford shirt",
+    "Size M",
+    css(".choice strong", text: "Right"),
+    "Next",
+  ] {
+    tab.click(target)
+    if target != "Close" { expect_uncovered(tab) }
+  }
 }
