@@ -32,7 +32,8 @@ view Page() {
       "The brands and clothes are made up. Your answers stay in this browser."
     </footer>
     <Interview/>
-    <toasts.ToastList/>
+    // Toasts float above a dialog, and a phone has no room for both.
+    if not interview.is_open { <toasts.ToastList/> }
     <tooltips.Tooltips/>
   </div>
 }

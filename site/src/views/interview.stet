@@ -1,6 +1,7 @@
 // The dialog that asks about a garment, one area at a time. Each answer is saved as it's given, so
 // closing the dialog halfway loses nothing.
 import icons { Icon }
+import notices { Notices }
 import widgets/dialog
 import ../body { Area }
 import ../catalog { Garment, LabelSize, Style }
@@ -13,6 +14,7 @@ import ./reasoning { Reasoning }
 type Step = which_style | which_size(Style) | other_size(Garment) | how_it_fits(Garment, Area)
 
 var step: Step? = none
+pub live is_open = @step is not none
 
 pub fn start() { @step = :which_style }
 
@@ -46,6 +48,9 @@ pub view Interview() {
         <Icon name={icons.x}/>
       </button>
     </div>
+    // A notice, such as that a save has failed, would otherwise float over the buttons.
+    <Notices class="alert danger"/>
+    <Notices status class="alert warning"/>
     match current {
       :which_style => <StylePicker/>
       :which_size(style) => <SizePicker
