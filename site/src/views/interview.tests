@@ -71,6 +71,16 @@ test "two tabs that answer by turns keep each other's answers" {
   expect answers_given(second) == ["Waist snug", "Hips?", "Waist loose", "Hips right"]
 }
 
+test "an open question doesn't bring back a size that another tab has corrected" {
+  (first, second) = (open_tab("/"), open_tab("/"))
+  start_garment(first, "Pencil skirt", "M")
+  choose(first, "Right")
+  second.click("Change the size of the Pencil skirt in M")
+  second.click("Size XL")
+  expect first.count(css("dialog")) == 0
+  expect garments(first) == ["Pencil skirt in XL"] and garments(second) == garments(first)
+}
+
 const messages = ":is([data-kind], [role=alert], [role=tooltip])"
 
 fn expect_uncovered(tab: BrowserTab) {
