@@ -1,3 +1,4 @@
+import json
 import test_tabs { BrowserTab, css, open_tab, wait }
 import ../helpers { said, wardrobe_of }
 import ../steps { add_garment, answers_given, choose, garments, open_with, start_garment }
@@ -79,6 +80,64 @@ test "an open question doesn't bring back a size that another tab has corrected"
   second.click("Size XL")
   expect first.count(css("dialog")) == 0
   expect garments(first) == ["Pencil skirt in XL"] and garments(second) == garments(first)
+}
+
+fn remove_or_resize(tab: BrowserTab, garment: Str) {
+  if each(true, false) {
+    tab.click("Remove the {garment}")
+  } else {
+    tab.click("Change the size of the {garment}")
+    tab.click("Size XL")
+  }
+}
+
+type Opened = by_adding | at_an_answer | at_a_new_question | at_its_size | before_it_was_listed
+
+test "however it was opened, a dialog closes when another tab takes its garment off the list" {
+  (first, second) = (open_tab("/"), open_tab("/"))
+  opened = each(Opened.all)
+  if opened is :by_adding | :before_it_was_listed { start_garment(first, "Pencil skirt", "M") }
+  if opened != :by_adding { add_garment(second, "Pencil skirt", "M", ["Right"]) }
+  match opened {
+    :by_adding => choose(first, "Right")
+    :at_an_answer => first.click("Pencil skirt in M: Waist right")
+    :at_a_new_question => first.click("Pencil skirt in M: Hips?")
+    :at_its_size => first.click("Change the size of the Pencil skirt in M")
+    :before_it_was_listed => {}
+  }
+
+  expect first.is_visible("Your Pencil skirt in M")
+  first.hide()
+  remove_or_resize(second, "Pencil skirt in M")
+  first.show()
+  expect first.count(css("dialog")) == 0
+  expect not garments(first).has("Pencil skirt in M") and garments(second) == garments(first)
+
+  // She can still add it afresh.
+  add_garment(first, "Pencil skirt", "M", ["Snug"])
+  expect garments(second).has("Pencil skirt in M")
+}
+
+test "a dialog stays open, answered or not, when another tab changes a different garment" {
+  (first, second) = (open_tab("/"), open_tab("/"))
+  add_garment(second, "Pencil skirt", "L", ["Not sure"])
+  start_garment(first, "Pencil skirt", "M")
+  if each(true, false) { choose(first, "Right") }
+  remove_or_resize(second, "Pencil skirt in L")
+  choose(first, "Snug")
+  expect second.is_visible("Pencil skirt in M: Waist snug")
+}
+
+test "no answer lists a garment again if another tab has only just corrected its size" {
+  chinos = said(:chinos, :m, :waist, :too_tight)
+  tab = open_with(wardrobe_of([chinos, said(:skirt, :s, :waist, :right)]))
+  corrected = json.encode(wardrobe_of([chinos, said(:skirt, :xl, :waist, :right)]))
+  is_in_dialog = each(true, false)
+  if is_in_dialog { tab.click("Pencil skirt in S: Waist right") }
+  tab.store(:local, "wardrobe", corrected, is_heard: false)
+  if is_in_dialog { choose(tab, "Snug") } else { tab.click("Pencil skirt in S, waist: snug") }
+  expect garments(tab) == ["Straight chinos in M", "Pencil skirt in XL"]
+  expect tab.stored(:local, "wardrobe") == corrected and tab.count(css("dialog")) == 0
 }
 
 const messages = ":is([data-kind], [role=alert], [role=tooltip])"
