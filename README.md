@@ -46,6 +46,8 @@ These rules aren't in the brief:
 - A garment is a style in a size, so adding the same one twice edits the first.
 - A removal's Undo is withdrawn once that style and size is listed again, in any tab, whether you add
   it or correct another's size.
+- A dialog closes if another tab removes its garment or corrects its size, and an answer that's given
+  before this tab has heard of that is dropped. A dialog on a garment with no answer yet stays open.
 - No message covers an open dialog's buttons or answers. Undo is hidden while one is open, though its
   ten seconds still run. A notice that a save has failed goes inside the dialog, under its title.
 

@@ -56,7 +56,11 @@ fn update(changed: pure fn(Wardrobe) -> Wardrobe) -> ignorable Wardrobe {
   before
 }
 
-pub fn tell(answer: Answer) { update(it => it.after(:tell(answer))) }
+// An answer about a listed garment is dropped if another tab has just taken that off the list.
+pub fn tell(answer: Answer) {
+  is_new = not @owned.has(answer.garment)
+  update(it => if is_new or it.has(answer.garment) { it.after(:tell(answer)) } else { it })
+}
 
 pub fn relabel(garment: Garment, size: LabelSize) { update(it => relabeled(it, garment, size)) }
 

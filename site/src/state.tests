@@ -71,6 +71,13 @@ test "Undo works when the browser has no room to save" {
   expect answers_given(tab) == ["Waist right", "Hips?"]
 }
 
+test "a new garment takes all of its answers when the browser has no room to save" {
+  tab = open_tab("/")
+  tab.set_storage_full(true)
+  add_garment(tab, "Pencil skirt", "M", ["Right", "Snug"])
+  expect answers_given(tab) == ["Waist right", "Hips snug"]
+}
+
 test "correcting another garment to a removed one's size withdraws its Undo" {
   tab = open_tab("/")
   add_garment(tab, "Pencil skirt", "M", ["Too tight", "Snug"])

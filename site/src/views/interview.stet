@@ -16,6 +16,22 @@ type Step = which_style | which_size(Style) | other_size(Garment) | how_it_fits(
 var step: Step? = none
 pub live is_open = @step is not none
 
+live asked_about: Garment? = match @step {
+  some(:other_size(garment) | :how_it_fits(garment, _)) => garment
+  else => none
+}
+
+// Another tab may remove the garment or correct its size. A new one isn't listed until it has an
+// answer.
+task close_when_unlisted {
+  restart on @asked_about
+
+  garment = @asked_about else return
+  await until state.owned.has(garment)
+  await until not state.owned.has(garment)
+  close()
+}
+
 pub fn start() { @step = :which_style }
 
 pub fn ask(garment: Garment, area: Area) { @step = :how_it_fits(garment, area) }
