@@ -55,6 +55,7 @@ table Caveat | before: Str                          | after: Str {
   baggy      | "It will be baggy in the"            | "."
   too_short  | "The"                                | " will be too short."
   short      | "The"                                | " will be short."
+  too_long   | "The"                                | " will be too long."
   long       | "The"                                | " will be long."
   unknown    | "Too little is known about the"      | "."
 }
@@ -70,7 +71,8 @@ fn caveat(area: Area, outlook: Outlook) -> Caveat? {
     (false, :too_loose, _) => :baggy
     (true, _, :too_tight) => :too_short
     (true, _, :snug) => :short
-    (true, :loose | :too_loose, _) => :long
+    (true, :too_loose, _) => :too_long
+    (true, :loose, _) => :long
     else => none
   }
 }
@@ -84,6 +86,7 @@ spec fn describes(kind: Caveat, area: Area, feel: Feel) -> Bool {
     :baggy => not area.is_length and feel == :too_loose
     :too_short => area.is_length and feel == :too_tight
     :short => area.is_length and feel is :snug | :too_tight
+    :too_long => area.is_length and feel == :too_loose
     :long => area.is_length and feel is :loose | :too_loose
     :may_pull | :may_hang | :unknown => true
   }
@@ -140,9 +143,24 @@ fn confidence(owned: Wardrobe, garment: Garment) -> Confidence {
       or (areas_with(:baggy, owned, garment).is_empty()
         and any area: Area { might_hang(owned, garment, area) }))
 
+  // Any other is only the closest just if it's sure to be baggy, too short or too long somewhere.
+  claim if result != :guess {
+    (result == :closest) == any area: Area {
+      must_feel(owned, garment, area, :too_loose) or must_feel(owned, garment, area, :too_tight)
+    }
+  }
+
   if Area.all.any(area => might_pull(owned, garment, area)) { return :guess }
   if not areas_with(:baggy, owned, garment).is_empty() { return :closest }
-  if Area.all.any(area => might_hang(owned, garment, area)) { :guess } else { :sure }
+  if Area.all.any(area => might_hang(owned, garment, area)) { return :guess }
+  if not areas_with(:too_short, owned, garment).is_empty() { return :closest }
+  if not areas_with(:too_long, owned, garment).is_empty() { :closest } else { :sure }
+}
+
+// Whether her answers leave the garment just this one feel in an area.
+spec fn must_feel(owned: Wardrobe, garment: Garment, area: Area, feel: Feel) -> Bool {
+  garment.style.covers(area)
+    and forecast(owned, garment, area) == Outlook { tightest: feel, loosest: feel }
 }
 
 fn why_not_smaller(owned: Wardrobe, style: Style) -> Text? {
@@ -212,4 +230,21 @@ pub proof fn her_size_is_wearable(owned: Wardrobe, garment: Garment, area: Area,
   require recommendation(owned, garment).headline.starts_with("Your size is")
   require garment.style.covers(area) and not area.is_length and could_measure(owned, area, body)
   claim garment.bands(area).feel(body) is :snug | :right | :loose
+}
+
+// If sleeves or legs are sure to be too short or too long, she's told which, and it's never called
+// her size.
+pub proof fn a_wrong_length_is_said_plainly(
+  owned: Wardrobe,
+  garment: Garment,
+  area: Area,
+  feel: Feel,
+) {
+  require area.is_length and feel is :too_tight | :too_loose
+  require must_feel(owned, garment, area, feel)
+  claim areas_with(if feel == :too_tight { :too_short } else { :too_long }, owned, garment)
+    .has(area)
+  claim if recommendation(owned, garment) returns said {
+    not said.headline.starts_with("Your size is")
+  }
 }

@@ -41,11 +41,12 @@ fn expected_headline(figure: Figure, garment: Garment) -> Text {
   size = garment.size.title
   if feels.any(it => it.has(:too_tight)) { return "The best guess is {size}" }
   if feels.any(it => it == [:too_loose]) { return "The closest is {size}" }
-  if feels.any(it => it.has(:too_loose)) {
-    "The best guess is {size}"
-  } else {
-    "Your size is {size}"
+  if feels.any(it => it.has(:too_loose)) { return "The best guess is {size}" }
+  for area in model.areas(garment.style).filter(area => model.is_length(area)) {
+    if figure.feels(garment, area) is [:too_tight] | [:too_loose] { return "The closest is {size}" }
   }
+
+  "Your size is {size}"
 }
 
 // In the order that they're said. The areas go in place of the star.
@@ -58,6 +59,7 @@ const caveats: List<Text> = [
   "It will be baggy in the *.",
   "The * will be too short.",
   "The * will be short.",
+  "The * will be too long.",
   "The * will be long.",
   "Too little is known about the *.",
 ]
@@ -68,6 +70,7 @@ fn expected_caveat(area: Area, feels: [Feel]) -> Text? {
   if model.is_length(area) {
     if feels == [:too_tight] { return "The * will be too short." }
     if feels.all(feel => feel is :too_tight | :snug) { return "The * will be short." }
+    if feels == [:too_loose] { return "The * will be too long." }
     if is_roomy { return "The * will be long." }
   } else {
     if feels.has(:too_tight) { return "It could still be too tight in the *." }

@@ -53,6 +53,36 @@ test "a size that must be baggy is only the closest" {
   ]
 }
 
+test "a size whose sleeves must be too short is only the closest" {
+  tab = open_tab("/")
+  add_garment(tab, "Oxford shirt", "S", ["Right", "Right", "Right", "Too short"])
+  expect advice_for(tab, "Oxford shirt") == ["The closest is S", "The sleeves will be too short."]
+}
+
+test "sleeves that must be too long make a size the closest, but long ones don't" {
+  tab = open_tab("/")
+  limit = "XS would be too tight in the chest."
+  add_garment(tab, "Oxford shirt", "M", ["Right", "Right", "Right", "Too long"])
+  expect advice_for(tab, "Oxford shirt")
+    == ["The closest is M", "The sleeves will be too long.", limit]
+  add_garment(tab, "Oxford shirt", "M", ["Right", "Right", "Right", "Long"])
+  expect advice_for(tab, "Oxford shirt") == ["Your size is M", "The sleeves will be long.", limit]
+}
+
+test "legs count as sleeves do, and a best guess stays a best guess" {
+  tab = open_tab("/")
+  (girths, headline) = each(
+    (["Right", "Right", "Right"], "The closest is"),
+    (["Not sure", "Right", "Right"], "The best guess is"),
+    (["Baggy", "Baggy", "Baggy"], "The best guess is"),
+  )
+  (size, length) = each(("2XL", "Too short"), ("XS", "Too long"))
+  add_garment(tab, "Straight chinos", "3XL", girths)
+  add_garment(tab, "Wide trousers", size, ["Not sure", "Not sure", "Not sure", length])
+  said = advice_for(tab, "Straight chinos")
+  expect said[0].starts_with(headline) and said.has("The legs will be {length.lower_ascii()}.")
+}
+
 // She could as well be an XS.
 test "a size isn't called hers when all that's known is that a larger one is baggy" {
   tab = open_tab("/")
