@@ -43,6 +43,12 @@ pub fn answer(area: Area, feel: Feel?) -> Str {
   feel_word(area.is_length, feel else return "not sure")
 }
 
+// What a feel's color means in a drawing of these areas.
+pub fn legend(areas: [Area], feel: Feel) -> Text {
+  (around, along) = (feel_word(false, feel), feel_word(true, feel))
+  if around != along and areas.any(area => area.is_length) { "{around} / {along}" } else { around }
+}
+
 // What she can look for in a mirror.
 table sign_of(area: Area, feel: Feel) -> Str {
   :shoulders   | :too_tight => "It strains when I reach forward"

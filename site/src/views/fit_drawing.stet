@@ -28,7 +28,7 @@ pub view FitDrawing(garment: Garment) {
   </svg>
   <ul class="legend" aria-label="Key">
     for feel in Feel.all {
-      <li data-feel={feel.name}>{words.answer(:chest, feel)}</li>
+      <li data-feel={feel.name}>{words.legend(areas, feel)}</li>
     }
     <li class="uncertain">"uncertain"</li>
   </ul>

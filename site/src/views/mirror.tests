@@ -60,6 +60,19 @@ test "the drawing goes back to the recommended size when that or the garment cha
   expect description(tab).starts_with("Wide trousers in XL:")
 }
 
+test "the key has the words for a length just if the style is asked about sleeves or legs" {
+  tab = open_tab("/")
+  for style in Style.all {
+    tab.click("Try on the {style.title}")
+    expect tab.texts(css(".legend li")).join(", ")
+      == if style is :tee | :dress | :skirt {
+        "too tight, snug, right, loose, baggy, uncertain"
+      } else {
+        "too tight / too short, snug / short, right, loose / long, baggy / too long, uncertain"
+      }
+  }
+}
+
 test "an area whose answers clash gets no forecast" {
   tab = open_tab("/")
   add_garment(tab, "Pencil skirt", "M", ["Right", "Baggy"])
