@@ -37,7 +37,7 @@ pub fn forecast(owned: Wardrobe, garment: Garment, area: Area) -> Outlook? {
       })
   }
 
-  :within(range) = estimate(owned, area) else return none
+  range = estimate(owned, area).range() else return none
   outlook(garment.bands(area), range)
 }
 
@@ -143,7 +143,7 @@ data Score { misfit: Int where 0 <= it <= worst = 0, distance: Int where 0 <= it
 
 fn score(owned: Wardrobe, garment: Garment, area: Area) -> Score {
   if not garment.style.covers(area) { return Score {} }
-  :within(range) = estimate(owned, area) else return Score {}
+  range = estimate(owned, area).range() else return Score {}
 
   // She may be far from a range's only end, so it mustn't draw her away from a firmer measurement.
   if is_measured_for(owned, garment.style) and not range.has_both_ends() {
@@ -158,7 +158,7 @@ fn score(owned: Wardrobe, garment: Garment, area: Area) -> Score {
 fn is_measured_for(owned: Wardrobe, style: Style) -> Bool {
   Area.all.any(
     area => can_be_tight(style, area)
-      and estimate(owned, area) is :within(range)
+      and estimate(owned, area).range() is some(range)
       and range.has_both_ends()
   )
 }
@@ -198,7 +198,7 @@ pub proof fn the_cloth_can_reach(owned: Wardrobe, garment: Garment, area: Area) 
 
   // The smallest body in her range is one.
   prove not must_pull(owned, garment, area)
-  if estimate(owned, area) is :within(range) {
+  if estimate(owned, area).range() is some(range) {
     smallest = range.above + 1
     prove range.has(smallest) and could_measure(owned, area, smallest)
   }
@@ -261,7 +261,7 @@ pub proof fn a_bad_fit_never_misleads(
 ) {
   require any other: Area {
     can_be_tight(style, other)
-      and estimate(before, other) is :within(range)
+      and estimate(before, other).range() is some(range)
       and range.has_both_ends()
   }
 

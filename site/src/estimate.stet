@@ -6,6 +6,14 @@ import ./wardrobe { Answer, Wardrobe }
 // Answers that can't all be true have no range, so there's nothing that could be averaged.
 pub type Estimate = within(Range) | impossible(clashing: List<Answer>)
 
+// The measurements that a forecast has to allow for.
+pub fn Estimate.range(self) -> Range? {
+  match self {
+    :within(range) => range
+    :impossible(_) => none
+  }
+}
+
 // Whether someone who measures `body` would give this answer.
 pub spec fn is_true_of(answer: Answer, body: Int) -> Bool {
   if not anything.has(body) { return false }

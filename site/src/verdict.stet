@@ -201,7 +201,7 @@ pub proof fn every_risk_is_named(owned: Wardrobe, garment: Garment, area: Area) 
 
 // Wherever it's sure not to be right, as when a sleeve must be too short, she's told something.
 pub proof fn every_flaw_is_named(owned: Wardrobe, garment: Garment, area: Area) {
-  require garment.style.covers(area) and estimate(owned, area) is :within(_)
+  require garment.style.covers(area) and estimate(owned, area) is not :impossible(_)
   require every body: Int {
     if could_measure(owned, area, body) { garment.bands(area).feel(body) != :right }
   }

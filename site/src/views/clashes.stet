@@ -67,7 +67,7 @@ view Suspect(answer: Answer) {
 
 fn correct(answer: Answer) {
   state.tell(answer)
-  if estimate(state.owned, answer.area) is :within(_) {
+  if estimate(state.owned, answer.area) is not :impossible(_) {
     toasts.show("Your answers about the {words.part(answer.area)} agree now.", kind: :success)
   }
 }
