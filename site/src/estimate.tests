@@ -22,10 +22,16 @@ test "each garment narrows the range" {
   expect estimate(both, :chest) == :within(Range { above: 955, up_to: 960 })
 }
 
-test "ranges that only touch are impossible" {
+test "ranges that only touch share that measurement" {
   (short, long) = (said(:oxford, :m, :arm, :snug), said(:blazer, :m, :arm, :right))
   expect implied_by(short).above == implied_by(long).up_to
-  expect estimate(wardrobe_of([short, long]), :arm) == :impossible([short, long])
+  expect estimate(wardrobe_of([short, long]), :arm) == :about(605)
+}
+
+test "the smallest gap is still a clash" {
+  (loose, snug) = (said(:blazer, :m, :chest, :loose), said(:oxford, :s, :chest, :snug))
+  expect implied_by(loose).up_to == 895 and implied_by(snug).above == 900
+  expect estimate(wardrobe_of([loose, snug]), :chest) == :impossible([loose, snug])
 }
 
 test "two answers don't outvote a third, and one that agrees with all of them isn't blamed" {

@@ -100,26 +100,41 @@ fn agrees(answer: Answer, body: Int) -> Bool {
   answer.feel is none or answer.feel == feel(answer.garment, answer.area, body)
 }
 
-// The answers that no one could give along with some other one.
-pub fn clashing(answers: [Answer], area: Area) -> List<Answer> {
-  about = answers.filter(answer => answer.area == area)
-  about.filter(
-    one => about.any(other => not tape.any(body => agrees(one, body) and agrees(other, body)))
-  )
+// "Over" and "at most" mean what they say, and a range with a dash takes in its lower end too.
+fn is_in_print(answer: Answer, body: Int) -> Bool {
+  if answer.feel is some(:too_tight | :too_loose) { return agrees(answer, body) }
+  agrees(answer, body) or agrees(answer, body + 1)
 }
 
-// For each area, the measurements on the tape that agree with every answer.
+// The answers that share no measurement with some other one.
+pub fn clashing(answers: [Answer], area: Area) -> List<Answer> {
+  about = answers.filter(answer => answer.area == area)
+  about.filter(one => {
+    bodies = tape.filter(body => is_in_print(one, body))
+    about.any(other => not bodies.any(body => is_in_print(other, body)))
+  })
+}
+
+// For each area, the measurements on the tape that agree with every answer. If the printed ranges
+// share only one, that has the next millimeter with it, which shows whether a feel changes there.
 pub type Figure { bodies: List<List<Int>> }
 
 pub fn Figure.new(answers: [Answer]) -> Figure {
   var bodies = List<List<Int>>()
   for area in Area.all {
     about = answers.filter(answer => answer.area == area)
-    bodies.push(tape.filter(body => about.all(answer => agrees(answer, body))))
+    shared = tape.filter(body => about.all(answer => is_in_print(answer, body)))
+    if shared is [only] {
+      bodies.push([only, only + 1])
+    } else {
+      bodies.push(shared.filter(body => about.all(answer => agrees(answer, body))))
+    }
   }
 
   Figure { bodies }
 }
+
+pub fn Figure.is_on_a_border(self, area: Area) -> Bool { @bodies[Int(area)].size == 2 }
 
 pub fn Figure.is_known(self, area: Area) -> Bool { @bodies[Int(area)].size < tape.size }
 
@@ -133,6 +148,7 @@ pub fn Figure.reading(self, area: Area) -> Text {
   bodies = @bodies[Int(area)]
   if bodies.is_empty() { return "answers disagree" }
   if not @is_known(area) { return "not known yet" }
+  if @is_on_a_border(area) { return "about {F64(bodies[0]) / 10.0} cm" }
   (low, high) = (F64(bodies[0] - 1) / 10.0, F64(bodies[bodies.size - 1]) / 10.0)
   if bodies.first() == tape.first() { return "at most {high} cm" }
   if bodies.last() == tape.last() { "over {low} cm" } else { "{low}–{high} cm" }
@@ -144,7 +160,8 @@ pub fn Figure.feels(self, garment: Garment, area: Area) -> List<Feel> {
   var found = List<Feel>()
 
   // A feel only changes at a half centimeter.
-  for i in 0..bodies.size by 5 {
+  stride = if @is_on_a_border(area) { 1 } else { 5 }
+  for i in 0..bodies.size by stride {
     felt = feel(garment, area, bodies[i])
     if not found.has(felt) { found.insert(0, felt) }
   }

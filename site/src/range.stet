@@ -18,6 +18,12 @@ pub fn Range.has_ceiling(self) -> Bool { @up_to < beyond_anyone }
 
 pub fn Range.has_both_ends(self) -> Bool { @has_floor() and @has_ceiling() }
 
+// The measurements that it's read to have. "84.5–89.5 cm" takes in 84.5, and "over 84.5 cm"
+// doesn't.
+pub fn Range.as_printed(self) -> Range {
+  if @has_both_ends() { Range { ..self, above: @above - 1 } } else { self }
+}
+
 pub fn Range.overlap(self, other: Range) -> Range {
   claim every body: Int { result.has(body) == (@has(body) and other.has(body)) }
 

@@ -1,6 +1,7 @@
 // The things that a shopper does on the page, for the page tests to share.
 import json
 import test_tabs { BrowserTab, css, open_blank_tab, wait }
+import ./catalog { LabelSize }
 import ./wardrobe { Wardrobe }
 
 // Opens the page as she'd find it if she had given these answers on an earlier visit.
@@ -28,6 +29,10 @@ pub fn add_garment(tab: BrowserTab, style: Str, size: Str, answers: [Str]) {
   }
 
   tab.click("Close")
+}
+
+pub fn show_size(tab: BrowserTab, size: LabelSize) {
+  tab.click(css("[role=tab]:nth-child({Int(size) + 1})"))
 }
 
 pub fn garments(tab: BrowserTab) -> List<Text> { tab.texts(css(".owned h3")) }

@@ -19,6 +19,9 @@
   transition: left 0.35s, width 0.35s;
 }
 
+/* A single measurement has no width, so its mark is centered on it, in a stronger color. */
+.possible.point { background: var(--primary-text); translate: -50%; }
+
 /* An open end fades away. */
 .possible:not(.has-floor) { mask: linear-gradient(to left, black, #0004); }
 .possible:not(.has-ceiling) { mask: linear-gradient(to right, black, #0004); }

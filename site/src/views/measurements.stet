@@ -20,6 +20,10 @@ pub view Measurement(area: Area) {
         <strong class.unknown={range == anything}>{state.unit.range(range)}</strong>
         <Tape area={area} range={range}/>
       }
+      :about(length) => {
+        <strong>"about {state.unit.length(length)}"</strong>
+        <Tape area={area} range={Range { above: length, up_to: length }}/>
+      }
       :impossible(_) => {
         <strong class="danger">"answers disagree"</strong>
         <Tape area={area} range={anything}/>
@@ -37,6 +41,7 @@ pub view Tape(area: Area, range: Range) {
         class="possible"
         class.has-floor={range.has_floor()}
         class.has-ceiling={range.has_ceiling()}
+        class.point={range.above == range.up_to}
         style.left="{span.left}%"
         style.width="{span.width}%"
       ></div>

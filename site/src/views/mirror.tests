@@ -1,5 +1,5 @@
 import test_tabs { BrowserTab, css, open_tab }
-import ../steps { add_garment }
+import ../steps { add_garment, show_size }
 import ./shapes
 
 with test_tabs
@@ -15,10 +15,6 @@ fn colors(tab: BrowserTab, area: Str) -> List<Text> {
   layers
     .filter(layer => tab.count(layer) > 0)
     .map(layer => tab.attribute(layer, "data-feel") else "gray")
-}
-
-fn show_size(tab: BrowserTab, size: LabelSize) {
-  tab.click(css("[role=tab]:nth-child({Int(size) + 1})"))
 }
 
 fn description(tab: BrowserTab) -> Text { tab.attribute(css(".fit"), "aria-label") else "" }
