@@ -40,6 +40,7 @@ These rules aren't in the brief:
   end, and "over" leaves its end out.
 - If an area's answers share just one measurement, that's yours, shown as "about 89.5 cm". A garment
   whose feel changes just there is uncertain between the two feels, and any other has its one feel.
+  No answer could narrow that, so the page suggests no more questions about the area.
 - A length never rules a size out. But if sleeves or legs are certain to be too short or too long,
   you're told so, and "Your size is" becomes "The closest is". A best guess stays a best guess.
 - For a style with sleeves or legs to ask about, the drawing's key has the words for a length too.

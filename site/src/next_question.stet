@@ -2,6 +2,7 @@
 import ./advice { forecast }
 import ./body { Area }
 import ./catalog { Garment }
+import ./estimate { estimate }
 import ./wardrobe { Wardrobe }
 
 // `about` is a garment that she has added but not been asked this of. Without one, it takes
@@ -19,9 +20,10 @@ pub fn next_question(owned: Wardrobe, wanted: Garment) -> NextQuestion? {
   NextQuestion { area: try in_order.first(), about: none }
 }
 
-// This is 0 if the feel is certain. A chance of being too tight counts for more than any other
-// doubt.
+// This is 0 if no answer could make the feel surer. A chance of being too tight counts for more
+// than any other doubt.
 fn doubt(owned: Wardrobe, garment: Garment, area: Area) -> Int {
+  if estimate(owned, area) is :about(_) { return 0 }
   outlook = forecast(owned, garment, area) else return 0
   spread = Int(outlook.loosest) - Int(outlook.tightest)
   if outlook.tightest == :too_tight and not area.is_length { spread * 5 } else { spread }
