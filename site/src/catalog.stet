@@ -124,6 +124,7 @@ fn Garment.intended_body(self, area: Area) -> Int {
 
 pub fn Garment.cut(self, area: Area) -> Cut {
   require @style.covers(area)
+  claim result.measure % 5 == 0 and result.ease % 5 == 0
   claim never panics
 
   room = ease(@style, area) else panic("a style has ease wherever it covers the body")
@@ -132,6 +133,10 @@ pub fn Garment.cut(self, area: Area) -> Cut {
 
 pub fn Garment.bands(self, area: Area) -> Bands {
   require @style.covers(area)
+
+  // Feels only change at half centimeters, so ranges that overlap share more than one measurement.
+  claim result.too_loose % 5 == 0 and result.loose % 5 == 0
+  claim result.right % 5 == 0 and result.snug % 5 == 0
 
   @cut(area).bands(area)
 }

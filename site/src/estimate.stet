@@ -1,11 +1,13 @@
 // What a wardrobe's answers say about one measurement.
 import ./body { Area }
-import ./range { Range, anything }
+import ./range { Range, anything, beyond_anyone }
 import ./wardrobe { Answer, Wardrobe }
 
-// `about` is the one measurement at which her answers' ranges touch. Answers that can't all be true
-// have no range, so there's nothing that could be averaged.
-pub type Estimate = within(Range) | about(Int) | impossible(clashing: List<Answer>)
+// The one measurement that her answers share, where their ranges only touch.
+pub type Border = Int where 0 < it < beyond_anyone
+
+// Answers that can't all be true have no range, so there's nothing that could be averaged.
+pub type Estimate = within(Range) | about(Border) | impossible(clashing: List<Answer>)
 
 // The measurements that a forecast has to allow for. Where ranges only touch, one answer puts her
 // at their border and another just past it, so a garment whose feel changes there could have
@@ -59,6 +61,7 @@ pub fn implied_by(answer: Answer) -> Range {
   claim every body: Int { result.has(body) == is_true_of(answer, body) }
   claim every body: Int { result.as_printed().has(body) == agrees_with(answer, body) }
   claim anything.above <= result.above < result.up_to <= anything.up_to
+  claim result.above % 5 == 0 and result.up_to % 5 == 0
 
   feel = answer.feel else return anything
   answer.garment.bands(answer.area).bodies_that_feel(feel)
@@ -93,7 +96,9 @@ pub fn estimate(owned: Wardrobe, area: Area) -> Estimate {
     }
   }
 
-  claim every body: Int { (result == :about(body)) == share_only(owned, area, body) }
+  claim every body: Int {
+    (result is :about(border) and border == body) == share_only(owned, area, body)
+  }
 
   // Otherwise they share none, and every answer that contradicts another is listed.
   claim if result is :impossible(_) {
@@ -114,7 +119,13 @@ pub fn estimate(owned: Wardrobe, area: Area) -> Estimate {
   claim if result is :impossible(clashing) { not clashing.is_empty() }
 
   shared = shared_range(owned.answers, area)
-  if not shared.is_empty() { return :within(shared) }
+  if not shared.is_empty() {
+    // Ranges that overlap share at least two measurements.
+    prove all_agree_with(owned, area, shared.up_to)
+      and all_agree_with(owned, area, shared.up_to - 1)
+    return :within(shared)
+  }
+
   is_touching = owned.answers.all(
     answer => answer.area != area or implied_by(answer).as_printed().has(shared.up_to)
   )
@@ -135,6 +146,15 @@ fn shared_range(answers: [Answer], area: Area) -> Range {
   claim result.up_to == anything.up_to or any answer in answers {
     answer.area == area and implied_by(answer).up_to == result.up_to
   }
+
+  claim every answer in answers {
+    if answer.area == area {
+      implied_by(answer).above <= result.above and result.up_to <= implied_by(answer).up_to
+    }
+  }
+
+  claim anything.above <= result.above and result.up_to <= anything.up_to
+  claim result.above % 5 == 0 and result.up_to % 5 == 0
 
   var shared = anything
   for answer in answers {

@@ -150,6 +150,16 @@ fn confidence(owned: Wardrobe, garment: Garment) -> Confidence {
     }
   }
 
+  prove every kind in [Caveat.baggy, :too_long] {
+    if areas_with(kind, owned, garment).first() is some(area) {
+      must_feel(owned, garment, area, :too_loose)
+    }
+  }
+
+  prove if areas_with(:too_short, owned, garment).first() is some(area) {
+    must_feel(owned, garment, area, :too_tight)
+  }
+
   if Area.all.any(area => might_pull(owned, garment, area)) { return :guess }
   if not areas_with(:baggy, owned, garment).is_empty() { return :closest }
   if Area.all.any(area => might_hang(owned, garment, area)) { return :guess }
