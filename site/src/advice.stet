@@ -1,7 +1,7 @@
 // Which size of a new garment to buy.
 import ./body { Area }
 import ./catalog { Garment, LabelSize, Style, smaller_is_never_looser }
-import ./estimate { could_measure, estimate }
+import ./estimate { all_agree_with, could_measure, estimate, share_only }
 import ./misfit { an_end_never_attracts, distance, misfit, one_sided_misfit, worst }
 import ./outlook { Outlook, outlook }
 import ./range { Range, anything }
@@ -167,6 +167,15 @@ spec fn has_no_misfit(owned: Wardrobe, garment: Garment, area: Area) -> Bool {
   score(owned, garment, area).misfit == 0
 }
 
+// On a border, a garment has its one feel, or both if its feel changes just there.
+pub proof fn a_border_has_both_feels(owned: Wardrobe, garment: Garment, area: Area, body: Int) {
+  require garment.style.covers(area) and share_only(owned, area, body)
+
+  spec bands = garment.bands(area)
+  claim forecast(owned, garment, area)
+    == Outlook { tightest: bands.feel(body + 1), loosest: bands.feel(body) }
+}
+
 // She's never sent to buy something that she has said is too tight.
 pub proof fn never_what_already_pulls(owned: Wardrobe, answer: Answer) {
   require owned.answers.has(answer) and answer.feel == :too_tight and not answer.area.is_length
@@ -193,7 +202,9 @@ pub proof fn the_cloth_can_reach(owned: Wardrobe, garment: Garment, area: Area) 
 
   spec cut = garment.cut(area)
   claim any body: Int {
-    could_measure(owned, area, body) and body * 100 <= cut.measure * (100 + cut.stretch)
+    could_measure(owned, area, body)
+      and all_agree_with(owned, area, body)
+      and body * 100 <= cut.measure * (100 + cut.stretch)
   }
 
   // The smallest body in her range is one.
@@ -201,6 +212,7 @@ pub proof fn the_cloth_can_reach(owned: Wardrobe, garment: Garment, area: Area) 
   if estimate(owned, area).range() is some(range) {
     smallest = range.above + 1
     prove range.has(smallest) and could_measure(owned, area, smallest)
+    prove all_agree_with(owned, area, smallest)
   }
 }
 

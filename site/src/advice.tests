@@ -100,7 +100,7 @@ test "a size that's right all over beats one that's made for a nearer body" {
 
 test "the size that's picked is the one that the model finds best" (seed: u32) {
   set_time_limit(120s)
-  owned = shopper(seed, slips: 5)
+  owned = shopper(seed, slips: 5, error: each(0, 15))
   figure = Figure(owned.answers)
   for style in Style.all {
     areas = model.areas(style)

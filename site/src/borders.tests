@@ -62,6 +62,21 @@ test "a size that turns too tight just at her measurement is uncertain, and isn'
   expect drawn(tab, "shoulders") == "too tight or snug" and tab.texts(css("[role=tab] s")) == ["XS"]
 }
 
+test "if such a size is recommended, it's a best guess that could still be too tight" {
+  tab = open_tab("/")
+
+  // These share only 46 cm, which is as far as the largest dress's shoulders go.
+  add_garment(tab, "Tailored blazer", "3XL", ["Right"])
+  add_garment(tab, "Trench coat", "2XL", ["Snug"])
+  tab.click("Try on the Tea dress")
+  expect tab.texts(css(".verdict strong, .verdict p")) == [
+    "The best guess is 3XL",
+    "It could still be too tight in the shoulders.",
+    "Too little is known about the chest, waist and hips.",
+    "2XL and smaller would be too tight in the shoulders.",
+  ]
+}
+
 test "a range that's over a measurement leaves that out" {
   tab = open_tab("/")
   add_garment(tab, "Oxford shirt", "M", ["Right"])

@@ -46,15 +46,19 @@ pub spec fn share_only(owned: Wardrobe, area: Area, body: Int) -> Bool {
   }
 }
 
-// Whether someone who measures `body` in an area would give every one of the answers about it. If
-// they share just one measurement, she could be on either side of that border.
+// Whether someone who measures `body` in an area would give every one of the answers about it.
+spec fn all_are_true_of(owned: Wardrobe, area: Area, body: Int) -> Bool {
+  anything.has(body) and every answer in owned.answers {
+    if answer.area == area { is_true_of(answer, body) }
+  }
+}
+
+// If her answers share just one measurement, she could be on either side of that border.
 pub spec fn could_measure(owned: Wardrobe, area: Area, body: Int) -> Bool {
   if not anything.has(body) { return false }
-  share_only(owned, area, body)
+  all_are_true_of(owned, area, body)
+    or share_only(owned, area, body)
     or share_only(owned, area, body - 1)
-    or every answer in owned.answers {
-      if answer.area == area { is_true_of(answer, body) }
-    }
 }
 
 pub fn implied_by(answer: Answer) -> Range {
@@ -87,6 +91,11 @@ pub fn estimate(owned: Wardrobe, area: Area) -> Estimate {
 
   claim if result.range() is some(range) {
     anything.above <= range.above and range.up_to <= anything.up_to
+  }
+
+  // Ranges that overlap gain nothing from their lower ends.
+  claim every body: Int {
+    (result is :within(range) and range.has(body)) == all_are_true_of(owned, area, body)
   }
 
   // What's shown agrees with every answer, and is one measurement just if they share no other.

@@ -1,4 +1,7 @@
 import ./helpers { said, wardrobe_of }
+import ./model { Figure }
+import ./shoppers { shopper }
+import ./units { Unit }
 
 // At the chest, the shirt in M is right from 89.5 to 96 cm, and the tee in M from 85.5 to 95.5 cm.
 const shirt_is_right = said(:oxford, :m, :chest, :right)
@@ -40,4 +43,29 @@ test "two answers don't outvote a third, and one that agrees with all of them is
   bystander = said(:dress, :xs, :chest, :too_tight)
   owned = wardrobe_of([shirt_is_right, bystander, tee, blazer])
   expect estimate(owned, :chest) == :impossible([shirt_is_right, tee, blazer])
+}
+
+test "shoppers whose answers are a little off get the model's ranges, borders and clashes" {
+  set_time_limit(120s)
+  var borders = 0, clashes = 0
+  for seed in 0..300 {
+    owned = shopper(seed, error: 15)
+    figure = Figure(owned.answers)
+    for area in Area.all {
+      match estimate(owned, area) {
+        :within(range) => { expect figure.reading(area) == Unit.centimeters.range(range) }
+        :about(border) => {
+          expect figure.reading(area) == "about {Unit.centimeters.length(border)}"
+          borders += 1
+        }
+        :impossible(clashing) => {
+          expect clashing == model.clashing(owned.answers, area)
+          clashes += 1
+        }
+      }
+    }
+  }
+
+  // These shoppers have to reach both, here and in the tests of the advice.
+  expect borders >= 30 and clashes >= 30
 }

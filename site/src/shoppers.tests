@@ -8,8 +8,8 @@ import ./helpers { wardrobe_of }
 import ./model
 import ./wardrobe { Answer, Wardrobe }
 
-// `slips` is how many percent of her answers are picked at random.
-pub fn shopper(seed: Int, slips: Int = 0) -> Wardrobe {
+// `slips` is how many percent of her answers are picked at random, and `error` is how many millimeters each of the others may be off by.
+pub fn shopper(seed: Int, slips: Int = 0, error: Int = 0) -> Wardrobe {
   var rng = random.new(seed), answers = List<Answer>()
 
   // Her build is in hundredths of a size, from below XS to above 3XL, and each area strays from it.
@@ -19,7 +19,8 @@ pub fn shopper(seed: Int, slips: Int = 0) -> Wardrobe {
     size = LabelSize.all[(build / 100 + rng.below(3) - 1).clamp(0, 6)]
     garment = Garment { style: Style.all[rng.below(Style.all.size)], size }
     for area in model.areas(garment.style) {
-      var feel: Feel? = model.feel(garment, area, bodies[Int(area)])
+      off_by = if error == 0 { 0 } else { rng.below(2 * error + 1) - error }
+      var feel: Feel? = model.feel(garment, area, bodies[Int(area)] + off_by)
       if rng.below(100) < slips { feel = Feel.all[rng.below(Feel.all.size)] }
       if rng.below(10) == 0 { feel = none }
       if rng.below(10) > 0 { answers.push(Answer { garment, area, feel }) }

@@ -4,7 +4,7 @@ import ./shoppers { shopper }
 
 test "every sentence of the advice says just what the model finds" (seed: u32) {
   set_time_limit(120s)
-  owned = shopper(seed, slips: 5)
+  owned = shopper(seed, slips: 5, error: each(0, 15))
   figure = Figure(owned.answers)
   for style in Style.all {
     given = advise(owned, style)
