@@ -41,6 +41,8 @@ These rules aren't in the brief:
 - If an area's answers share just one measurement, that's yours, shown as "about 89.5 cm". A garment
   whose feel changes just there is uncertain between the two feels, and any other has its one feel.
   No answer could narrow that, so the page suggests no more questions about the area.
+- If they share more, the range is forecast from just above its lower end, and that's what "agrees with
+  your answers" means below. "Over 106 cm" and "99.5–107 cm" are shown together as "106–107 cm".
 - A length never rules a size out. But if sleeves or legs are certain to be too short or too long,
   you're told so, and "Your size is" becomes "The closest is". A best guess stays a best guess.
 - For a style with sleeves or legs to ask about, the drawing's key has the words for a length too.
@@ -80,12 +82,15 @@ lowers your size, and that going to "at most 100 cm" never raises it.
 **The advice means what it says.** These are proved, in `verdict.stet`:
 
 - "Your size is" is only said of a size that can't be too tight or baggy anywhere, on any measurement
-  that agrees with your answers. It promises nothing about the length of sleeves or legs.
+  that agrees with your answers. Nor is it said if sleeves or legs are certain to be too short or too
+  long, and you're then warned which. Those that only might be don't change the headline.
 - A size counts as a best guess exactly when it might be too tight, or might be baggy and isn't certain
   to be anywhere. Each area that might be too tight is among those that "could still be too tight" or
   of which "too little is known". The warning that an area "could be baggy" is only tested.
-- An area that "will be" snug, loose, baggy, short or long is so on every such measurement. "Short"
-  may turn out too short, and "long" too long.
+- Any other size counts as the closest exactly when it's certain to be baggy, too short or too long
+  somewhere.
+- An area that "will be" snug, loose, baggy, short, long, too short or too long is so on every such
+  measurement. "Short" may turn out too short, and "long" too long.
 - Every area that's certain not to be right gets a warning.
 - In the areas where "M and smaller would be too tight", every one of those sizes is certain to be.
 
@@ -93,9 +98,14 @@ Apart from "Your size is", those proofs stop short of the words. Putting their f
 with the right size, is only tested.
 
 **Answers that imply an impossible measurement are shown together, and never averaged away.** It's
-proved, in `estimate.stet`, that a range holds exactly the measurements that agree with every answer.
-If there are none, there's no range, and the answers listed in its place are exactly those that
-contradict another. That the page shows that list is only tested.
+proved, in `estimate.stet`, that an area clashes exactly when its answers' printed ranges share no
+measurement. There's then no range, and the answers listed in its place are exactly those that share
+none with some other answer. That the page shows that list is only tested.
+
+**A measurement that's shown agrees with every answer.** It's proved that you get a single measurement
+exactly when the printed ranges share that one and no other, and that a garment is uncertain there only
+between the feels on either side of it. Any other range holds, above its lower end, exactly the
+measurements that agree with every answer. Printing the numbers is only tested.
 
 **Removing a garment gives exactly the result of never having mentioned it.** It's proved, in
 `wardrobe.stet`, that after any history of answers and removals, removing a garment leaves the same
@@ -124,12 +134,14 @@ one is about an area that its garment doesn't cover.
 invented numbers, so it catches a slip but not a bad number. Change a number in both places.
 
 - Every cut in the catalog, and where each feel begins on it, is compared with that model.
-- So are the size that's picked and every sentence of the advice, for generated shoppers.
+- So are the size that's picked and every sentence of the advice, for generated shoppers. Some of
+  their answers are a little off, so that their ranges touch or clash.
 - Page tests read back the clashes, ranges, advice and drawing for generated shoppers.
 - Sixteen random sessions of answers, corrections, removals and Undos are each played with and without
   one garment. Once that's removed, the screen and the saved data have to match.
-- Fixed examples check the suggested question, the dialog, the tapes, inches, the chart, the example
-  wardrobe, two tabs at once and full storage.
+- Each kind of message is checked not to cover any step of the dialog, in three sizes of window.
+- Fixed examples check the suggested question, the dialog, the tapes, inches, the key, the chart, the
+  example wardrobe, full storage, and what a second tab does to a dialog or an Undo.
 
 ## The code
 
