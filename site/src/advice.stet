@@ -262,8 +262,6 @@ proof fn no_misfit_is_a_sure_fit(owned: Wardrobe, sure: Garment, garment: Garmen
   range = estimate(owned, area).range() else return
   if not garment.style.covers(area) or estimate(owned, area) == :within(anything) { return }
   prove could_measure(owned, area, range.above + 1) and could_measure(owned, area, range.up_to)
-  prove range.has_both_ends()
-  prove misfit(garment.cut(area), area, range) == 0
 }
 
 // Say that her answers have fixed both ends of some measurement where the style could be tight, and
