@@ -251,6 +251,12 @@ pub proof fn a_sure_fit_wins(owned: Wardrobe, sure: Garment, size: LabelSize, ar
 proof fn a_sure_fit_has_no_misfit(owned: Wardrobe, sure: Garment, area: Area) {
   require estimate(owned, area) == :within(anything) or must_be_right(owned, sure, area)
   claim has_no_misfit(owned, sure, area) and not must_pull(owned, sure, area)
+
+  range = estimate(owned, area).range() else return
+  if not sure.style.covers(area) or estimate(owned, area) == :within(anything) { return }
+
+  // It's right at each end of her range, so neither is open. Without this, the search is long.
+  prove could_measure(owned, area, range.above + 1) and could_measure(owned, area, range.up_to)
 }
 
 // A range has both of its ends if any size is sure to be right on it, so all of it is scored.
