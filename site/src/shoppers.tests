@@ -8,7 +8,8 @@ import ./helpers { wardrobe_of }
 import ./model
 import ./wardrobe { Answer, Wardrobe }
 
-// `slips` is how many percent of her answers are picked at random, and `error` is how many millimeters each of the others may be off by.
+// `slips` is how many percent of her answers are picked at random, and `error` is how many
+// millimeters each of the others may be off by.
 pub fn shopper(seed: Int, slips: Int = 0, error: Int = 0) -> Wardrobe {
   var rng = random.new(seed), answers = List<Answer>()
 
