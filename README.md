@@ -25,11 +25,23 @@ Each part of a garment has a measurement, the room that it's meant to leave, and
 and *too tight* on one that's bigger than the cloth can stretch. It's *loose* or *baggy* on a body
 that's smaller by a set margin. An answer runs that backward to a range, and a measurement's range is
 what all of its answers share. Of the sizes that aren't ruled out, the page picks the one that's
-likely to be most comfortable. A tie goes to the size that's made for the body nearest yours.
+likely to be most comfortable around the body. Sleeves and legs choose between equals, by each size's
+most comfortable length, counting only ranges with both ends. A tie then goes to the size that's made
+for the body nearest yours, measured around it, and then to the smaller.
 
 A range with one end, such as "over 100 cm", is taken to be near that end. But once some area where
 the style could be tight has a range with both ends, "over 100 cm" only counts toward a larger size,
 and "at most 100 cm" toward a smaller one.
+
+A style with sleeves or legs to ask about comes in Petite, Regular and Tall, whose sleeves are 3 cm
+apart and legs 4 cm. The length is picked after the size. A hem can't be let down, so Petite or Regular
+is left out if it's certain to be short or too short. The most comfortable of the rest is taken. Here
+"over" only ever counts toward a longer one and "at most" toward a shorter, however little is known
+around the body. A tie goes to Regular, or else to Tall.
+
+If the recommended sleeves or legs are certain to be long or too long, you're told how much it's safe
+to take up, unless the style is knitted. That's the limb that the garment is made for, less the upper
+end of your range or your one measurement. It's worked out in millimeters, and then put in your unit.
 
 These rules aren't in the brief:
 
@@ -43,13 +55,19 @@ These rules aren't in the brief:
   No answer could narrow that, so the page suggests no more questions about the area.
 - If they share more, the range is forecast from just above its lower end, and that's what "agrees with
   your answers" means below. "Over 106 cm" and "99.5–107 cm" are shown together as "106–107 cm".
-- A length never rules a size out. But if sleeves or legs are certain to be too short or too long,
+- Sleeves and legs never rule a size out. But if they're certain to be too short or too long,
   you're told so, and "Your size is" becomes "The closest is". A best guess stays a best guess.
 - For a style with sleeves or legs to ask about, the drawing's key has the words for a length too.
-- A garment is a style in a size, so adding the same one twice edits the first.
-- A removal's Undo is withdrawn once that style and size is listed again, in any tab, whether you add
-  it or correct another's size.
-- A dialog closes if another tab removes its garment or corrects its size, and an answer that's given
+- A garment is a style, a size and a length, so adding the same one twice edits the first. Yours are
+  listed in that order, shortest first. A label reads "M Petite", "M Tall", or just "M" for Regular.
+- One press gives or corrects a whole label. The dialog has a row of sizes for each length, with
+  Regular's first, so that it's no further away by keyboard either.
+- The drawing and the chart show the length that you choose. That goes back to the recommended one, or
+  to Regular if there's none, whenever the style or the recommended size or length changes. The chart
+  only marks a row as recommended in the recommended length.
+- A removal's Undo is withdrawn once that style, size and length is listed again, in any tab, whether
+  you add it or correct another's label.
+- A dialog closes if another tab removes its garment or corrects its label, and an answer that's given
   before this tab has heard of that is dropped. A dialog on a garment with no answer yet stays open.
 - No message covers an open dialog's buttons or answers. Undo is hidden while one is open, though its
   ten seconds still run. A notice that a save has failed goes inside the dialog, under its title.
