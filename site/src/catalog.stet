@@ -13,6 +13,13 @@ pub table LabelSize | title: Str {
   xxxl              | "3XL"
 }
 
+// `steps` is how much longer than a Regular it is.
+pub table Length | title: Str | steps: Int {
+  petite         | "Petite"   | -1
+  regular        | "Regular"  | 0
+  tall           | "Tall"     | 1
+}
+
 // A brand's clothes are some thirds of a size wider than the standard, and some millimeters longer.
 pub table Brand | title: Str      | thirds_wider: Int | longer: Int | habit: Str {
   alder         | "Alder & Finch" | 0                 | 0           | "runs true to size"
@@ -35,13 +42,20 @@ pub table Style | title: Str        | brand: Brand | blurb: Str {
   skirt         | "Pencil skirt"    | :norrland    | "Firm ponte, close from waist to hip."
 }
 
-pub data Garment { style: Style, size: LabelSize }
+// One that was saved with no length is a Regular.
+pub data Garment { style: Style, size: LabelSize, length: Length = :regular }
+  where length == :regular or style.has_lengths()
+
 pub Garment is Json
 
-pub fn Garment.title(self) -> Text { "{@style.title} in {@size.title}" }
+pub fn Garment.label(self) -> Text {
+  if @length == :regular { @size.title } else { "{@size.title} {@length.title}" }
+}
+
+pub fn Garment.title(self) -> Text { "{@style.title} in {@label()}" }
 
 // A key that sorts garments into the catalog's order.
-pub fn Garment.place(self) -> (Int, Int) { (Int(@style), Int(@size)) }
+pub fn Garment.place(self) -> (Int, Int, Int) { (Int(@style), Int(@size), Int(@length)) }
 
 // The body that a standard M is made for, and how much each size adds to it.
 table standard(area: Area) -> (Int, Int) {
@@ -52,6 +66,13 @@ table standard(area: Area) -> (Int, Int) {
   :thigh     => (570, 30)
   :arm       => (590, 10)
   :leg       => (780, 10)
+}
+
+// How much a Tall adds to that body, and a Petite takes off it.
+table length_step(area: Area) -> Int {
+  :arm => 30
+  :leg => 40
+  else => 0
 }
 
 // The room that a style is meant to leave. It's none where the style doesn't touch the body.
@@ -115,11 +136,19 @@ pub fn Style.areas(self) -> List<Area> {
   Area.all.filter(area => @covers(area))
 }
 
+pub fn Style.has_lengths(self) -> Bool { @covers(:arm) or @covers(:leg) }
+
+pub fn Style.lengths(self) -> List<Length> {
+  claim every length: Length { result.has(length) == (length == :regular or @has_lengths()) }
+
+  Length.all.filter(length => length == :regular or @has_lengths())
+}
+
 fn Garment.intended_body(self, area: Area) -> Int {
   (medium, step) = standard(area)
   brand = @style.brand
   habit = if area.is_length { brand.longer } else { brand.thirds_wider * step / 3 }
-  medium + step * (Int(@size) - Int(LabelSize.m)) + habit
+  medium + step * (Int(@size) - Int(LabelSize.m)) + habit + @length.steps * length_step(area)
 }
 
 pub fn Garment.cut(self, area: Area) -> Cut {
@@ -141,9 +170,10 @@ pub fn Garment.bands(self, area: Area) -> Bands {
   @cut(area).bands(area)
 }
 
-// On any body, a smaller size is never looser than a larger one of the same style.
+// On any body, a smaller size is never looser than a larger one of the same style and length.
 pub proof fn smaller_is_never_looser(smaller: Garment, larger: Garment, area: Area) {
-  require smaller.style == larger.style and Int(smaller.size) <= Int(larger.size)
+  require smaller.style == larger.style and smaller.length == larger.length
+  require Int(smaller.size) <= Int(larger.size)
   require larger.style.covers(area)
   claim every body: Int {
     Int(smaller.bands(area).feel(body)) <= Int(larger.bands(area).feel(body))

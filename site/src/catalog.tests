@@ -10,6 +10,14 @@ test "a cut follows from the size, the brand's habit and the style" {
   expect coat.cut(:arm) == Cut { measure: 625, ease: 30, stretch: 0 }
 }
 
+test "a Petite or a Tall differs just in its sleeves and legs" {
+  suits = Length.all.map(length => Garment { style: :boiler_suit, size: :m, length })
+  expect suits.map(suit => suit.label()) == ["M Petite", "M", "M Tall"]
+  expect suits.map(suit => suit.cut(:arm).measure) == [570, 600, 630]
+  expect suits.map(suit => suit.cut(:leg).intended_body()) == [740, 780, 820]
+  expect suits.map(suit => suit.cut(:waist).measure) == [840, 840, 840]
+}
+
 test "a style is only asked about where it touches the body" {
   expect Style.skirt.areas() == [:waist, :hips]
   expect Style.tee.areas() == [:shoulders, :chest, :waist]
@@ -29,7 +37,9 @@ test "each size of every style is larger all over than the one before" {
 }
 
 test "every cut has the numbers in the model's chart, and feels as the model says on every body" {
-  garment = Garment { style: each(Style.all), size: each(LabelSize.all) }
+  style = each(Style.all)
+  expect style.lengths() == model.lengths(style)
+  garment = Garment { style, size: each(LabelSize.all), length: each(style.lengths()) }
   expect garment.style.areas() == model.areas(garment.style)
   for area in garment.style.areas() {
     expect garment.cut(area) == model.cut(garment, area)

@@ -1,10 +1,10 @@
 import ./body { Area }
-import ./catalog { Garment, LabelSize, Style }
+import ./catalog { Garment, LabelSize, Length, Style }
 import ./fit { Feel }
 import ./wardrobe { Answer, Wardrobe }
 
-pub fn said(style: Style, size: LabelSize, area: Area, feel: Feel?) -> Answer {
-  Answer { garment: Garment { style, size }, area, feel }
+pub fn said(style: Style, size: LabelSize, area: Area, feel: Feel?, length: Length = :regular) -> Answer {
+  Answer { garment: Garment { style, size, length }, area, feel }
 }
 
 pub fn wardrobe_of(answers: [Answer]) -> Wardrobe {

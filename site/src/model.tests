@@ -1,7 +1,7 @@
 // A slow, plain model of the page's reasoning, for the tests to compare with. It shares only types
 // with the real code, and has to stay that way, or one slip would change both.
 import ./body { Area }
-import ./catalog { Garment, LabelSize, Style }
+import ./catalog { Garment, LabelSize, Length, Style }
 import ./fit { Cut, Feel }
 import ./wardrobe { Answer }
 
@@ -59,9 +59,22 @@ table chart(style: Style, area: Area) -> (Int, Int, Int, Int)? {
 
 pub fn areas(style: Style) -> List<Area> { Area.all.filter(area => chart(style, area) is not none) }
 
+pub fn lengths(style: Style) -> List<Length> {
+  if style is :tee | :dress | :skirt { [:regular] } else { [:petite, :regular, :tall] }
+}
+
+table added_by(length: Length, area: Area) -> Int {
+  :petite | :arm => -30
+  :petite | :leg => -40
+  :tall   | :arm => 30
+  :tall   | :leg => 40
+  _       | _    => 0
+}
+
 pub fn cut(garment: Garment, area: Area) -> Cut {
   (medium, step, ease, stretch) = chart(garment.style, area) else panic("it's not in the chart")
-  Cut { measure: medium + step * (Int(garment.size) - 2), ease, stretch }
+  regular = medium + step * (Int(garment.size) - 2)
+  Cut { measure: regular + added_by(garment.length, area), ease, stretch }
 }
 
 pub fn is_length(area: Area) -> Bool { area is :arm | :leg }

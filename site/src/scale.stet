@@ -10,8 +10,8 @@ table ends(area: Area) -> (Int, Int) {
   :waist     => (480, 1300)
   :hips      => (700, 1500)
   :thigh     => (370, 930)
-  :arm       => (480, 730)
-  :leg       => (660, 930)
+  :arm       => (460, 750)
+  :leg       => (620, 960)
 }
 
 // How far along the tape a length is, in percent. A range's open end is at the end of the tape.

@@ -1,7 +1,13 @@
 import ./catalog { Garment, LabelSize, Style }
 
 test "every end that an answer can give to a range is on the tape" {
-  garment = Garment { style: each(Style.all), size: each(LabelSize.xs, LabelSize.xxxl) }
+  style = each(Style.all)
+  garment = Garment {
+    style,
+    size: each(LabelSize.xs, LabelSize.xxxl),
+    length: each(style.lengths()),
+  }
+
   for area in garment.style.areas() {
     (start, end) = ends(area)
     expect start < garment.bands(area).too_loose and garment.bands(area).snug < end

@@ -1,6 +1,8 @@
 import test_tabs { css, open_tab, wait }
 import ./helpers { said, wardrobe_of }
-import ./steps { add_garment, all_stored, answers_given, expect_alike, garments, open_with }
+import ./steps {
+  add_garment, all_stored, answers_given, expect_alike, garments, measurements, open_with,
+}
 
 with test_tabs
 
@@ -124,4 +126,27 @@ test "Undo changes nothing if another tab has only just listed the garment again
   tab.store(:local, "wardrobe", newer, is_heard: false)
   tab.click("Undo")
   expect answers_given(tab) == ["Waist right", "Hips?"] and tab.stored(:local, "wardrobe") == newer
+}
+
+// This is what the page wrote before it had lengths.
+const saved_without_lengths = `{"answers":[`
+  + `{"garment":{"style":"chinos","size":"m"},"area":"waist","feel":"right"},`
+  + `{"garment":{"style":"chinos","size":"m"},"area":"hips","feel":"right"},`
+  + `{"garment":{"style":"chinos","size":"m"},"area":"thigh","feel":"right"},`
+  + `{"garment":{"style":"chinos","size":"m"},"area":"leg","feel":"snug"},`
+  + `{"garment":{"style":"skirt","size":"m"},"area":"waist","feel":"right"}]}`
+
+test "a wardrobe that was saved without lengths opens with every answer, as Regular" {
+  tab = open_tab("/")
+  tab.store(:local, "wardrobe", saved_without_lengths)
+  tab.reload()
+  expect garments(tab) == ["Straight chinos in M", "Pencil skirt in M"]
+  expect answers_given(tab)
+    == ["Waist right", "Hips right", "Thighs right", "Legs short", "Waist right", "Hips?"]
+  expect measurements(tab)[2..]
+    == ["75.5–77.5 cm", "97.5–103 cm", "55–59.5 cm", "not known yet", "80–84 cm"]
+
+  // No copy of the old text is kept, where a removed garment would linger.
+  tab.click("Remove the Straight chinos in M")
+  expect_alike(tab, open_with(wardrobe_of([said(:skirt, :m, :waist, :right)]), browser: "other"))
 }

@@ -25,7 +25,7 @@ pub fn Change.garment(self) -> Garment {
 // Other files can only change a wardrobe by `after`, so the proof below covers all that they do.
 pub type Wardrobe { pub readonly answers: List<Answer> = [] }
   // No question has two answers.
-  // allow(slow-guard): The whole catalog has only a few hundred questions.
+  // allow(slow-guard): The whole catalog has under a thousand questions.
   claim every later in 0..@answers.size {
     every earlier in 0..later {
       not @answers[earlier].is_about(@answers[later].garment, @answers[later].area)
