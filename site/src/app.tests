@@ -41,13 +41,17 @@ test "the page copes with every garment in the catalog, all said to be right" {
   var answers = List<Answer>()
   for style in Style.all {
     for size in LabelSize.all {
-      for area in style.areas() { answers.push(said(style, size, area, :right)) }
+      for length in style.lengths() {
+        for area in style.areas() {
+          answers.push(said(style, size, area, :right, length: length))
+        }
+      }
     }
   }
 
   tab = open_tab("/")
   tab.store(:local, "wardrobe", json.encode(wardrobe_of(answers)))
   tab.reload()
-  expect tab.count(css(".owned")) == 84 and tab.count(css(".suspect")) == answers.size
+  expect tab.count(css(".owned")) == 210 and tab.count(css(".suspect")) == answers.size
   expect tab.is_visible("No size until your answers agree")
 }

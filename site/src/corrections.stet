@@ -1,9 +1,9 @@
 // Changes to a wardrobe that take several steps.
-import ./catalog { Garment, LabelSize }
+import ./catalog { Garment }
 import ./wardrobe { Answer, Change, Wardrobe, changed, removing_is_never_mentioning, replay }
 
-// Puts back answers that were removed, unless their style and size has been listed again. That may
-// be another garment, and the two mustn't be mixed.
+// Puts back answers that were removed, unless their style, size and length has been listed again.
+// That may be another garment, and the two mustn't be mixed.
 pub fn restored(owned: Wardrobe, removed: [Answer]) -> Wardrobe {
   proved require every later in 0..removed.size {
     every earlier in 0..later {
@@ -26,9 +26,9 @@ pub fn restored(owned: Wardrobe, removed: [Answer]) -> Wardrobe {
   updated
 }
 
-// Moves a garment's answers to another size, unless she has described that size too.
-pub fn relabeled(owned: Wardrobe, garment: Garment, size: LabelSize) -> Wardrobe {
-  spec corrected = Garment { ..garment, size }
+// Moves a garment's answers to another size or length, unless she has described that one too.
+pub fn relabeled(owned: Wardrobe, garment: Garment, corrected: Garment) -> Wardrobe {
+  require corrected.style == garment.style
   claim if owned.has(corrected) { identical(result, owned) }
 
   // Every feel moves with its area, and the other garments' answers stay as they are.
@@ -40,9 +40,8 @@ pub fn relabeled(owned: Wardrobe, garment: Garment, size: LabelSize) -> Wardrobe
     )
   }
 
-  actual = Garment { ..garment, size }
-  if owned.has(actual) { return owned }
-  moved = owned.answers_about(garment).map(answer => Answer { ..answer, garment: actual })
+  if owned.has(corrected) { return owned }
+  moved = owned.answers_about(garment).map(answer => Answer { ..answer, garment: corrected })
   restored(owned.after(:remove(garment)), moved)
 }
 
@@ -62,19 +61,17 @@ pub proof fn undo_takes_back_a_removal(owned: Wardrobe, garment: Garment, answer
   }
 }
 
-// If she corrects a garment's size, makes any other changes and then removes it, she has the very
+// If she corrects a garment's label, makes any other changes and then removes it, she has the very
 // wardrobe that she'd have if she had never mentioned it under either label.
 pub proof fn relabeling_leaves_no_trace(
   owned: Wardrobe,
   garment: Garment,
-  size: LabelSize,
+  corrected: Garment,
   later: [Change],
 ) {
-  spec corrected = Garment { ..garment, size }
+  require corrected.style == garment.style and not owned.has(corrected)
 
-  require not owned.has(corrected)
-
-  claim if relabeled(owned, garment, size) returns updated {
+  claim if relabeled(owned, garment, corrected) returns updated {
     identical(
       changed(replay(updated.answers, later), :remove(corrected)),
       replay(
@@ -84,7 +81,7 @@ pub proof fn relabeling_leaves_no_trace(
     )
   }
 
-  if relabeled(owned, garment, size) returns updated {
+  if relabeled(owned, garment, corrected) returns updated {
     kept = owned.answers.filter(answer => answer.garment != garment)
 
     // Removing it takes every answer that moved, and no other. Without this, the search is long.

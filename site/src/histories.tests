@@ -1,23 +1,31 @@
-// Whole sessions of answers, corrected sizes, removals and Undos, played on the page.
+// Whole sessions of answers, corrected labels, removals and Undos, played on the page.
 import json
 import random
 import test_tabs { BrowserTab, css, open_tab }
-import ./catalog { Garment, LabelSize, Style }
+import ./catalog { Garment, Length, Style }
 import ./steps { choose, expect_alike, garments, start_garment }
 import ./wardrobe { Answer, Wardrobe }
 import ./words
 
 with test_tabs
 
-// Three things that she owns. Each has two labels that she might give it, and all share a waist.
-table Item    | style: Style | label: LabelSize | other_label: LabelSize {
-  small_skirt | :skirt       | :s               | :m
-  large_skirt | :skirt       | :l               | :xl
-  chinos      | :chinos      | :m               | :l
+// Four things that she owns, which all share a waist.
+table Item    | style: Style {
+  small_skirt | :skirt
+  large_skirt | :skirt
+  chinos      | :chinos
+  tall_chinos | :chinos
 }
 
+// The two labels that she might give it.
 fn Item.garments(self) -> List<Garment> {
-  [Garment { style: @style, size: @label }, Garment { style: @style, size: @other_label }]
+  style = @style
+  match self {
+    :small_skirt => [Garment { style, size: :s }, Garment { style, size: :m }]
+    :large_skirt => [Garment { style, size: :l }, Garment { style, size: :xl }]
+    :chinos => [Garment { style, size: :m }, Garment { style, size: :l, length: :petite }]
+    :tall_chinos => [Length.tall, :petite].map(length => Garment { style, size: :m, length })
+  }
 }
 
 // `area` and `choice` are positions among those that the page offers.
@@ -67,7 +75,7 @@ fn Session.answer(edit self, item: Item, position: Int, choice: Int) {
   garment = known else item.garments()[0]
   area = item.style.areas()[if known is none { 0 } else { position }]
   if known is none {
-    start_garment(@tab, item.style.title, garment.size.title)
+    start_garment(@tab, item.style.title, garment.label())
   } else {
     @tab.click(css("[aria-label^='{garment.title()}: {area.title}']"))
   }
@@ -82,12 +90,10 @@ fn Session.answer(edit self, item: Item, position: Int, choice: Int) {
 
 fn Session.correct_size(edit self, item: Item) {
   [garment] = @listed(item) else return
-  size = if garment.size == item.label { item.other_label } else { item.label }
+  corrected = item.garments().first_where(it => it != garment) else panic("it has two labels")
   @tab.click(css(".owned [aria-label='Change the size of the {garment.title()}']"))
-  @tab.click("Size {size.title}")
-  for answer in @take_out(garment) {
-    @answers.push(Answer { ..answer, garment: Garment { ..garment, size } })
-  }
+  @tab.click("Size {corrected.label()}")
+  for answer in @take_out(garment) { @answers.push(Answer { ..answer, garment: corrected }) }
 }
 
 fn Session.remove(edit self, item: Item) {
@@ -121,11 +127,11 @@ test "after any session, removing an item is the same as never having mentioned 
 
   // A session takes seconds, so the gate plays only this many.
   var rng = random.new(each(0..16))
-  unwanted = Item.all[rng.below(3)]
+  unwanted = Item.all[rng.below(Item.all.size)]
   var mentioned = Session { tab: open_tab("/") }
   var unmentioned = Session { tab: open_tab("/", browser: "other") }
-  for _ in 0..24 {
-    (item, action) = (Item.all[rng.below(3)], random_action(edit rng))
+  for _ in 0..32 {
+    (item, action) = (Item.all[rng.below(Item.all.size)], random_action(edit rng))
     mentioned.play(item, action)
     if item != unwanted { unmentioned.play(item, action) }
   }

@@ -62,14 +62,14 @@ pub fn tell(answer: Answer) {
   update(it => if is_new or it.has(answer.garment) { it.after(:tell(answer)) } else { it })
 }
 
-pub fn relabel(garment: Garment, size: LabelSize) { update(it => relabeled(it, garment, size)) }
+pub fn relabel(garment: Garment, corrected: Garment) { update(it => relabeled(it, garment, corrected)) }
 
 pub action remove(garment: Garment) {
   overlap if running
 
   removed = update(it => it.after(:remove(garment))).answers_about(garment)
 
-  // The offer is withdrawn once that style and size is listed again, in any tab.
+  // The offer is withdrawn once that style, size and length is listed again, in any tab.
   wants_it_back = await race(
     () => await toasts.show_with_button("Removed the {garment.title()}.", "Undo"),
     () => {

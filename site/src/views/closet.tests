@@ -58,6 +58,42 @@ test "a misread label can be corrected, but not to a size that she has also desc
   expect measurements(tab)[1] == "over 106 cm"
 }
 
+test "a size, a length or both are corrected with one press" {
+  tab = open_tab("/")
+  add_garment(tab, "Straight chinos", "M Tall", ["Right", "Not sure", "Not sure", "Right"])
+  tab.click("Change the size of the Straight chinos in M Tall")
+  expect tab.attribute(css(".sizes .primary"), "aria-label") == "Size M Tall"
+  (label, waist, leg) = each(
+    ("L Tall", "79.5–83.5 cm", "81–85 cm"),
+    ("M", "73.5–77.5 cm", "76–80 cm"),
+    ("L Petite", "79.5–83.5 cm", "73–77 cm"),
+  )
+  tab.click("Size {label}")
+  tab.reload()
+  expect garments(tab) == ["Straight chinos in {label}"]
+  expect measurements(tab)[2] == waist and measurements(tab)[6] == leg
+}
+
+test "each length of one size is a garment of its own, to list, clash, correct and bring back" {
+  tab = open_tab("/")
+  for label in ["M Tall", "M Petite"] {
+    add_garment(tab, "Straight chinos", label, ["Not sure", "Not sure", "Not sure", "Right"])
+  }
+
+  (petite, tall) = ("Straight chinos in M Petite", "Straight chinos in M Tall")
+  clash = css(".clash :is(h4, strong)")
+  expect garments(tab) == [petite, tall]
+  expect tab.texts(clash) == [petite, "72–76 cm", tall, "80–84 cm"]
+  tab.click(css(".owned [aria-label='Change the size of the {tall}']"))
+  expect tab.is_disabled("Size M Petite") and not tab.is_disabled("Size M")
+  tab.click("Close")
+  tab.click(css(".owned [aria-label='Remove the {tall}']"))
+  add_garment(tab, "Straight chinos", "M", ["Right"])
+  tab.click("Undo")
+  expect garments(tab) == [petite, "Straight chinos in M", tall]
+  expect tab.texts(clash) == [petite, "72–76 cm", tall, "80–84 cm"]
+}
+
 test "the example can be played with, and none of it ends up among her own clothes" {
   tab = open_tab("/")
   tab.click("See an example")

@@ -30,6 +30,11 @@ h3 { outline: none; font-family: var(--font-heading); font-size: 1.5rem; line-he
 .sizes { display: grid; grid-template-columns: repeat(auto-fit, minmax(4rem, 1fr)); gap: 0.5rem; }
 .sizes button { flex-direction: column; gap: 0; height: 3.5rem; font-size: 1.1rem; }
 
+/* Each length keeps to one row, so that a phone shows all three. */
+.length h4 { margin-bottom: 0.2rem; font-size: 0.9rem; }
+.length .sizes { grid-template-columns: repeat(7, minmax(0, 1fr)); }
+.length button { min-width: 0; padding-inline: 0; }
+
 .question {
   display: grid;
   grid-template-columns: 9rem minmax(0, 1fr);
@@ -59,6 +64,10 @@ h3 { outline: none; font-family: var(--font-heading); font-size: 1.5rem; line-he
 
 @media (max-width: 36rem) {
   .styles { grid-template-columns: repeat(3, minmax(0, 1fr)); --thumbnail: 4rem; }
+  .picked:has(~ .length) { --thumbnail: 5rem; }
+  .length .sizes { gap: 0.2rem; }
+  .length button { height: 2.75rem; font-size: 0.95rem; }
+  .length small { font-size: 0.65rem; }
   .question { grid-template-columns: 4rem minmax(0, 1fr); gap: 0.5rem; }
   .choice { grid-template-columns: auto 1fr; padding-block: 0.3rem; }
   .choice span { grid-column: 2; font-size: 0.8rem; }

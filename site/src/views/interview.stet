@@ -4,7 +4,7 @@ import icons { Icon }
 import notices { Notices }
 import widgets/dialog
 import ../body { Area }
-import ../catalog { Garment, LabelSize, Style }
+import ../catalog { Garment, LabelSize, Length, Style }
 import ../state
 import ../wardrobe { Answer }
 import ../words
@@ -21,7 +21,7 @@ live asked_about: Garment? = match @step {
   else => none
 }
 
-// Another tab may remove the garment or correct its size. A new one isn't listed until it has an
+// Another tab may remove the garment or correct its label. A new one isn't listed until it has an
 // answer.
 task close_when_unlisted {
   restart on @asked_about
@@ -40,8 +40,8 @@ fn ask_from_the_top(garment: Garment) { ask(garment, garment.style.areas()[0]) }
 
 pub fn ask_size_again(garment: Garment) { @step = :other_size(garment) }
 
-fn relabel(garment: Garment, size: LabelSize) {
-  state.relabel(garment, size)
+fn relabel(garment: Garment, corrected: Garment) {
+  state.relabel(garment, corrected)
   close()
 }
 
@@ -69,13 +69,10 @@ pub view Interview() {
     <Notices status class="alert warning"/>
     match current {
       :which_style => <StylePicker/>
-      :which_size(style) => <SizePicker
-        of={style}
-        on.pick={ask_from_the_top(Garment { style, size: value })}
-      />
+      :which_size(style) => <SizePicker of={style} on.pick={ask_from_the_top(value)}/>
       :other_size(garment) => <SizePicker
         of={garment.style}
-        current={garment.size}
+        current={garment}
         on.pick={relabel(garment, value)}
       />
       :how_it_fits(garment, area) => <Question key={area} garment={garment} area={area}/>
@@ -97,30 +94,45 @@ view StylePicker() {
   </div>
 }
 
-// `current` is the size that she gave before, if she's correcting that.
-view SizePicker(of: Style, current: LabelSize? = none, on.pick: LabelSize) {
+// `current` has the label that she gave before, if she's correcting that.
+view SizePicker(of: Style, current: Garment? = none, on.pick: Garment) {
   <h3 tabindex="-1" autofocus>"What size is on the label?"</h3>
   <div class="picked">
     <Thumbnail of={of}/>
     <p><strong>"{of.title} by {of.brand.title}"</strong><br/>{of.blurb}</p>
   </div>
+  if of.has_lengths() {
+    // Most clothes are Regular, so the Tab key reaches those first.
+    for length in [Length.regular, :petite, :tall] {
+      <div class="length">
+        <h4>{length.title}</h4>
+        <SizeButtons of={of} length={length} current={current} on.pick={on.pick(value)}/>
+      </div>
+    }
+  } else {
+    <SizeButtons of={of} length={:regular} current={current} on.pick={on.pick(value)}/>
+  }
+  if current is none {
+    <div><button class="ghost" on.click={start()}>"Back"</button></div>
+  }
+}
+
+view SizeButtons(of: Style, length: Length, current: Garment?, on.pick: Garment) {
   <div class="sizes">
     for size in LabelSize.all {
-      is_added = size != current and state.owned.has(Garment { style: of, size })
+      garment = Garment { style: of, size, length }
+      is_added = garment != current and state.owned.has(garment)
       <button
-        aria-label="Size {size.title}"
-        class.primary={size == current}
+        aria-label="Size {garment.label()}"
+        class.primary={garment == current}
         disabled={is_added and current is not none}
-        on.click={on.pick(size)}
+        on.click={on.pick(garment)}
       >
         {size.title}
         if is_added { <small>"added"</small> }
       </button>
     }
   </div>
-  if current is none {
-    <div><button class="ghost" on.click={start()}>"Back"</button></div>
-  }
 }
 
 view Question(garment: Garment, area: Area) {

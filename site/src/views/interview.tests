@@ -60,6 +60,37 @@ test "adding the same garment twice changes the first" {
   expect answers_given(tab) == ["Waist loose", "Hips right"]
 }
 
+test "adding the same length twice changes the first, and only that length is marked as added" {
+  tab = open_tab("/")
+  add_garment(tab, "Straight chinos", "L Tall", ["Snug", "Right"])
+  add_garment(tab, "Straight chinos", "L Tall", ["Loose"])
+  expect answers_given(tab) == ["Waist loose", "Hips right", "Thighs?", "Legs?"]
+  tab.click("Add a garment")
+  tab.click("Straight chinos")
+  expect tab.attribute(css(".sizes button:has(small)"), "aria-label") == "Size L Tall"
+}
+
+test "lengths are offered just for styles with sleeves or legs, even straight after a Tall" {
+  tab = open_tab("/")
+  add_garment(tab, "Straight chinos", "M Tall", ["Right"])
+  add_garment(tab, "Pencil skirt", "M", ["Right"])
+  tab.click("Change the size of the Pencil skirt in M")
+  expect tab.count(css(".sizes button")) == 7 and tab.count(css("dialog h4")) == 0
+  tab.click("Close")
+  tab.click("Add a garment")
+  for style in Style.all {
+    tab.click(style.title)
+    (lengths, buttons) = (tab.texts(css("dialog h4")), tab.count(css(".sizes button")))
+    if style is :tee | :dress | :skirt {
+      expect lengths == [] and buttons == 7
+    } else {
+      expect lengths == ["Regular", "Petite", "Tall"] and buttons == 21
+    }
+
+    tab.click("Back")
+  }
+}
+
 test "two tabs that answer by turns keep each other's answers" {
   (first, second) = (open_tab("/"), open_tab("/"))
   start_garment(first, "Pencil skirt", "L")
@@ -128,6 +159,20 @@ test "a dialog stays open, answered or not, when another tab changes a different
   expect second.is_visible("Pencil skirt in M: Waist snug")
 }
 
+test "a dialog closes when another tab corrects its length, but not when it removes another length" {
+  (first, second) = (open_tab("/"), open_tab("/"))
+  add_garment(second, "Straight chinos", "M", ["Right"])
+  start_garment(first, "Straight chinos", "M Tall")
+  choose(first, "Right")
+  second.click("Remove the Straight chinos in M")
+  expect first.is_visible("Your Straight chinos in M Tall") and second.is_visible("Undo")
+  wait(1s)
+  second.click("Change the size of the Straight chinos in M Tall")
+  second.click("Size M")
+  expect first.count(css("dialog")) == 0 and not second.is_visible("Undo")
+  expect garments(first) == ["Straight chinos in M"]
+}
+
 test "no answer lists a garment again if another tab has only just corrected its size" {
   chinos = said(:chinos, :m, :waist, :too_tight)
   tab = open_with(wardrobe_of([chinos, said(:skirt, :s, :waist, :right)]))
@@ -162,6 +207,21 @@ test "on a phone, Undo doesn't cover the next garment's question" {
   tab.click("Close")
   tab.click("Undo")
   expect garments(tab) == ["Oxford shirt in M", "Pencil skirt in M"]
+}
+
+test "a phone shows every label without scrolling, and the keyboard reaches Regular's first" {
+  set_time_limit(120s)
+  tab = open_tab("/")
+  tab.resize(360, 640)
+  tab.click("Add a garment")
+  tab.click("Trench coat")
+  boxes = tab.bounding_boxes(css(".sizes button"))
+  expect boxes.size == 21 and not tab.overflows_horizontally(css("dialog"))
+  expect boxes.all(box => box.width >= 36.0 and box.y + box.height <= 600.0)
+  (presses, label) = each((3, "M"), (17, "M Tall"))
+  for _ in 0..presses { tab.press("tab") }
+  tab.press("enter")
+  expect tab.is_visible("Your Trench coat in {label}")
 }
 
 type Message = undos | agreement | failed_save
