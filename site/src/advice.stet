@@ -2,6 +2,7 @@
 import ./body { Area }
 import ./catalog { Garment, LabelSize, Style, smaller_is_never_looser }
 import ./estimate { all_agree_with, could_measure, estimate, share_only }
+import ./lengths { least_limb_misfit }
 import ./misfit { an_end_never_attracts, distance, misfit, one_sided_misfit, worst }
 import ./outlook { Outlook, outlook }
 import ./range { Range, anything }
@@ -130,19 +131,21 @@ pub fn advise(owned: Wardrobe, style: Style) -> Advice {
   :buy(best else return :all_too_tight)
 }
 
-// Less is better. The misfit comes first, then the distance, and then the smaller size.
-fn rank(owned: Wardrobe, garment: Garment) -> (Int, Int, Int) {
+// Less is better. The misfit around the body comes first, then that of the sleeves and legs, then
+// the distance around the body, and then the smaller size.
+fn rank(owned: Wardrobe, garment: Garment) -> (Int, Int, Int, Int) {
   claim result.0 >= 0
   claim (result.0 == 0) == every area: Area { has_no_misfit(owned, garment, area) }
 
   scores = Area.all.map(area => score(owned, garment, area))
-  (scores.sum(it => it.misfit), scores.sum(it => it.distance), Int(garment.size))
+  limbs = least_limb_misfit(owned, garment)
+  (scores.sum(it => it.misfit), limbs, scores.sum(it => it.distance), Int(garment.size))
 }
 
 data Score { misfit: Int where 0 <= it <= worst = 0, distance: Int where 0 <= it <= worst = 0 }
 
 fn score(owned: Wardrobe, garment: Garment, area: Area) -> Score {
-  if not garment.style.covers(area) { return Score {} }
+  if not can_be_tight(garment.style, area) { return Score {} }
   range = estimate(owned, area).range() else return Score {}
 
   // She may be far from a range's only end, so it mustn't draw her away from a firmer measurement.
@@ -330,10 +333,16 @@ proof fn one_end_only_adds_its_misfit(
     other == area or estimate(after, other) == estimate(before, other)
   }
 
-  spec added = if garment.style.covers(area) { one_sided_misfit(garment, area, range) } else { 0 }
+  spec added = if can_be_tight(garment.style, area) {
+    one_sided_misfit(garment, area, range)
+  } else {
+    0
+  }
+
   claim rank(after, garment).0 == rank(before, garment).0 + added
   claim rank(after, garment).1 == rank(before, garment).1
   claim rank(after, garment).2 == rank(before, garment).2
+  claim rank(after, garment).3 == rank(before, garment).3
 
   prove is_measured_for(after, garment.style)
   prove every other: Area {

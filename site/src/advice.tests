@@ -54,6 +54,23 @@ test "a sleeve that's too short doesn't rule a size out" {
   expect advise(owned, :oxford) == :buy(:s)
 }
 
+test "long sleeves don't pull her down from the size that's most comfortable around the body" {
+  owned = wardrobe_of(right_all_over(:blazer, :m) + [said(:blazer, :m, :arm, :loose)])
+  expect advise(owned, :sweater) == :buy(:s)
+}
+
+test "sleeves choose between sizes that are equally comfortable, if their range has both ends" {
+  chest = said(:oxford, :m, :chest, :snug)
+  for size in [LabelSize.s, :m] {
+    sweater = Garment { style: :sweater, size }
+    expect forecast(wardrobe_of([chest]), sweater, :chest)?.certain_feel() == :right
+  }
+
+  expect advise(wardrobe_of([chest]), :sweater) == :buy(:m)
+  expect advise(wardrobe_of([chest, said(:coat, :s, :arm, :right)]), :sweater) == :buy(:s)
+  expect advise(wardrobe_of([chest, said(:coat, :s, :arm, :too_loose)]), :sweater) == :buy(:m)
+}
+
 test "lengths and other parts of the body aren't enough to go on" {
   expect advise(Wardrobe(), :oxford) == :tell_more
   owned = wardrobe_of([said(:oxford, :m, :arm, :right), said(:jeans, :m, :hips, :right)])
@@ -130,7 +147,7 @@ test "a size isn't roomy everywhere if a smaller one can't be snug anywhere" (se
     if size == :xs { continue }
     (picked, smaller) =
       (Garment { style, size }, Garment { style, size: LabelSize.all[Int(size) - 1] })
-    known = model.areas(style).filter(area => figure.is_known(area))
+    known = model.areas(style).filter(area => not model.is_length(area) and figure.is_known(area))
     expect known.any(area => figure.feels(picked, area)[0] is not :loose | :too_loose)
       or known.any(area => figure.feels(smaller, area)[0] is :too_tight | :snug)
   }

@@ -186,16 +186,16 @@ pub fn Figure.must_pull(self, garment: Garment) -> List<Area> {
   areas(garment.style).filter(area => not is_length(area) and @feels(garment, area) == [:too_tight])
 }
 
-// The most comfortable size that might fit, and of equals, the one that's made for the nearest
-// body.
+// Of the sizes that might fit, the most comfortable around the body. Of equals, it's the one with the
+// best sleeves and legs, and then the one that's made for the nearest body.
 pub fn Figure.best_size(self, style: Style) -> LabelSize? {
   allowed = LabelSize.all.filter(size => @must_pull(Garment { style, size }).is_empty())
   allowed.min_by(size => @score(Garment { style, size }))
 }
 
-fn Figure.score(self, garment: Garment) -> (Int, Int) {
-  known = areas(garment.style).filter(area => @is_known(area))
-  has_a_girth = known.any(area => not is_length(area) and @has_both_ends(area))
+fn Figure.score(self, garment: Garment) -> (Int, Int, Int) {
+  known = areas(garment.style).filter(area => not is_length(area) and @is_known(area))
+  has_a_girth = known.any(area => @has_both_ends(area))
   var total = 0, distance = 0
   for area in known {
     if has_a_girth and not @has_both_ends(area) {
@@ -213,7 +213,9 @@ fn Figure.score(self, garment: Garment) -> (Int, Int) {
     distance += (likely[likely.size / 2 - 1] - made_for).abs()
   }
 
-  (total, distance)
+  limbs = areas(garment.style).filter(area => is_length(area) and @has_both_ends(area))
+  by_length = lengths(garment.style).map(length => limbs.sum(area => @mean_discomfort(Garment { ..garment, length }, area)))
+  (total, by_length.sorted()[0], distance)
 }
 
 fn Figure.mean_discomfort(self, garment: Garment, area: Area) -> Int {

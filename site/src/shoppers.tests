@@ -15,10 +15,16 @@ pub fn shopper(seed: Int, slips: Int = 0, error: Int = 0) -> Wardrobe {
 
   // Her build is in hundredths of a size, from below XS to above 3XL, and each area strays from it.
   build = rng.below(800) - 100
-  bodies = Area.all.map(area => body_of_size(area, build + rng.below(240) - 120))
+  var bodies = Area.all.map(area => body_of_size(area, build + rng.below(240) - 120))
+
+  // Her limbs go from shorter than a Petite's to longer than a Tall's, and needn't match.
+  height = rng.below(121) - 60
+  for limb in [Area.arm, :leg] { bodies[Int(limb)] += height + rng.below(41) - 20 }
   for _ in 0..=rng.below(5) {
     size = LabelSize.all[(build / 100 + rng.below(3) - 1).clamp(0, 6)]
-    garment = Garment { style: Style.all[rng.below(Style.all.size)], size }
+    style = Style.all[rng.below(Style.all.size)]
+    lengths = model.lengths(style)
+    garment = Garment { style, size, length: lengths[rng.below(lengths.size)] }
     for area in model.areas(garment.style) {
       off_by = if error == 0 { 0 } else { rng.below(2 * error + 1) - error }
       var feel: Feel? = model.feel(garment, area, bodies[Int(area)] + off_by)

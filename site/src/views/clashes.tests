@@ -91,7 +91,8 @@ test "any wardrobe's clashing answers are all shown, until the last is corrected
 
 fn expect_clash_shown(tab: BrowserTab, area: Area, clashing: [Answer]) {
   group = "#clashes .clash[data-area={area.name}]"
-  in_order = clashing.sorted_by(it => (Int(it.garment.style), Int(it.garment.size)))
+  in_order =
+    clashing.sorted_by(it => (Int(it.garment.style), Int(it.garment.size), Int(it.garment.length)))
   expect tab.texts(css("{group} h4")) == in_order.map(it => it.garment.title())
   expect tab.texts(css("{group} [aria-pressed=true]"))
     == in_order.map(it => words.capitalized(words.answer(area, it.feel)))
