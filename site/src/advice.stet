@@ -1,15 +1,15 @@
-// Which size of a new garment to buy.
+// Which size and length of a new garment to buy.
 import ./body { Area }
 import ./catalog { Garment, LabelSize, Style, smaller_is_never_looser }
 import ./estimate { all_agree_with, could_measure, estimate, share_only }
-import ./lengths { least_limb_misfit }
+import ./lengths { in_best_length, least_limb_misfit }
 import ./misfit { an_end_never_attracts, distance, misfit, one_sided_misfit, worst }
 import ./outlook { Outlook, outlook }
 import ./range { Range, anything }
 import ./wardrobe { Answer, Wardrobe }
 
 pub type Advice =
-  | buy(LabelSize)
+  | buy(Garment)
   | correct_answers  // Some answers clash, in an area that this style covers.
   | tell_more        // Nothing is known of any area where this style could be tight.
   | all_too_tight
@@ -84,13 +84,14 @@ pub fn is_ruled_out(owned: Wardrobe, garment: Garment) -> Bool {
 
 pub fn advise(owned: Wardrobe, style: Style) -> Advice {
   // A size that's certain to be too tight anywhere is never recommended.
-  claim if result is :buy(size) { not is_ruled_out(owned, Garment { style, size }) }
+  claim if result is :buy(garment) { garment.style == style and not is_ruled_out(owned, garment) }
 
   // Of the other sizes, none ranks better.
-  claim if result is :buy(size) {
+  claim if result is :buy(garment) {
     every other: LabelSize {
       is_ruled_out(owned, Garment { style, size: other })
-        or rank(owned, Garment { style, size }) <= rank(owned, Garment { style, size: other })
+        or rank(owned, Garment { style, size: garment.size })
+          <= rank(owned, Garment { style, size: other })
     }
   }
 
@@ -128,7 +129,7 @@ pub fn advise(owned: Wardrobe, style: Style) -> Advice {
 
   allowed = LabelSize.all.filter(size => not is_ruled_out(owned, Garment { style, size }))
   best = allowed.min_by(size => rank(owned, Garment { style, size }))
-  :buy(best else return :all_too_tight)
+  :buy(in_best_length(owned, Garment { style, size: best else return :all_too_tight }))
 }
 
 // Less is better. The misfit around the body comes first, then that of the sleeves and legs, then
@@ -179,14 +180,15 @@ pub proof fn a_border_has_both_feels(owned: Wardrobe, garment: Garment, area: Ar
     == Outlook { tightest: bands.feel(body + 1), loosest: bands.feel(body) }
 }
 
-// She's never sent to buy something that she has said is too tight.
+// She's never sent to buy something that she has said is too tight, in any length.
 pub proof fn never_what_already_pulls(owned: Wardrobe, answer: Answer) {
   require owned.answers.has(answer) and answer.feel == :too_tight and not answer.area.is_length
-  claim if advise(owned, answer.garment.style) returns advice {
-    advice != :buy(answer.garment.size)
+  claim if advise(owned, answer.garment.style) returns :buy(garment) {
+    garment.size != answer.garment.size
   }
 
-  if advise(owned, answer.garment.style) returns :buy(size) and size == answer.garment.size {
+  if advise(owned, answer.garment.style) returns :buy(garment)
+      and garment.size == answer.garment.size {
     prove not must_pull(owned, answer.garment, answer.area)
   }
 }
@@ -201,7 +203,7 @@ pub proof fn smaller_pulls_too(owned: Wardrobe, garment: Garment, area: Area, si
 
 // What she's sent to buy can stretch round some measurement that agrees with all her answers.
 pub proof fn the_cloth_can_reach(owned: Wardrobe, garment: Garment, area: Area) {
-  require advise(owned, garment.style) == :buy(garment.size) and can_be_tight(garment.style, area)
+  require advise(owned, garment.style) == :buy(garment) and can_be_tight(garment.style, area)
 
   spec cut = garment.cut(area)
   claim any body: Int {
@@ -230,15 +232,14 @@ spec fn must_be_right(owned: Wardrobe, garment: Garment, area: Area) -> Bool {
 
 // If some size is sure to be right wherever anything is known of her, then so is the one that she's
 // sent to buy.
-pub proof fn a_sure_fit_wins(owned: Wardrobe, sure: Garment, size: LabelSize, area: Area) {
+pub proof fn a_sure_fit_wins(owned: Wardrobe, sure: Garment, picked: Garment, area: Area) {
   require every other: Area {
     estimate(owned, other) == :within(anything) or must_be_right(owned, sure, other)
   }
 
-  require advise(owned, sure.style) == :buy(size)
+  require advise(owned, sure.style) == :buy(picked)
 
-  claim estimate(owned, area) == :within(anything)
-    or must_be_right(owned, Garment { ..sure, size }, area)
+  claim estimate(owned, area) == :within(anything) or must_be_right(owned, picked, area)
 
   prove every other: Area {
     has_no_misfit(owned, sure, other) and not must_pull(owned, sure, other)
@@ -248,7 +249,7 @@ pub proof fn a_sure_fit_wins(owned: Wardrobe, sure: Garment, size: LabelSize, ar
 
   prove not is_ruled_out(owned, sure)
 
-  no_misfit_is_a_sure_fit(owned, sure, Garment { ..sure, size }, area)
+  no_misfit_is_a_sure_fit(owned, sure, picked, area)
 }
 
 proof fn a_sure_fit_has_no_misfit(owned: Wardrobe, sure: Garment, area: Area) {
@@ -295,7 +296,8 @@ pub proof fn a_bad_fit_never_misleads(
     other == area or estimate(after, other) == estimate(before, other)
   }
 
-  require advise(before, style) == :buy(size) and advise(after, style) == :buy(next)
+  require advise(before, style) is :buy(first) and first.size == size
+  require advise(after, style) is :buy(second) and second.size == next
 
   claim if estimate(after, area) is :within(range) {
     (range.has_ceiling() or Int(next) >= Int(size))
@@ -316,7 +318,9 @@ pub proof fn a_bad_fit_never_misleads(
       or (not range.has_floor() and Int(next) > Int(size)) {
     if must_pull(after, kept, area) { smaller_pulls_too(after, kept, area, next) }
     prove not is_ruled_out(after, kept)
-    if style.covers(area) and range != anything { an_end_never_attracts(kept, next, area, range) }
+    if can_be_tight(style, area) and range != anything {
+      an_end_never_attracts(kept, next, area, range)
+    }
   }
 }
 

@@ -1,62 +1,70 @@
+import ./catalog { Length }
 import ./helpers { said, wardrobe_of }
 import ./model { Figure }
 import ./shoppers { shopper }
 
-fn right_all_over(style: Style, size: LabelSize) -> List<Answer> {
-  style.areas().map(area => said(style, size, area, :right))
+fn right_all_over(style: Style, size: LabelSize, length: Length = :regular) -> List<Answer> {
+  style.areas().map(area => said(style, size, area, :right, length: length))
+}
+
+fn label_for(owned: Wardrobe, style: Style) -> Text? {
+  if advise(owned, style) is :buy(garment) { garment.label() } else { none }
 }
 
 test "a garment that's right all over is recommended again" {
   for style in Style.all {
     for size in LabelSize.all {
-      expect advise(wardrobe_of(right_all_over(style, size)), style) == :buy(size)
+      for length in style.lengths() {
+        owned = wardrobe_of(right_all_over(style, size, length: length))
+        expect advise(owned, style) == :buy(Garment { style, size, length })
+      }
     }
   }
 }
 
 test "a brand that runs small is bought a size up" {
-  expect advise(wardrobe_of(right_all_over(:oxford, :m)), :dress) == :buy(:l)
+  expect label_for(wardrobe_of(right_all_over(:oxford, :m)), :dress) == "L"
 }
 
 test "one area that must pull outweighs three that are right" {
   owned = wardrobe_of(right_all_over(:oxford, :m) + [said(:oxford, :m, :chest, :too_tight)])
   expect LabelSize.all.filter(size => is_ruled_out(owned, Garment { style: :oxford, size }))
     == [:xs, :s, :m]
-  expect advise(owned, :oxford) == :buy(:l)
+  expect label_for(owned, :oxford) == "L"
 }
 
 test "a single shirt that pulls doesn't send her to the largest size" {
-  expect advise(wardrobe_of([said(:oxford, :s, :chest, :too_tight)]), :oxford) == :buy(:l)
+  expect label_for(wardrobe_of([said(:oxford, :s, :chest, :too_tight)]), :oxford) == "L"
 }
 
 test "a sweater that's far too big doesn't send her to a larger size" {
   chinos = right_all_over(:chinos, :s)
   sweater = [Area.shoulders, :chest].map(area => said(:sweater, :xxxl, area, :too_loose))
-  expect advise(wardrobe_of(chinos), :oxford) == :buy(:s)
-  expect advise(wardrobe_of(chinos + sweater), :oxford) == :buy(:s)
+  expect label_for(wardrobe_of(chinos), :oxford) == "S"
+  expect label_for(wardrobe_of(chinos + sweater), :oxford) == "S"
 }
 
 test "a blazer that's far too small doesn't send her to a smaller size" {
   chinos = right_all_over(:chinos, :xl)
   blazer = [Area.shoulders, :chest].map(area => said(:blazer, :xs, area, :too_tight))
-  expect advise(wardrobe_of(chinos), :oxford) == :buy(:xl)
-  expect advise(wardrobe_of(chinos + blazer), :oxford) == :buy(:xl)
+  expect label_for(wardrobe_of(chinos), :oxford) == "XL"
+  expect label_for(wardrobe_of(chinos + blazer), :oxford) == "XL"
 }
 
 test "no size is recommended if even the largest pulls" {
   owned = wardrobe_of([said(:oxford, :xxxl, :chest, :too_tight)])
   expect advise(owned, :blazer) == :all_too_tight
-  expect advise(owned, :sweater) == :buy(:xxxl)
+  expect label_for(owned, :sweater) == "3XL"
 }
 
 test "a sleeve that's too short doesn't rule a size out" {
   owned = wardrobe_of(right_all_over(:oxford, :s) + [said(:oxford, :s, :arm, :too_tight)])
-  expect advise(owned, :oxford) == :buy(:s)
+  expect label_for(owned, :oxford) == "S Tall"
 }
 
 test "long sleeves don't pull her down from the size that's most comfortable around the body" {
   owned = wardrobe_of(right_all_over(:blazer, :m) + [said(:blazer, :m, :arm, :loose)])
-  expect advise(owned, :sweater) == :buy(:s)
+  expect label_for(owned, :sweater) == "S Petite"
 }
 
 test "sleeves choose between sizes that are equally comfortable, if their range has both ends" {
@@ -66,9 +74,9 @@ test "sleeves choose between sizes that are equally comfortable, if their range 
     expect forecast(wardrobe_of([chest]), sweater, :chest)?.certain_feel() == :right
   }
 
-  expect advise(wardrobe_of([chest]), :sweater) == :buy(:m)
-  expect advise(wardrobe_of([chest, said(:coat, :s, :arm, :right)]), :sweater) == :buy(:s)
-  expect advise(wardrobe_of([chest, said(:coat, :s, :arm, :too_loose)]), :sweater) == :buy(:m)
+  expect label_for(wardrobe_of([chest]), :sweater) == "M"
+  expect label_for(wardrobe_of([chest, said(:coat, :s, :arm, :right)]), :sweater) == "S"
+  expect label_for(wardrobe_of([chest, said(:coat, :s, :arm, :too_loose)]), :sweater) == "M Petite"
 }
 
 test "lengths and other parts of the body aren't enough to go on" {
@@ -81,7 +89,7 @@ test "a clash holds up just the styles that cover its area" {
   clashing = [said(:oxford, :m, :chest, :right), said(:blazer, :l, :chest, :too_tight)]
   owned = wardrobe_of(right_all_over(:chinos, :m) + clashing)
   expect advise(owned, :dress) == :correct_answers
-  expect advise(owned, :chinos) == :buy(:m)
+  expect label_for(owned, :chinos) == "M"
 }
 
 // How far a shopper is from the standard M in one area, in thousandths.
@@ -112,10 +120,10 @@ test "a truthful shopper is never contradicted, and clothes feel as forecast" (
 // The tee puts her nearer the body that the 2XL is made for, but its sleeves might be long.
 test "a size that's right all over beats one that's made for a nearer body" {
   tee = Style.tee.areas().map(area => said(:tee, :l, area, :snug))
-  expect advise(wardrobe_of(right_all_over(:turtleneck, :xl) + tee), :turtleneck) == :buy(:xl)
+  expect label_for(wardrobe_of(right_all_over(:turtleneck, :xl) + tee), :turtleneck) == "XL"
 }
 
-test "the size that's picked is the one that the model finds best" (seed: u32) {
+test "the size and length that are picked are those that the model finds best" (seed: u32) {
   set_time_limit(120s)
   owned = shopper(seed, slips: 5, error: each(0, 15))
   figure = Figure(owned.answers)
@@ -128,7 +136,7 @@ test "the size that's picked is the one that the model finds best" (seed: u32) {
     } else if areas.all(area => model.is_length(area) or not figure.is_known(area)) {
       :tell_more
     } else if figure.best_size(style) is some(size) {
-      :buy(size)
+      :buy(Garment { style, size, length: figure.best_length(style, size) })
     } else {
       :all_too_tight
     }
@@ -143,10 +151,9 @@ test "a size isn't roomy everywhere if a smaller one can't be snug anywhere" (se
   owned = shopper(seed)
   figure = Figure(owned.answers)
   for style in Style.all {
-    :buy(size) = advise(owned, style) else continue
-    if size == :xs { continue }
-    (picked, smaller) =
-      (Garment { style, size }, Garment { style, size: LabelSize.all[Int(size) - 1] })
+    :buy(picked) = advise(owned, style) else continue
+    if picked.size == :xs { continue }
+    smaller = Garment { style, size: LabelSize.all[Int(picked.size) - 1] }
     known = model.areas(style).filter(area => not model.is_length(area) and figure.is_known(area))
     expect known.any(area => figure.feels(picked, area)[0] is not :loose | :too_loose)
       or known.any(area => figure.feels(smaller, area)[0] is :too_tight | :snug)
@@ -160,16 +167,17 @@ test "no garment that's too small lowers her size, and none that's too big raise
 ) {
   set_time_limit(120s)
   owned = shopper(seed)
-  :buy(size) = advise(owned, style) else return
+  :buy(picked) = advise(owned, style) else return
   figure = Figure(owned.answers)
   measured = model.areas(style).filter(area => figure.has_both_ends(area))
   if measured.all(area => model.is_length(area)) { return }
   for area in model.areas(style).filter(area => not figure.is_known(area)) {
     for label in LabelSize.all {
       too_small = advise(owned.after(:tell(said(:boiler_suit, label, area, :too_tight))), style)
-      expect too_small == :all_too_tight or (too_small is :buy(next) and Int(next) >= Int(size))
+      expect too_small == :all_too_tight
+        or (too_small is :buy(next) and Int(next.size) >= Int(picked.size))
       too_big = advise(owned.after(:tell(said(:boiler_suit, label, area, :too_loose))), style)
-      expect too_big is :buy(next) and Int(next) <= Int(size)
+      expect too_big is :buy(next) and Int(next.size) <= Int(picked.size)
     }
   }
 }

@@ -1,5 +1,5 @@
-// How badly a size is likely to fit. This is a matter of taste, and only ranks the sizes that
-// advice.stet has already allowed.
+// How badly a garment is likely to fit. This is a matter of taste, and only ranks the sizes and
+// lengths that have already been allowed.
 import ./body { Area }
 import ./catalog { Garment, LabelSize }
 import ./fit { Bands, Cut, Feel }
@@ -87,14 +87,29 @@ pub fn one_sided_misfit(garment: Garment, area: Area, range: Range) -> Int {
   claim if range == anything { result == 0 }
 
   LabelSize.all
-      .filter(size => is_toward_the_end(range, garment.size, size))
+      .filter(size => is_toward_the_end(range, Int(garment.size), Int(size)))
       .map(size => misfit(Garment { ..garment, size }.cut(area), area, range))
       .min()
     else panic("the garment's own size is among them")
 }
 
-fn is_toward_the_end(range: Range, from: LabelSize, size: LabelSize) -> Bool {
-  if range.has_floor() { Int(size) <= Int(from) } else { Int(size) >= Int(from) }
+// The misfit of a sleeve or a leg, to compare with its size's other lengths. A range with one end
+// counts as it does above, with lengths in place of sizes.
+pub fn length_misfit(garment: Garment, area: Area, range: Range) -> Int {
+  require garment.style.covers(area)
+  require anything.above <= range.above < range.up_to <= anything.up_to
+
+  if range.has_both_ends() { return misfit(garment.cut(area), area, range) }
+  garment.style.lengths()
+      .filter(length => is_toward_the_end(range, Int(garment.length), Int(length)))
+      .map(length => misfit(Garment { ..garment, length }.cut(area), area, range))
+      .min()
+    else panic("the garment's own length is among them")
+}
+
+// `from` and `to` are places in the order of the sizes, or of the lengths.
+fn is_toward_the_end(range: Range, from: Int, to: Int) -> Bool {
+  if range.has_floor() { to <= from } else { to >= from }
 }
 
 // "More than 100 cm" never favors a smaller size, and "at most 100 cm" never favors a larger one.

@@ -218,6 +218,35 @@ fn Figure.score(self, garment: Garment) -> (Int, Int, Int) {
   (total, by_length.sorted()[0], distance)
 }
 
+// The most comfortable length that isn't sure to be short. Of equals, it's the first that's tried.
+pub fn Figure.best_length(self, style: Style, size: LabelSize) -> Length {
+  limbs = areas(style).filter(area => is_length(area) and @is_known(area))
+  var best = Length.regular, least = Int.max_value()
+  for length in [Length.regular, :tall, :petite].filter(it => lengths(style).has(it)) {
+    garment = Garment { style, size, length }
+    if length != :tall and @must_be_short(garment) { continue }
+    total = limbs.sum(area => @limb_discomfort(garment, area))
+    if total < least { (best, least) = (length, total) }
+  }
+
+  best
+}
+
+pub fn Figure.must_be_short(self, garment: Garment) -> Bool {
+  areas(garment.style).any(area => is_length(area) and @feels(garment, area).all(it => it is :too_tight | :snug))
+}
+
+fn Figure.limb_discomfort(self, garment: Garment, area: Area) -> Int {
+  by_length = Length.all.map(length => @mean_discomfort(Garment { ..garment, length }, area))
+  at = Int(garment.length)
+  if @has_both_ends(area) { return by_length[at] }
+
+  // With "over", a length is as good as any shorter one, and with "at most", as any longer one.
+  is_open_above = @bodies[Int(area)].last() == tape.last()
+  rivals = if is_open_above { by_length[..at + 1] } else { by_length[at..] }
+  rivals.sorted()[0]
+}
+
 fn Figure.mean_discomfort(self, garment: Garment, area: Area) -> Int {
   likely = @likely(area)
   likely.sum(body => discomfort(garment, area, body)).ceil_div(likely.size)

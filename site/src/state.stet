@@ -4,7 +4,7 @@ import storage
 import widgets/toasts
 import ./advice { advise }
 import ./body { Area }
-import ./catalog { Garment, LabelSize, Style }
+import ./catalog { Garment, Style }
 import ./corrections { relabeled, restored }
 import ./estimate { estimate }
 import ./example { example_wardrobe }
@@ -31,7 +31,7 @@ pub live unit = @choices.value.unit
 // The style that she's thinking of buying.
 pub live wanted = @choices.value.wanted
 pub live advice = advise(@owned, @wanted)
-pub live recommended: LabelSize? = if @advice is :buy(size) { size } else { none }
+pub live recommended: Garment? = if @advice is :buy(garment) { garment } else { none }
 
 pub fn measure_in(chosen: Unit) { @choices.change(it => it.unit = chosen) }
 
@@ -62,7 +62,9 @@ pub fn tell(answer: Answer) {
   update(it => if is_new or it.has(answer.garment) { it.after(:tell(answer)) } else { it })
 }
 
-pub fn relabel(garment: Garment, corrected: Garment) { update(it => relabeled(it, garment, corrected)) }
+pub fn relabel(garment: Garment, corrected: Garment) {
+  update(it => relabeled(it, garment, corrected))
+}
 
 pub action remove(garment: Garment) {
   overlap if running

@@ -145,8 +145,12 @@ test "a wardrobe that was saved without lengths opens with every answer, as Regu
     == ["Waist right", "Hips right", "Thighs right", "Legs short", "Waist right", "Hips?"]
   expect measurements(tab)[2..]
     == ["75.5–77.5 cm", "97.5–103 cm", "55–59.5 cm", "not known yet", "80–84 cm"]
+  tab.click("Try on the Straight chinos")
+  expect tab.is_visible("Your size is M Tall")
 
   // No copy of the old text is kept, where a removed garment would linger.
   tab.click("Remove the Straight chinos in M")
-  expect_alike(tab, open_with(wardrobe_of([said(:skirt, :m, :waist, :right)]), browser: "other"))
+  other = open_with(wardrobe_of([said(:skirt, :m, :waist, :right)]), browser: "other")
+  other.click("Try on the Straight chinos")
+  expect_alike(tab, other)
 }

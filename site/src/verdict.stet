@@ -14,7 +14,7 @@ pub data Verdict { headline: Text, notes: List<Text> }
 
 pub fn verdict(owned: Wardrobe, style: Style, advice: Advice) -> Verdict {
   match advice {
-    :buy(size) => recommendation(owned, Garment { style, size })
+    :buy(garment) => recommendation(owned, garment)
     :tell_more => {
       wanted = parts(style, area => not area.is_length, "or")
       Verdict {
@@ -126,7 +126,7 @@ fn recommendation(owned: Wardrobe, garment: Garment) -> Verdict {
   }
 
   if why_not_smaller(owned, garment.style) is some(reason) { notes.push(reason) }
-  Verdict { headline: "{confidence(owned, garment).words} {garment.size.title}", notes }
+  Verdict { headline: "{confidence(owned, garment).words} {garment.label()}", notes }
 }
 
 table Confidence | words: Str {

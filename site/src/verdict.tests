@@ -16,8 +16,8 @@ test "every sentence of the advice says just what the model finds" (seed: u32) {
 fn expected_sentences(figure: Figure, style: Style, given: Advice) -> List<Text> {
   largest = Garment { style, size: :xxxl }
   match given {
-    :buy(size) => [expected_headline(figure, Garment { style, size })]
-      + expected_caveats(figure, Garment { style, size })
+    :buy(garment) => [expected_headline(figure, garment)]
+      + expected_caveats(figure, garment)
       + expected_limit(figure, style)
     :tell_more => {
       girths = listed(model.areas(style).filter(area => not model.is_length(area)), last: "or")
@@ -38,7 +38,7 @@ fn expected_sentences(figure: Figure, style: Style, given: Advice) -> List<Text>
 fn expected_headline(figure: Figure, garment: Garment) -> Text {
   girths = model.areas(garment.style).filter(area => not model.is_length(area))
   feels = girths.map(area => figure.feels(garment, area))
-  size = garment.size.title
+  size = garment.size.title + [" Petite", "", " Tall"][Int(garment.length)]
   if feels.any(it => it.has(:too_tight)) { return "The best guess is {size}" }
   if feels.any(it => it == [:too_loose]) { return "The closest is {size}" }
   if feels.any(it => it.has(:too_loose)) { return "The best guess is {size}" }

@@ -6,8 +6,9 @@ import ../state
 import ./fit_drawing { FitDrawing }
 
 // Give this a key that changes with its parameters, so that it goes back to the recommended size.
-pub view Mirror(of: Style, recommended: LabelSize?) {
-  var shown: LabelSize = recommended else :m
+pub view Mirror(of: Style, recommended: Garment?) {
+  var shown: LabelSize = recommended?.size else :m
+  length = recommended?.length else :regular
 
   <div class="mirror">
     <tabs.Tabs
@@ -19,7 +20,9 @@ pub view Mirror(of: Style, recommended: LabelSize?) {
     >
       view label(size) { <SizeName garment={Garment { style: of, size }}/> }
     </tabs.Tabs>
-    <tabs.Panel id="sizes"><FitDrawing garment={Garment { style: of, size: @shown }}/></tabs.Panel>
+    <tabs.Panel id="sizes">
+      <FitDrawing garment={Garment { style: of, size: @shown, length }}/>
+    </tabs.Panel>
   </div>
 }
 
@@ -27,7 +30,7 @@ pub view SizeName(garment: Garment) {
   if is_ruled_out(state.owned, garment) {
     <s>{garment.size.title}</s>
     <span class="sr-only">", too tight"</span>
-  } else if garment.size == state.recommended {
+  } else if garment.size == state.recommended?.size {
     <b>{garment.size.title}</b>
     <span class="sr-only">", recommended"</span>
   } else {

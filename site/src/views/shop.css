@@ -44,6 +44,7 @@ h3 { font-family: var(--font-heading); font-size: 1.6rem; }
 .swing-tag {
   display: grid;
   flex: none;
+  place-content: center;
   place-items: center;
   width: 6.4rem;
   height: 3.8rem;
@@ -53,10 +54,12 @@ h3 { font-family: var(--font-heading); font-size: 1.6rem; }
   color: white;
   font-size: 2rem;
   font-weight: 700;
+  line-height: 1;
   clip-path: polygon(0 30%, 18% 0, 100% 0, 100% 100%, 18% 100%, 0 70%);
   rotate: -5deg;
 }
 
+.swing-tag small { font-size: 0.95rem; }
 .swing-tag.blank { background-color: var(--blank-tape); color: var(--muted-foreground); }
 
 .surer {

@@ -1,5 +1,5 @@
 // The new garment: the rail that it's picked from, and the size to buy.
-import ../catalog { Garment, Style }
+import ../catalog { Style }
 import ../next_question { next_question }
 import ../state
 import ../verdict { verdict }
@@ -54,7 +54,10 @@ view Recommendation() {
   <div class="verdict" role="status">
     <div class="headline">
       <span class="swing-tag" class.blank={state.recommended is none} aria-hidden="true">
-        {state.recommended?.title else "?"}
+        {state.recommended?.size.title else "?"}
+        if state.recommended is some(garment) and garment.length != :regular {
+          " " <small>{garment.length.title}</small>
+        }
       </span>
       <strong>{said.headline}</strong>
     </div>
@@ -66,8 +69,8 @@ view Recommendation() {
 }
 
 view ToBeSurer() {
-  size = state.recommended else return
-  next = next_question(state.owned, Garment { style: state.wanted, size }) else return
+  wanted = state.recommended else return
+  next = next_question(state.owned, wanted) else return
   part = words.part(next.area)
 
   <div class="surer">

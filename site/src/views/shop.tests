@@ -1,6 +1,6 @@
 import test_tabs { BrowserTab, css, open_tab }
 import ../advice { advise }
-import ../catalog { LabelSize }
+import ../catalog { Garment, LabelSize }
 import ../model { Figure }
 import ../shoppers { shopper }
 import ../steps { add_garment, choose, open_with }
@@ -33,21 +33,20 @@ test "a size is only called hers when it can't be too tight" {
   tab = open_tab("/")
   add_garment(tab, "Oxford shirt", "M", ["Right", "Snug", "Right", "Long"])
   expect advice_for(tab, "Oxford shirt") == [
-    "Your size is M",
+    "Your size is M Petite",
     "It will be snug in the chest.",
-    "The sleeves will be long.",
     "S and smaller would be too tight in the chest.",
   ]
   for_coat = advice_for(tab, "Trench coat")
-  expect for_coat[0] == "The best guess is M"
+  expect for_coat[0] == "The best guess is M Petite"
     and for_coat.has("Too little is known about the hips.")
 }
 
 test "a size that must be baggy is only the closest" {
   tab = open_tab("/")
-  add_garment(tab, "Slouchy sweater", "XS", ["Baggy", "Baggy", "Short"])
+  add_garment(tab, "Slouchy sweater", "XS Tall", ["Baggy", "Baggy", "Short"])
   expect advice_for(tab, "Slouchy sweater") == [
-    "The closest is XS",
+    "The closest is XS Tall",
     "It will be baggy in the shoulders and chest.",
     "The sleeves will be short.",
   ]
@@ -56,17 +55,22 @@ test "a size that must be baggy is only the closest" {
 test "a size whose sleeves must be too short is only the closest" {
   tab = open_tab("/")
   add_garment(tab, "Oxford shirt", "S", ["Right", "Right", "Right", "Too short"])
-  expect advice_for(tab, "Oxford shirt") == ["The closest is S", "The sleeves will be too short."]
+  expect advice_for(tab, "Oxford shirt") == ["Your size is S Tall", "The sleeves will be short."]
+  tab.click("Change the size of the Oxford shirt in S")
+  tab.click("Size S Tall")
+  expect advice_for(tab, "Oxford shirt")
+    == ["The closest is S Tall", "The sleeves will be too short."]
 }
 
 test "sleeves that must be too long make a size the closest, but long ones don't" {
   tab = open_tab("/")
   limit = "XS would be too tight in the chest."
-  add_garment(tab, "Oxford shirt", "M", ["Right", "Right", "Right", "Too long"])
+  add_garment(tab, "Oxford shirt", "M Petite", ["Right", "Right", "Right", "Too long"])
   expect advice_for(tab, "Oxford shirt")
-    == ["The closest is M", "The sleeves will be too long.", limit]
-  add_garment(tab, "Oxford shirt", "M", ["Right", "Right", "Right", "Long"])
-  expect advice_for(tab, "Oxford shirt") == ["Your size is M", "The sleeves will be long.", limit]
+    == ["The closest is M Petite", "The sleeves will be too long.", limit]
+  add_garment(tab, "Oxford shirt", "M Petite", ["Right", "Right", "Right", "Long"])
+  expect advice_for(tab, "Oxford shirt")
+    == ["Your size is M Petite", "The sleeves will be long.", limit]
 }
 
 test "legs count as sleeves do, and a best guess stays a best guess" {
@@ -76,11 +80,29 @@ test "legs count as sleeves do, and a best guess stays a best guess" {
     (["Not sure", "Right", "Right"], "The best guess is"),
     (["Baggy", "Baggy", "Baggy"], "The best guess is"),
   )
-  (size, length) = each(("2XL", "Too short"), ("XS", "Too long"))
+  (size, length) = each(("2XL Tall", "Too short"), ("XS Petite", "Too long"))
   add_garment(tab, "Straight chinos", "3XL", girths)
   add_garment(tab, "Wide trousers", size, ["Not sure", "Not sure", "Not sure", length])
   said = advice_for(tab, "Straight chinos")
   expect said[0].starts_with(headline) and said.has("The legs will be {length.lower_ascii()}.")
+}
+
+test "the legs of her chinos decide the length of the next pair, in the headline and on the tag" {
+  tab = open_tab("/")
+  (legs, label) = each(("Short", "M Tall"), ("Long", "M Petite"), ("Not sure", "M"))
+  add_garment(tab, "Straight chinos", "M", ["Right", "Right", "Right", legs])
+  doubts: List<Text> = if legs == "Not sure" { ["Too little is known about the legs."] } else { [] }
+  expect advice_for(tab, "Straight chinos")
+    == ["Your size is {label}"] + doubts + ["S and smaller would be too tight in the waist."]
+  expect tab.texts(css(".swing-tag")) == [label]
+}
+
+// A Regular's sleeves would be sure to be too short, which leaves nothing to ask.
+test "the question that it offers is about the recommended length" {
+  tab = open_tab("/")
+  add_garment(tab, "Oxford shirt", "S", ["Right", "Right", "Right", "Too short"])
+  tab.click("Try on the Oxford shirt")
+  expect tab.texts(css(".surer h4")) == ["To be surer of the sleeves"]
 }
 
 // She could as well be an XS.
@@ -136,9 +158,9 @@ test "it offers the question that matters most, until there's no doubt left" {
 test "it warns of a range that's too wide to help, and of a sleeve that's too short" {
   tab = open_tab("/")
   add_garment(tab, "Oxford shirt", "XS", ["Too tight"])
-  add_garment(tab, "Oxford shirt", "3XL", ["Not sure", "Right", "Right", "Too short"])
+  add_garment(tab, "Oxford shirt", "3XL Tall", ["Not sure", "Right", "Right", "Too short"])
   expect advice_for(tab, "Oxford shirt") == [
-    "The best guess is 3XL",
+    "The best guess is 3XL Tall",
     "The sleeves will be too short.",
     "Too little is known about the shoulders.",
     "XL and smaller would be too tight in the chest.",
@@ -159,13 +181,13 @@ test "any shopper's advice, size tag, crossed-out sizes and drawing agree" (
   said = verdict(owned, style, given)
   expect advice_for(tab, style.title) == [said.headline] + said.notes
 
-  picked = LabelSize.all.filter(size => given == :buy(size))
+  picked: List<Garment> = if given is :buy(garment) { [garment] } else { [] }
   pulling = LabelSize.all.filter(size => not figure.must_pull(Garment { style, size }).is_empty())
-  expect tab.texts(css(".swing-tag")) == [picked.first()?.title else "?"]
-  expect tab.texts(css("[role=tab] b")) == picked.map(size => copy size.title)
+  expect tab.texts(css(".swing-tag")) == [picked.first()?.label() else "?"]
+  expect tab.texts(css("[role=tab] b")) == picked.map(it => copy it.size.title)
   expect tab.texts(css("[role=tab] s")) == pulling.map(size => copy size.title)
 
-  drawn = Garment { style, size: picked.first() else :m }
+  drawn = picked.first() else Garment { style, size: :m }
   for area in model.areas(style) {
     feels = figure.feels(drawn, area)
     names: List<Text> = if feels.size == 5 { [] } else { feels.map(feel => "{feel.name}") }
