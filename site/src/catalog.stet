@@ -136,6 +136,8 @@ pub fn Style.areas(self) -> List<Area> {
   Area.all.filter(area => @covers(area))
 }
 
+pub fn Style.is_knitted(self) -> Bool { self is :turtleneck | :sweater }
+
 pub fn Style.has_lengths(self) -> Bool { @covers(:arm) or @covers(:leg) }
 
 pub fn Style.lengths(self) -> List<Length> {

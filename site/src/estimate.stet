@@ -20,6 +20,11 @@ pub fn Estimate.range(self) -> Range? {
   }
 }
 
+// The most that she measures, as it's shown. For a border, that's less than its range reaches.
+pub fn Estimate.upper_end(self) -> Int? {
+  if self is :about(border) { border } else { @range()?.up_to }
+}
+
 // Whether someone who measures `body` would give this answer.
 pub spec fn is_true_of(answer: Answer, body: Int) -> Bool {
   if not anything.has(body) { return false }

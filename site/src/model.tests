@@ -182,6 +182,15 @@ pub fn Figure.feels(self, garment: Garment, area: Area) -> List<Feel> {
   found
 }
 
+// How much it's safe to take up, if she's to be told.
+pub fn Figure.spare(self, garment: Garment, area: Area) -> Int? {
+  if not is_length(area) or garment.style is :turtleneck | :sweater { return none }
+  if not @feels(garment, area).all(it => it is :loose | :too_loose) { return none }
+  bodies = @bodies[Int(area)]
+  longest = if @is_on_a_border(area) { bodies[0] } else { bodies[bodies.size - 1] }
+  cut(garment, area).measure - cut(garment, area).ease - longest
+}
+
 pub fn Figure.must_pull(self, garment: Garment) -> List<Area> {
   areas(garment.style).filter(area => not is_length(area) and @feels(garment, area) == [:too_tight])
 }

@@ -31,6 +31,11 @@ pub fn add_garment(tab: BrowserTab, style: Str, size: Str, answers: [Str]) {
   tab.click("Close")
 }
 
+pub fn advice_for(tab: BrowserTab, style: Str) -> List<Text> {
+  tab.click("Try on the {style}")
+  tab.texts(css(".verdict strong, .verdict p"))
+}
+
 pub fn show_size(tab: BrowserTab, size: LabelSize) {
   tab.click(css("[role=tab]:nth-child({Int(size) + 1})"))
 }

@@ -6,15 +6,17 @@ import ./body { Area }
 import ./catalog { Garment, LabelSize, Style }
 import ./estimate { could_measure, estimate }
 import ./fit { Feel }
+import ./hems { amount_to_take_up }
 import ./outlook { Outlook }
+import ./units { Unit }
 import ./wardrobe { Wardrobe }
 import ./words
 
 pub data Verdict { headline: Text, notes: List<Text> }
 
-pub fn verdict(owned: Wardrobe, style: Style, advice: Advice) -> Verdict {
+pub fn verdict(owned: Wardrobe, style: Style, advice: Advice, unit: Unit) -> Verdict {
   match advice {
-    :buy(garment) => recommendation(owned, garment)
+    :buy(garment) => recommendation(owned, garment, unit)
     :tell_more => {
       wanted = parts(style, area => not area.is_length, "or")
       Verdict {
@@ -114,7 +116,7 @@ fn areas_with(wanted: Caveat, owned: Wardrobe, garment: Garment) -> List<Area> {
   )
 }
 
-fn recommendation(owned: Wardrobe, garment: Garment) -> Verdict {
+fn recommendation(owned: Wardrobe, garment: Garment, unit: Unit) -> Verdict {
   claim if result.headline.starts_with("Your size is") { confidence(owned, garment) == :sure }
 
   var notes = List<Text>()
@@ -123,10 +125,20 @@ fn recommendation(owned: Wardrobe, garment: Garment) -> Verdict {
     if not areas.is_empty() {
       notes.push("{kind.before} {words.parts(areas, "and")}{kind.after}")
     }
+
+    // This is the last of the warnings that something will be long or too long.
+    if kind == :long { notes.append(how_to_take_up(owned, garment, unit)) }
   }
 
   if why_not_smaller(owned, garment.style) is some(reason) { notes.push(reason) }
   Verdict { headline: "{confidence(owned, garment).words} {garment.label()}", notes }
+}
+
+fn how_to_take_up(owned: Wardrobe, garment: Garment, unit: Unit) -> List<Text> {
+  garment.style.areas().filter_map(area => {
+    amount = try amount_to_take_up(owned, garment, area)
+    "It's safe to take the {words.part(area)} up by {unit.length(amount)}."
+  })
 }
 
 table Confidence | words: Str {
@@ -236,8 +248,14 @@ pub proof fn her_size_can_reach(owned: Wardrobe, garment: Garment, area: Area, b
 
 // What's called her size is neither too tight nor baggy, on anyone who could have given the
 // answers.
-pub proof fn her_size_is_wearable(owned: Wardrobe, garment: Garment, area: Area, body: Int) {
-  require recommendation(owned, garment).headline.starts_with("Your size is")
+pub proof fn her_size_is_wearable(
+  owned: Wardrobe,
+  garment: Garment,
+  area: Area,
+  body: Int,
+  unit: Unit,
+) {
+  require recommendation(owned, garment, unit).headline.starts_with("Your size is")
   require garment.style.covers(area) and not area.is_length and could_measure(owned, area, body)
   claim garment.bands(area).feel(body) is :snug | :right | :loose
 }
@@ -249,12 +267,13 @@ pub proof fn a_wrong_length_is_said_plainly(
   garment: Garment,
   area: Area,
   feel: Feel,
+  unit: Unit,
 ) {
   require area.is_length and feel is :too_tight | :too_loose
   require must_feel(owned, garment, area, feel)
   claim areas_with(if feel == :too_tight { :too_short } else { :too_long }, owned, garment)
     .has(area)
-  claim if recommendation(owned, garment) returns said {
+  claim if recommendation(owned, garment, unit) returns said {
     not said.headline.starts_with("Your size is")
   }
 }

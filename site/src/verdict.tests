@@ -8,7 +8,7 @@ test "every sentence of the advice says just what the model finds" (seed: u32) {
   figure = Figure(owned.answers)
   for style in Style.all {
     given = advise(owned, style)
-    said = verdict(owned, style, given)
+    said = verdict(owned, style, given, :centimeters)
     expect [said.headline] + said.notes == expected_sentences(figure, style, given)
   }
 }
@@ -89,11 +89,19 @@ fn expected_caveats(figure: Figure, garment: Garment) -> List<Text> {
     .map(area => (area, expected_caveat(area, figure.feels(garment, area))))
   var sentences = List<Text>()
   for sentence in caveats {
+    if sentence.starts_with("Too little") { sentences.append(expected_hems(figure, garment)) }
     areas = found.filter(it => it.1 == sentence).map(it => it.0)
     if not areas.is_empty() { sentences.push(sentence.replace("*", listed(areas))) }
   }
 
   sentences
+}
+
+fn expected_hems(figure: Figure, garment: Garment) -> List<Text> {
+  model.areas(garment.style).filter_map(area => {
+    spare = try figure.spare(garment, area)
+    "It's safe to take the {listed([area])} up by {F64(spare) / 10.0} cm."
+  })
 }
 
 // It goes up from XS, and keeps only the areas where every size so far must pull.

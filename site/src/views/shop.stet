@@ -49,7 +49,7 @@ view Rail() {
 }
 
 view Recommendation() {
-  said = verdict(state.owned, state.wanted, state.advice)
+  said = verdict(state.owned, state.wanted, state.advice, state.unit)
 
   <div class="verdict" role="status">
     <div class="headline">

@@ -1,16 +1,11 @@
-import test_tabs { BrowserTab, css, open_tab }
+import test_tabs { css, open_tab }
 import ../advice { advise }
 import ../catalog { Garment, LabelSize }
 import ../model { Figure }
 import ../shoppers { shopper }
-import ../steps { add_garment, choose, open_with }
+import ../steps { add_garment, advice_for, choose, open_with }
 
 with test_tabs
-
-fn advice_for(tab: BrowserTab, style: Str) -> List<Text> {
-  tab.click("Try on the {style}")
-  tab.texts(css(".verdict strong, .verdict p"))
-}
 
 test "with nothing to go on, it says what it needs" {
   expect advice_for(open_tab("/"), "Skinny jeans")
@@ -66,11 +61,19 @@ test "sleeves that must be too long make a size the closest, but long ones don't
   tab = open_tab("/")
   limit = "XS would be too tight in the chest."
   add_garment(tab, "Oxford shirt", "M Petite", ["Right", "Right", "Right", "Too long"])
-  expect advice_for(tab, "Oxford shirt")
-    == ["The closest is M Petite", "The sleeves will be too long.", limit]
+  expect advice_for(tab, "Oxford shirt") == [
+    "The closest is M Petite",
+    "The sleeves will be too long.",
+    "It's safe to take the sleeves up by 4.5 cm.",
+    limit,
+  ]
   add_garment(tab, "Oxford shirt", "M Petite", ["Right", "Right", "Right", "Long"])
-  expect advice_for(tab, "Oxford shirt")
-    == ["Your size is M Petite", "The sleeves will be long.", limit]
+  expect advice_for(tab, "Oxford shirt") == [
+    "Your size is M Petite",
+    "The sleeves will be long.",
+    "It's safe to take the sleeves up by 1.5 cm.",
+    limit,
+  ]
 }
 
 test "legs count as sleeves do, and a best guess stays a best guess" {
@@ -178,7 +181,7 @@ test "any shopper's advice, size tag, crossed-out sizes and drawing agree" (
 
   // advice.tests and verdict.tests compare these two with the model.
   given = advise(owned, style)
-  said = verdict(owned, style, given)
+  said = verdict(owned, style, given, :centimeters)
   expect advice_for(tab, style.title) == [said.headline] + said.notes
 
   picked: List<Garment> = if given is :buy(garment) { [garment] } else { [] }
