@@ -3,7 +3,13 @@ import ./catalog { Garment, LabelSize, Length, Style }
 import ./fit { Feel }
 import ./wardrobe { Answer, Wardrobe }
 
-pub fn said(style: Style, size: LabelSize, area: Area, feel: Feel?, length: Length = :regular) -> Answer {
+pub fn said(
+  style: Style,
+  size: LabelSize,
+  area: Area,
+  feel: Feel?,
+  length: Length = :regular,
+) -> Answer {
   Answer { garment: Garment { style, size, length }, area, feel }
 }
 

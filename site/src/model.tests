@@ -195,8 +195,8 @@ pub fn Figure.must_pull(self, garment: Garment) -> List<Area> {
   areas(garment.style).filter(area => not is_length(area) and @feels(garment, area) == [:too_tight])
 }
 
-// Of the sizes that might fit, the most comfortable around the body. Of equals, it's the one with the
-// best sleeves and legs, and then the one that's made for the nearest body.
+// Of the sizes that might fit, the most comfortable around the body. Of equals, it's the one with
+// the best sleeves and legs, and then the one that's made for the nearest body.
 pub fn Figure.best_size(self, style: Style) -> LabelSize? {
   allowed = LabelSize.all.filter(size => @must_pull(Garment { style, size }).is_empty())
   allowed.min_by(size => @score(Garment { style, size }))
@@ -223,7 +223,8 @@ fn Figure.score(self, garment: Garment) -> (Int, Int, Int) {
   }
 
   limbs = areas(garment.style).filter(area => is_length(area) and @has_both_ends(area))
-  by_length = lengths(garment.style).map(length => limbs.sum(area => @mean_discomfort(Garment { ..garment, length }, area)))
+  by_length = lengths(garment.style)
+    .map(length => limbs.sum(area => @mean_discomfort(Garment { ..garment, length }, area)))
   (total, by_length.sorted()[0], distance)
 }
 
@@ -242,7 +243,8 @@ pub fn Figure.best_length(self, style: Style, size: LabelSize) -> Length {
 }
 
 pub fn Figure.must_be_short(self, garment: Garment) -> Bool {
-  areas(garment.style).any(area => is_length(area) and @feels(garment, area).all(it => it is :too_tight | :snug))
+  areas(garment.style)
+    .any(area => is_length(area) and @feels(garment, area).all(it => it is :too_tight | :snug))
 }
 
 fn Figure.limb_discomfort(self, garment: Garment, area: Area) -> Int {

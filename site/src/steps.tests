@@ -1,7 +1,7 @@
 // The things that a shopper does on the page, for the page tests to share.
 import json
 import test_tabs { BrowserTab, css, open_blank_tab, wait }
-import ./catalog { LabelSize }
+import ./catalog { LabelSize, Length }
 import ./wardrobe { Wardrobe }
 
 // Opens the page as she'd find it if she had given these answers on an earlier visit.
@@ -38,6 +38,10 @@ pub fn advice_for(tab: BrowserTab, style: Str) -> List<Text> {
 
 pub fn show_size(tab: BrowserTab, size: LabelSize) {
   tab.click(css("[role=tab]:nth-child({Int(size) + 1})"))
+}
+
+pub fn show_length(tab: BrowserTab, length: Length) {
+  tab.click(css(".mirror .segmented button:nth-child({Int(length) + 1})"))
 }
 
 pub fn garments(tab: BrowserTab) -> List<Text> { tab.texts(css(".owned h3")) }

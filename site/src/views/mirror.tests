@@ -1,5 +1,5 @@
 import test_tabs { BrowserTab, css, open_tab }
-import ../steps { add_garment, show_size }
+import ../steps { add_garment, choose, show_length, show_size }
 import ./shapes
 
 with test_tabs
@@ -54,6 +54,98 @@ test "the drawing goes back to the recommended size when that or the garment cha
   expect description(tab) == "Pencil skirt in XS: waist too tight, hips too tight"
   tab.click("Try on the Wide trousers")
   expect description(tab).starts_with("Wide trousers in XL:")
+}
+
+// The length that's chosen, and then the one that's marked as recommended, if there is one.
+fn lengths(tab: BrowserTab) -> List<Text> {
+  chosen = tab.texts(css(".mirror [aria-pressed=true]")).map(text => "{text.cut(',').0.trim()}")
+  chosen + tab.texts(css(".mirror .segmented b"))
+}
+
+fn open_with_short_chinos() -> BrowserTab {
+  tab = open_tab("/")
+  add_garment(tab, "Straight chinos", "M", ["Right", "Right", "Right", "Short"])
+  tab.click("Try on the Straight chinos")
+  tab.click("Compare every size")
+  tab
+}
+
+test "the drawing and the chart show the chosen length, and a size that pulls does so in each" {
+  tab = open_with_short_chinos()
+  expect lengths(tab) == ["Tall", "Tall"]
+  (length, suffix, feel, measure) = each(
+    (Length.tall, " Tall", "right", "82 cm"),
+    (Length.regular, "", "short", "78 cm"),
+    (Length.petite, " Petite", "too short", "74 cm"),
+  )
+  if length != :tall { show_length(tab, length) }
+  expect lengths(tab) == [length.title, "Tall"]
+  expect description(tab)
+    == "Straight chinos in M{suffix}: waist right, hips right, thighs right, legs {feel}"
+  expect tab.texts(css(".chart td:last-child small"))[2] == measure
+  expect tab.texts(css(".chart td:last-child .tag"))[2] == feel
+  expect tab.texts(css("[role=tab] s")) == ["XS", "S"] and tab.texts(css("[role=tab] b")) == ["M"]
+  expect tab.texts(css(".chart s")) == ["XS{suffix}", "S{suffix}"]
+  expect tab.texts(css(".chart b")).join("") == if length == :tall { "M Tall" } else { "" }
+  expect tab.is_visible("Your size is M Tall")
+}
+
+test "choosing a length keeps the size on show, and choosing a size keeps the length" {
+  tab = open_tab("/")
+  expect lengths(tab) == ["Regular"]
+  show_size(tab, :xl)
+  show_length(tab, :petite)
+  expect description(tab).starts_with("Boiler suit in XL Petite:")
+  show_size(tab, :s)
+  expect description(tab).starts_with("Boiler suit in S Petite:")
+
+  // Neither style has a recommendation.
+  tab.click("Try on the Trench coat")
+  expect lengths(tab) == ["Regular"]
+}
+
+test "the length goes back when the recommendation changes, in either tab, and not before" {
+  tab = open_with_short_chinos()
+  acting = if each(true, false) { tab } else { open_tab("/") }
+  show_length(tab, :petite)
+  add_garment(acting, "Everyday tee", "M", ["Right"])
+  expect lengths(tab) == ["Petite", "Tall"]
+  acting.click("Straight chinos in M: Legs short")
+  choose(acting, "Right")
+  expect lengths(tab) == ["Regular", "Regular"]
+
+  // Her choice doesn't return with the recommendation that it was made under.
+  choose(acting, "Short")
+  acting.click("Done")
+  expect lengths(tab) == ["Tall", "Tall"]
+
+  show_length(tab, :petite)
+  acting.click("Change the size of the Straight chinos in M")
+  acting.click("Size L")
+  expect lengths(tab) == ["Tall", "Tall"] and tab.is_visible(css(".chart b", text: "L Tall"))
+}
+
+test "a style with one length has no choice, even straight after she has chosen another" {
+  tab = open_with_short_chinos()
+  show_length(tab, each(Length.tall, Length.petite))
+  tab.click("Try on the {each("Pencil skirt", "Tea dress", "Everyday tee")}")
+  tab.click("Compare every size")
+  expect lengths(tab) == [] and tab.count(css(".chart b")) == 1 and tab.is_visible(css(".fit"))
+  expect not Length.all.any(length => tab.has_text(css(".shop"), length.title))
+  tab.click("Try on the Straight chinos")
+  expect lengths(tab) == ["Tall", "Tall"]
+}
+
+test "on a phone, a length and a size can be chosen by keyboard" {
+  set_time_limit(120s)
+  tab = open_with_short_chinos()
+  tab.resize(360, 640)
+  tab.focus("Try on the Pencil skirt")
+  for key in ["tab", "enter"] { tab.press(key) }
+  expect lengths(tab) == ["Petite", "Tall"] and tab.is_focused("Petite")
+  expect not tab.overflows_horizontally(css("html"))
+  for key in ["tab", "space", "tab", "tab", "right"] { tab.press(key) }
+  expect description(tab).starts_with("Straight chinos in L:")
 }
 
 test "the key has the words for a length just if the style is asked about sleeves or legs" {

@@ -39,6 +39,7 @@ h3 { font-family: var(--font-heading); font-size: 1.6rem; }
   font-family: var(--font-heading);
   font-size: 1.3rem;
   line-height: 1.15;
+  text-wrap: balance;
 }
 
 .swing-tag {

@@ -1,5 +1,5 @@
 // The new garment: the rail that it's picked from, and the size to buy.
-import ../catalog { Style }
+import ../catalog { Length, Style }
 import ../next_question { next_question }
 import ../state
 import ../verdict { verdict }
@@ -10,6 +10,20 @@ import ./pictures { Thumbnail }
 import ./size_chart { SizeChart }
 
 pub view Shop() {
+  // The drawing and the chart show the same length.
+  var chosen: Length? = none
+  live length = if state.wanted.has_lengths() {
+    @chosen else state.recommended?.length else :regular
+  } else {
+    Length.regular
+  }
+
+  task forget_her_choice {
+    restart on state.wanted, state.recommended
+
+    @chosen = none
+  }
+
   <section class="panel shop" aria-labelledby="shop-title">
     <h2 id="shop-title"><span class="step">"3"</span>"Try on something new"</h2>
     <Rail/>
@@ -26,9 +40,11 @@ pub view Shop() {
         key={(state.wanted, state.recommended)}
         of={state.wanted}
         recommended={state.recommended}
+        length={@length}
+        on.choose_length={@chosen = value}
       />
     </div>
-    <SizeChart key={state.wanted} of={state.wanted}/>
+    <SizeChart key={state.wanted} of={state.wanted} length={@length}/>
   </section>
 }
 

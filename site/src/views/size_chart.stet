@@ -1,12 +1,12 @@
-// Every size of the new garment at once: what it measures, and how that will feel.
+// Every size of the new garment at once, in one length: what it measures, and how that will feel.
 import fields
 import extra/data_table
-import ../advice { forecast }
+import ../advice { forecast, is_ruled_out }
 import ../body { Area }
-import ../catalog { Garment, LabelSize, Style }
+import ../catalog { Garment, LabelSize, Length, Style }
 import ../state
 import ../words
-import ./mirror { SizeName }
+import ./mirror { Marked }
 
 data ChartRow { size: LabelSize }
 ChartRow is fields.Fields
@@ -21,7 +21,7 @@ fn columns_for(style: Style) -> List<data_table.Column> {
   columns
 }
 
-pub view SizeChart(of: Style) {
+pub view SizeChart(of: Style, length: Length) {
   live rows = LabelSize.all.map(size => ChartRow { size })
   live columns = columns_for(of)
   live table = data_table.table(@rows, row => row.size.name, @columns)
@@ -36,10 +36,15 @@ pub view SizeChart(of: Style) {
       class="chart pin-first"
     >
       view cell(row, field) {
+        garment = Garment { style: of, size: row.size, length }
         if Area.from_name(field) is some(area) {
-          <Cell garment={Garment { style: of, size: row.size }} area={area}/>
+          <Cell garment={garment} area={area}/>
         } else {
-          <SizeName garment={Garment { style: of, size: row.size }}/>
+          <Marked
+            text={garment.label()}
+            is_recommended={garment == state.recommended}
+            is_too_tight={is_ruled_out(state.owned, garment)}
+          />
         }
       }
     </data_table.Table>
