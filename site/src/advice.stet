@@ -1,8 +1,10 @@
 // Which size and length of a new garment to buy.
 import ./body { Area }
-import ./catalog { Garment, LabelSize, Style, smaller_is_never_looser }
+import ./catalog { Garment, LabelSize, Style, lengths_are_alike_around, smaller_is_never_looser }
 import ./estimate { all_agree_with, could_measure, estimate, share_only }
-import ./lengths { in_best_length, least_limb_misfit }
+import ./lengths {
+  in_best_length, least_limb_misfit, must_be_short, one_end_is_not_counted, sure_limbs_win,
+}
 import ./misfit { an_end_never_attracts, distance, misfit, one_sided_misfit, worst }
 import ./outlook { Outlook, outlook }
 import ./range { Range, anything }
@@ -95,6 +97,11 @@ pub fn advise(owned: Wardrobe, style: Style) -> Advice {
     }
   }
 
+  // It's in that size's best length.
+  claim if result is :buy(garment) {
+    garment == in_best_length(owned, Garment { style, size: garment.size })
+  }
+
   // It takes some answer about an area where the style could be tight.
   claim if result is :buy(_) {
     any area: Area {
@@ -129,7 +136,10 @@ pub fn advise(owned: Wardrobe, style: Style) -> Advice {
 
   allowed = LabelSize.all.filter(size => not is_ruled_out(owned, Garment { style, size }))
   best = allowed.min_by(size => rank(owned, Garment { style, size }))
-  :buy(in_best_length(owned, Garment { style, size: best else return :all_too_tight }))
+  regular = Garment { style, size: best else return :all_too_tight }
+  picked = in_best_length(owned, regular)
+  proof only_girths_rule_out(owned, owned, regular, picked)
+  :buy(picked)
 }
 
 // Less is better. The misfit around the body comes first, then that of the sleeves and legs, then
@@ -189,8 +199,76 @@ pub proof fn never_what_already_pulls(owned: Wardrobe, answer: Answer) {
 
   if advise(owned, answer.garment.style) returns :buy(garment)
       and garment.size == answer.garment.size {
+    only_girths_rule_out(owned, owned, garment, answer.garment)
     prove not must_pull(owned, answer.garment, answer.area)
   }
+}
+
+// She's never sent sleeves or legs that are sure to be short, while that size comes longer.
+pub proof fn never_short_if_it_comes_longer(owned: Wardrobe, picked: Garment, area: Area) {
+  require advise(owned, picked.style) == :buy(picked) and picked.length != :tall
+  require area.is_length and picked.style.covers(area)
+  claim any body: Int {
+    could_measure(owned, area, body) and picked.bands(area).feel(body) is not :too_tight | :snug
+  }
+
+  prove not must_be_short(owned, picked, area)
+  prove estimate(owned, area).range() is some(range) and could_measure(owned, area, range.up_to)
+}
+
+// Whatever she says of sleeves and legs, her size is just as comfortable around the body.
+pub proof fn limbs_never_cost_comfort(
+  before: Wardrobe,
+  after: Wardrobe,
+  first: Garment,
+  second: Garment,
+) {
+  require every area: Area {
+    area.is_length or estimate(after, area) == estimate(before, area)
+  }
+
+  require advise(before, first.style) == :buy(first) and advise(after, first.style) == :buy(second)
+
+  spec kept = Garment { style: first.style, size: first.size }
+  spec rival = Garment { style: first.style, size: second.size }
+  claim rank(before, rival).0 == rank(before, kept).0
+
+  only_girths_rule_out(before, after, first, kept)
+  only_girths_rule_out(before, after, rival, second)
+  only_girths_are_scored(before, after, kept)
+  only_girths_are_scored(before, after, rival)
+  prove rank(before, kept) <= rank(before, rival)
+  prove rank(after, rival) <= rank(after, kept)
+}
+
+// Neither her limbs nor a garment's length has any bearing on whether its size is ruled out.
+proof fn only_girths_rule_out(before: Wardrobe, after: Wardrobe, one: Garment, other: Garment) {
+  require every area: Area {
+    area.is_length or estimate(after, area) == estimate(before, area)
+  }
+
+  require one.style == other.style and one.size == other.size
+  claim is_ruled_out(before, one) == is_ruled_out(after, other)
+
+  prove every area: Area {
+    must_pull(before, one, area) == must_pull(after, other, area)
+  } by {
+    if can_be_tight(one.style, area) {
+      lengths_are_alike_around(one, other, area)
+      prove forecast(before, one, area) == forecast(after, other, area)
+    }
+  }
+}
+
+proof fn only_girths_are_scored(before: Wardrobe, after: Wardrobe, garment: Garment) {
+  require every area: Area {
+    area.is_length or estimate(after, area) == estimate(before, area)
+  }
+
+  claim rank(before, garment).0 == rank(after, garment).0
+
+  prove is_measured_for(before, garment.style) == is_measured_for(after, garment.style)
+  prove every area: Area { score(before, garment, area) == score(after, garment, area) }
 }
 
 // Where a size must pull, so must every smaller one.
@@ -230,30 +308,60 @@ spec fn must_be_right(owned: Wardrobe, garment: Garment, area: Area) -> Bool {
   }
 }
 
-// If some size is sure to be right wherever anything is known of her, then so is the one that she's
-// sent to buy.
+pub spec fn is_right_if_known(owned: Wardrobe, garment: Garment, area: Area) -> Bool {
+  estimate(owned, area) == :within(anything) or must_be_right(owned, garment, area)
+}
+
+// If some garment is sure to be right wherever anything is known of her, then so is the one that
+// she's sent to buy.
 pub proof fn a_sure_fit_wins(owned: Wardrobe, sure: Garment, picked: Garment, area: Area) {
-  require every other: Area {
-    estimate(owned, other) == :within(anything) or must_be_right(owned, sure, other)
-  }
-
+  require every other: Area { is_right_if_known(owned, sure, other) }
   require advise(owned, sure.style) == :buy(picked)
+  claim is_right_if_known(owned, picked, area)
 
-  claim estimate(owned, area) == :within(anything) or must_be_right(owned, picked, area)
-
-  prove every other: Area {
-    has_no_misfit(owned, sure, other) and not must_pull(owned, sure, other)
-  } by {
-    a_sure_fit_has_no_misfit(owned, sure, other)
+  if not area.is_length {
+    a_sure_fit_around_wins(owned, sure, picked, area)
+    return
   }
 
-  prove not is_ruled_out(owned, sure)
+  a_sure_size_has_no_misfit(owned, sure)
+  regular = Garment { style: sure.style, size: picked.size }
+  prove rank(owned, regular) <= rank(owned, Garment { style: sure.style, size: sure.size })
+  sure_limbs_win(owned, sure, regular, area)
+}
 
-  no_misfit_is_a_sure_fit(owned, sure, picked, area)
+// The same goes for a garment that's only sure to be right around the body, however wrong its
+// sleeves and legs are.
+pub proof fn a_sure_fit_around_wins(owned: Wardrobe, sure: Garment, picked: Garment, area: Area) {
+  require every other: Area { other.is_length or is_right_if_known(owned, sure, other) }
+  require advise(owned, sure.style) == :buy(picked) and not area.is_length
+  claim is_right_if_known(owned, picked, area)
+
+  a_sure_size_has_no_misfit(owned, sure)
+  regular = Garment { style: sure.style, size: picked.size }
+  prove rank(owned, regular).0 == 0
+  no_misfit_is_a_sure_fit(owned, sure, regular, area)
+  if sure.style.covers(area) { lengths_are_alike_around(regular, picked, area) }
+}
+
+proof fn a_sure_size_has_no_misfit(owned: Wardrobe, sure: Garment) {
+  require every area: Area { area.is_length or is_right_if_known(owned, sure, area) }
+
+  spec regular = Garment { style: sure.style, size: sure.size }
+  claim rank(owned, regular).0 == 0 and not is_ruled_out(owned, regular)
+
+  prove every area: Area {
+    has_no_misfit(owned, regular, area) and not must_pull(owned, regular, area)
+  } by {
+    if can_be_tight(sure.style, area) {
+      lengths_are_alike_around(regular, sure, area)
+      a_sure_fit_has_no_misfit(owned, regular, area)
+    }
+  }
 }
 
 proof fn a_sure_fit_has_no_misfit(owned: Wardrobe, sure: Garment, area: Area) {
-  require estimate(owned, area) == :within(anything) or must_be_right(owned, sure, area)
+  require is_right_if_known(owned, sure, area) and not area.is_length
   claim has_no_misfit(owned, sure, area) and not must_pull(owned, sure, area)
 
   range = estimate(owned, area).range() else return
@@ -266,8 +374,8 @@ proof fn a_sure_fit_has_no_misfit(owned: Wardrobe, sure: Garment, area: Area) {
 // A range has both of its ends if any size is sure to be right on it, so all of it is scored.
 proof fn no_misfit_is_a_sure_fit(owned: Wardrobe, sure: Garment, garment: Garment, area: Area) {
   require garment.style == sure.style and has_no_misfit(owned, garment, area)
-  require estimate(owned, area) == :within(anything) or must_be_right(owned, sure, area)
-  claim estimate(owned, area) == :within(anything) or must_be_right(owned, garment, area)
+  require is_right_if_known(owned, sure, area) and not area.is_length
+  claim is_right_if_known(owned, garment, area)
 
   range = estimate(owned, area).range() else return
   if not garment.style.covers(area) or estimate(owned, area) == :within(anything) { return }
@@ -282,8 +390,8 @@ pub proof fn a_bad_fit_never_misleads(
   after: Wardrobe,
   style: Style,
   area: Area,
-  size: LabelSize,
-  next: LabelSize,
+  first: Garment,
+  second: Garment,
 ) {
   require any other: Area {
     can_be_tight(style, other)
@@ -296,9 +404,10 @@ pub proof fn a_bad_fit_never_misleads(
     other == area or estimate(after, other) == estimate(before, other)
   }
 
-  require advise(before, style) is :buy(first) and first.size == size
-  require advise(after, style) is :buy(second) and second.size == next
+  require advise(before, style) == :buy(first) and advise(after, style) == :buy(second)
 
+  spec size = first.size
+  spec next = second.size
   claim if estimate(after, area) is :within(range) {
     (range.has_ceiling() or Int(next) >= Int(size))
       and (range.has_floor() or Int(next) <= Int(size))
@@ -311,12 +420,17 @@ pub proof fn a_bad_fit_never_misleads(
   one_end_only_adds_its_misfit(before, after, kept, area, range)
   one_end_only_adds_its_misfit(before, after, rival, area, range)
 
+  only_girths_rule_out(before, before, first, kept)
+  only_girths_rule_out(after, after, second, rival)
+  prove not is_ruled_out(before, kept) and not is_ruled_out(after, rival)
+
   // A size on the wrong side lost to hers before, and has gained nothing on it.
   prove not is_ruled_out(before, rival)
   prove rank(before, kept) < rank(before, rival)
   if (not range.has_ceiling() and Int(next) < Int(size))
       or (not range.has_floor() and Int(next) > Int(size)) {
     if must_pull(after, kept, area) { smaller_pulls_too(after, kept, area, next) }
+    prove not must_pull(after, kept, area)
     prove not is_ruled_out(after, kept)
     if can_be_tight(style, area) and range != anything {
       an_end_never_attracts(kept, next, area, range)
@@ -347,7 +461,10 @@ proof fn one_end_only_adds_its_misfit(
   claim rank(after, garment).1 == rank(before, garment).1
   claim rank(after, garment).2 == rank(before, garment).2
   claim rank(after, garment).3 == rank(before, garment).3
+  claim is_ruled_out(after, garment)
+    == (is_ruled_out(before, garment) or must_pull(after, garment, area))
 
+  one_end_is_not_counted(before, after, garment, area)
   prove is_measured_for(after, garment.style)
   prove every other: Area {
     other == area or score(after, garment, other) == score(before, garment, other)
@@ -355,4 +472,23 @@ proof fn one_end_only_adds_its_misfit(
 
   prove score(before, garment, area) == Score {}
   prove score(after, garment, area).misfit == added and score(after, garment, area).distance == 0
+  one_score_moves_the_rank(before, after, garment, area)
+  prove not must_pull(before, garment, area)
+  prove every other: Area {
+    other == area or must_pull(after, garment, other) == must_pull(before, garment, other)
+  } by {
+    if other != area and can_be_tight(garment.style, other) {
+      prove forecast(after, garment, other) == forecast(before, garment, other)
+    }
+  }
+}
+
+proof fn one_score_moves_the_rank(before: Wardrobe, after: Wardrobe, garment: Garment, area: Area) {
+  require score(before, garment, area) == Score {}
+  require every other: Area {
+    other == area or score(after, garment, other) == score(before, garment, other)
+  }
+
+  claim rank(after, garment).0 == rank(before, garment).0 + score(after, garment, area).misfit
+  claim rank(after, garment).2 == rank(before, garment).2 + score(after, garment, area).distance
 }

@@ -181,3 +181,10 @@ pub proof fn smaller_is_never_looser(smaller: Garment, larger: Garment, area: Ar
     Int(smaller.bands(area).feel(body)) <= Int(larger.bands(area).feel(body))
   }
 }
+
+// Around the body, a size is cut the same in every length.
+pub proof fn lengths_are_alike_around(one: Garment, other: Garment, area: Area) {
+  require one.style == other.style and one.size == other.size
+  require one.style.covers(area) and not area.is_length
+  claim one.cut(area) == other.cut(area)
+}

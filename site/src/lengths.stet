@@ -1,14 +1,23 @@
 // How comfortable a size's sleeves and legs are in each of its lengths, and which of those to buy.
-import ./advice { forecast }
+import ./advice { forecast, is_right_if_known }
 import ./body { Area }
 import ./catalog { Garment, Length }
-import ./estimate { estimate }
+import ./estimate { could_measure, estimate }
 import ./misfit { length_misfit, misfit }
-import ./range { Range }
+import ./range { anything }
 import ./wardrobe { Wardrobe }
 
 // The same style and size, in the length to buy.
 pub fn in_best_length(owned: Wardrobe, garment: Garment) -> Garment {
+  claim result.style == garment.style and result.size == garment.size
+
+  // Of the lengths that aren't left out, none ranks better.
+  claim not is_left_out(owned, result)
+  claim every length in garment.style.lengths() {
+    is_left_out(owned, Garment { ..garment, length })
+      or length_rank(owned, result) <= length_rank(owned, Garment { ..garment, length })
+  }
+
   allowed =
     garment.style.lengths().filter(length => not is_left_out(owned, Garment { ..garment, length }))
   best = allowed.min_by(length => length_rank(owned, Garment { ..garment, length }))
@@ -17,10 +26,21 @@ pub fn in_best_length(owned: Wardrobe, garment: Garment) -> Garment {
 
 // A hem can't be let down.
 fn is_left_out(owned: Wardrobe, garment: Garment) -> Bool {
+  claim result
+    == (garment.length != :tall and any area: Area { must_be_short(owned, garment, area) })
+
   garment.length != :tall and Area.all.any(area => must_be_short(owned, garment, area))
 }
 
-fn must_be_short(owned: Wardrobe, garment: Garment, area: Area) -> Bool {
+pub fn must_be_short(owned: Wardrobe, garment: Garment, area: Area) -> Bool {
+  claim result
+    == (area.is_length
+      and garment.style.covers(area)
+      and (any body: Int { could_measure(owned, area, body) })
+      and every body: Int {
+        if could_measure(owned, area, body) { garment.bands(area).feel(body) is :too_tight | :snug }
+      })
+
   area.is_length
     and garment.style.covers(area)
     and forecast(owned, garment, area)?.loosest is some(:too_tight | :snug)
@@ -28,10 +48,15 @@ fn must_be_short(owned: Wardrobe, garment: Garment, area: Area) -> Bool {
 
 // Less is better.
 fn length_rank(owned: Wardrobe, garment: Garment) -> (Int, Int) {
-  total = Area.all.sum(
-    area => length_misfit(garment, area, limb_range(owned, garment, area) else return 0)
-  )
+  total = limb_misfit(owned, garment, :arm) + limb_misfit(owned, garment, :leg)
   (total, place_in_a_tie(garment.length))
+}
+
+fn limb_misfit(owned: Wardrobe, garment: Garment, area: Area) -> Int {
+  claim result >= 0
+
+  if not garment.style.covers(area) { return 0 }
+  length_misfit(garment, area, estimate(owned, area).range() else return 0)
 }
 
 table place_in_a_tie(length: Length) -> Int {
@@ -42,19 +67,96 @@ table place_in_a_tie(length: Length) -> Int {
 
 // The misfit of the sleeves and legs in the most comfortable length of this garment's size.
 pub fn least_limb_misfit(owned: Wardrobe, garment: Garment) -> Int {
-  garment.style.lengths().map(length => firm_misfit(owned, Garment { ..garment, length })).min()
+  claim result >= 0
+  claim every length in garment.style.lengths() {
+    result <= firm_total(owned, Garment { ..garment, length })
+  }
+
+  claim any length in garment.style.lengths() {
+    result == firm_total(owned, Garment { ..garment, length })
+  }
+
+  garment.style.lengths().map(length => firm_total(owned, Garment { ..garment, length })).min()
     else panic("every style comes in Regular")
 }
 
-// This only counts ranges with both ends, since she may be far from a range's only end.
-fn firm_misfit(owned: Wardrobe, garment: Garment) -> Int {
-  Area.all.sum(area => {
-    range = limb_range(owned, garment, area) else return 0
-    if range.has_both_ends() { misfit(garment.cut(area), area, range) } else { 0 }
-  })
+fn firm_total(owned: Wardrobe, garment: Garment) -> Int {
+  firm_misfit(owned, garment, :arm) + firm_misfit(owned, garment, :leg)
 }
 
-// It's none unless the area is the garment's sleeves or legs.
-fn limb_range(owned: Wardrobe, garment: Garment, area: Area) -> Range? {
-  if area.is_length and garment.style.covers(area) { estimate(owned, area).range() } else { none }
+// This only counts a range with both ends, since she may be far from a range's only end.
+fn firm_misfit(owned: Wardrobe, garment: Garment, area: Area) -> Int {
+  claim result >= 0
+
+  if not garment.style.covers(area) { return 0 }
+  range = estimate(owned, area).range() else return 0
+  if range.has_both_ends() { misfit(garment.cut(area), area, range) } else { 0 }
+}
+
+// Going from no range to one with a single end changes nothing that chooses between sizes here.
+pub proof fn one_end_is_not_counted(
+  before: Wardrobe,
+  after: Wardrobe,
+  garment: Garment,
+  area: Area,
+) {
+  require estimate(before, area) == :within(anything)
+  require estimate(after, area) is :within(range) and not range.has_both_ends()
+  require every other: Area {
+    other == area or estimate(after, other) == estimate(before, other)
+  }
+
+  claim least_limb_misfit(after, garment) == least_limb_misfit(before, garment)
+
+  prove every other: Garment {
+    firm_misfit(after, other, :arm) == firm_misfit(before, other, :arm)
+  }
+
+  prove every other: Garment {
+    firm_misfit(after, other, :leg) == firm_misfit(before, other, :leg)
+  }
+
+  prove every other: Garment { firm_total(after, other) == firm_total(before, other) }
+}
+
+// If some garment's sleeves and legs are sure to be right, then so are those of the length that's
+// picked for any size that does as well by them.
+pub proof fn sure_limbs_win(owned: Wardrobe, sure: Garment, garment: Garment, area: Area) {
+  require is_right_if_known(owned, sure, :arm) and is_right_if_known(owned, sure, :leg)
+  require garment.style == sure.style and area.is_length
+  require least_limb_misfit(owned, garment)
+    <= least_limb_misfit(owned, Garment { ..sure, length: :regular })
+  claim if in_best_length(owned, garment) returns picked { is_right_if_known(owned, picked, area) }
+
+  no_misfit_is_a_sure_limb(owned, sure, sure, :arm)
+  no_misfit_is_a_sure_limb(owned, sure, sure, :leg)
+  prove firm_total(owned, sure) == 0
+  prove sure.style.lengths().has(sure.length)
+  prove least_limb_misfit(owned, garment) == 0
+  length = garment.style.lengths()
+      .first_where(it => firm_total(owned, Garment { ..garment, length: it }) == 0)
+    else return
+  flawless = Garment { ..garment, length }
+  no_misfit_is_a_sure_limb(owned, sure, flawless, :arm)
+  no_misfit_is_a_sure_limb(owned, sure, flawless, :leg)
+  prove not is_left_out(owned, flawless)
+  prove length_rank(owned, flawless).0 == 0
+  if in_best_length(owned, garment) returns picked {
+    prove length_rank(owned, picked).0 == 0
+    prove limb_misfit(owned, picked, area) == 0
+    no_misfit_is_a_sure_limb(owned, sure, picked, area)
+  }
+}
+
+// A range has both of its ends if any garment is sure to be right on it, so all of it is scored.
+proof fn no_misfit_is_a_sure_limb(owned: Wardrobe, sure: Garment, garment: Garment, area: Area) {
+  require garment.style == sure.style and is_right_if_known(owned, sure, area)
+  claim limb_misfit(owned, garment, area) == firm_misfit(owned, garment, area)
+  claim (firm_misfit(owned, garment, area) == 0) == is_right_if_known(owned, garment, area)
+  claim if is_right_if_known(owned, garment, area) { not must_be_short(owned, garment, area) }
+
+  range = estimate(owned, area).range() else return
+  prove could_measure(owned, area, range.above + 1) and could_measure(owned, area, range.up_to)
+  if not garment.style.covers(area) or estimate(owned, area) == :within(anything) { return }
+  prove range.has_both_ends()
 }

@@ -85,6 +85,16 @@ pub fn one_sided_misfit(garment: Garment, area: Area, range: Range) -> Int {
   require anything.above <= range.above < range.up_to <= anything.up_to
   claim 0 <= result <= worst
   claim if range == anything { result == 0 }
+  claim every size: LabelSize {
+    if is_toward_the_end(range, Int(garment.size), Int(size)) {
+      result <= misfit(Garment { ..garment, size }.cut(area), area, range)
+    }
+  }
+
+  claim any size: LabelSize {
+    is_toward_the_end(range, Int(garment.size), Int(size))
+      and result == misfit(Garment { ..garment, size }.cut(area), area, range)
+  }
 
   LabelSize.all
       .filter(size => is_toward_the_end(range, Int(garment.size), Int(size)))
@@ -98,6 +108,8 @@ pub fn one_sided_misfit(garment: Garment, area: Area, range: Range) -> Int {
 pub fn length_misfit(garment: Garment, area: Area, range: Range) -> Int {
   require garment.style.covers(area)
   require anything.above <= range.above < range.up_to <= anything.up_to
+  claim 0 <= result <= worst
+  claim if range == anything { result == 0 }
 
   if range.has_both_ends() { return misfit(garment.cut(area), area, range) }
   garment.style.lengths()
