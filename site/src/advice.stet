@@ -2,9 +2,7 @@
 import ./body { Area }
 import ./catalog { Garment, LabelSize, Style, lengths_are_alike_around, smaller_is_never_looser }
 import ./estimate { all_agree_with, could_measure, estimate, share_only }
-import ./lengths {
-  in_best_length, least_limb_misfit, must_be_short, one_end_is_not_counted, sure_limbs_win,
-}
+import ./lengths { in_best_length, least_limb_misfit, one_end_is_not_counted, sure_limbs_win }
 import ./misfit { an_end_never_attracts, distance, misfit, one_sided_misfit, worst }
 import ./outlook { Outlook, outlook }
 import ./range { Range, anything }
@@ -212,7 +210,6 @@ pub proof fn never_short_if_it_comes_longer(owned: Wardrobe, picked: Garment, ar
     could_measure(owned, area, body) and picked.bands(area).feel(body) is not :too_tight | :snug
   }
 
-  prove not must_be_short(owned, picked, area)
   prove estimate(owned, area).range() is some(range) and could_measure(owned, area, range.up_to)
 }
 
@@ -237,8 +234,6 @@ pub proof fn limbs_never_cost_comfort(
   only_girths_rule_out(before, after, rival, second)
   only_girths_are_scored(before, after, kept)
   only_girths_are_scored(before, after, rival)
-  prove rank(before, kept) <= rank(before, rival)
-  prove rank(after, rival) <= rank(after, kept)
 }
 
 // Neither her limbs nor a garment's length has any bearing on whether its size is ruled out.
@@ -253,10 +248,7 @@ proof fn only_girths_rule_out(before: Wardrobe, after: Wardrobe, one: Garment, o
   prove every area: Area {
     must_pull(before, one, area) == must_pull(after, other, area)
   } by {
-    if can_be_tight(one.style, area) {
-      lengths_are_alike_around(one, other, area)
-      prove forecast(before, one, area) == forecast(after, other, area)
-    }
+    if can_be_tight(one.style, area) { lengths_are_alike_around(one, other, area) }
   }
 }
 
@@ -267,7 +259,6 @@ proof fn only_girths_are_scored(before: Wardrobe, after: Wardrobe, garment: Garm
 
   claim rank(before, garment).0 == rank(after, garment).0
 
-  prove is_measured_for(before, garment.style) == is_measured_for(after, garment.style)
   prove every area: Area { score(before, garment, area) == score(after, garment, area) }
 }
 
@@ -294,7 +285,6 @@ pub proof fn the_cloth_can_reach(owned: Wardrobe, garment: Garment, area: Area) 
   prove not must_pull(owned, garment, area)
   if estimate(owned, area).range() is some(range) {
     smallest = range.above + 1
-    prove range.has(smallest) and could_measure(owned, area, smallest)
     prove all_agree_with(owned, area, smallest)
   }
 }
@@ -422,7 +412,6 @@ pub proof fn a_bad_fit_never_misleads(
 
   only_girths_rule_out(before, before, first, kept)
   only_girths_rule_out(after, after, second, rival)
-  prove not is_ruled_out(before, kept) and not is_ruled_out(after, rival)
 
   // A size on the wrong side lost to hers before, and has gained nothing on it.
   prove not is_ruled_out(before, rival)
@@ -430,8 +419,8 @@ pub proof fn a_bad_fit_never_misleads(
   if (not range.has_ceiling() and Int(next) < Int(size))
       or (not range.has_floor() and Int(next) > Int(size)) {
     if must_pull(after, kept, area) { smaller_pulls_too(after, kept, area, next) }
-    prove not must_pull(after, kept, area)
-    prove not is_ruled_out(after, kept)
+
+    // The new range adds at least as much to its misfit as to hers.
     if can_be_tight(style, area) and range != anything {
       an_end_never_attracts(kept, next, area, range)
     }
@@ -466,12 +455,6 @@ proof fn one_end_only_adds_its_misfit(
 
   one_end_is_not_counted(before, after, garment, area)
   prove is_measured_for(after, garment.style)
-  prove every other: Area {
-    other == area or score(after, garment, other) == score(before, garment, other)
-  }
-
-  prove score(before, garment, area) == Score {}
-  prove score(after, garment, area).misfit == added and score(after, garment, area).distance == 0
   one_score_moves_the_rank(before, after, garment, area)
   prove not must_pull(before, garment, area)
   prove every other: Area {

@@ -32,7 +32,7 @@ fn is_left_out(owned: Wardrobe, garment: Garment) -> Bool {
   garment.length != :tall and Area.all.any(area => must_be_short(owned, garment, area))
 }
 
-pub fn must_be_short(owned: Wardrobe, garment: Garment, area: Area) -> Bool {
+fn must_be_short(owned: Wardrobe, garment: Garment, area: Area) -> Bool {
   claim result
     == (area.is_length
       and garment.style.covers(area)
@@ -115,8 +115,6 @@ pub proof fn one_end_is_not_counted(
   prove every other: Garment {
     firm_misfit(after, other, :leg) == firm_misfit(before, other, :leg)
   }
-
-  prove every other: Garment { firm_total(after, other) == firm_total(before, other) }
 }
 
 // If some garment's sleeves and legs are sure to be right, then so are those of the length that's
@@ -132,14 +130,14 @@ pub proof fn sure_limbs_win(owned: Wardrobe, sure: Garment, garment: Garment, ar
   no_misfit_is_a_sure_limb(owned, sure, sure, :leg)
   prove firm_total(owned, sure) == 0
   prove sure.style.lengths().has(sure.length)
-  prove least_limb_misfit(owned, garment) == 0
+
+  // So this size has a length with no misfit, which isn't left out.
   length = garment.style.lengths()
       .first_where(it => firm_total(owned, Garment { ..garment, length: it }) == 0)
     else return
   flawless = Garment { ..garment, length }
   no_misfit_is_a_sure_limb(owned, sure, flawless, :arm)
   no_misfit_is_a_sure_limb(owned, sure, flawless, :leg)
-  prove not is_left_out(owned, flawless)
   prove length_rank(owned, flawless).0 == 0
   if in_best_length(owned, garment) returns picked {
     prove length_rank(owned, picked).0 == 0
