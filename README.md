@@ -11,12 +11,12 @@ your answers stay in your browser. It's written in Stet, whose pages are experim
 
 ## How to use it
 
-1. Press **Add a garment**, pick one and its size, and say how it fits, one area at a time. Or press
-   **See an example**, which is never saved. Press any answer to change it.
+1. Press **Add a garment**, pick one and its size and length, and say how it fits, one area at a time.
+   Or press **See an example**, which is never saved. Press any answer to change it.
 2. Each answer narrows the range of a measurement. Answers that contradict each other appear together
    at the top, where you can change one, correct a size or remove a garment.
-3. Pick something new from the rail. You get a size, the reasons for it, and a drawing of any size
-   with each area marked. Stripes mean that an area is uncertain.
+3. Pick something new from the rail. You get a size and a length, the reasons for them, and a drawing
+   of any size and length with each area marked. Stripes mean that an area is uncertain.
 
 ## How it reasons
 
@@ -78,20 +78,37 @@ These rules aren't in the brief:
 - Narrowing a range may move your size either way. Giving "over 94 cm" a distant upper end can raise it.
 - The browser keeps a copy of saved text that this version couldn't read in full. The page never uses
   it, and removing a garment doesn't erase it.
+- A version of the page from before lengths reads every garment as Regular, and would save it so. If
+  two lengths of one size answer the same question, it sets the wardrobe aside.
 
 ## The rules, and what's proved
 
 The proofs are about this model of fit. Its numbers are invented, and haven't been tried on people.
 
 **A size that's certain to be too tight anywhere is never recommended.** That's proved, in
-`advice.stet`. It's also proved that you're never told to buy a garment that you've said is too tight,
-and that wherever the recommended size could be tight, it can stretch round some measurement that
-agrees with all your answers. A size is withheld exactly when answers clash, nothing is known of where
-the style could be tight, or every size is certain to be too tight.
+`advice.stet`, for every length. It's also proved that you're never told to buy any length of a style
+and size that you've said is too tight, and that wherever the recommended size could be tight, it can
+stretch round some measurement that agrees with all your answers. A size is withheld exactly when
+answers clash, nothing is known of where the style could be tight, or every size is certain to be too
+tight.
 
 **Of the other sizes, you get the best.** It's proved that none scores better. It's also proved that
-if some size is certain to be right wherever anything is known of you, so is the recommended one. How
-the score weighs one misfit against another, and settles a tie, is only tested.
+if some size and length is certain to be right wherever anything is known of you, so is the recommended
+one. How the score weighs one misfit against another, and settles a tie, is only tested.
+
+**A better length never costs you comfort around the body.** It's proved that a size is cut the same
+there in every length, and that whatever you say of sleeves and legs, any size that you're given scores
+the same there. If some size is certain to be right around the body, wherever anything is known, so is
+the recommended one, however wrong the first one's sleeves and legs are.
+
+**You're never sent sleeves or legs that are certain to be short or too short, while that size comes
+longer.** That's proved, and so is that no length scores better unless it's left out for that reason.
+That "over" and "at most" only count one way there, and how a tie is settled, are only tested.
+
+**Taking up the advised amount never leaves a sleeve or a leg short,** on any measurement that agrees
+with your answers. That's proved, in `hems.stet`, even for 2 mm more, which covers rounding to inches.
+It's also proved that there's an amount exactly when they're certain to be long or too long and aren't
+knitted, and that it leaves them made for the largest such measurement. The sentence is only tested.
 
 **A bad fit doesn't send you the wrong way,** once some area where the style could be tight has a range
 with both ends. It's proved that going from "not known yet" to "over 100 cm" in another area never
@@ -113,7 +130,7 @@ lowers your size, and that going to "at most 100 cm" never raises it.
 - In the areas where "M and smaller would be too tight", every one of those sizes is certain to be.
 
 Apart from "Your size is", those proofs stop short of the words. Putting their findings into sentences,
-with the right size, is only tested.
+with the right label, is only tested.
 
 **Answers that imply an impossible measurement are shown together, and never averaged away.** It's
 proved, in `estimate.stet`, that an area clashes exactly when its answers' printed ranges share no
@@ -132,16 +149,16 @@ from those answers, and the compiler checks that only `state.stet` writes to loc
 That the screen and the saved data come out the same is only tested.
 
 **Undo brings back all of a garment's answers, just as they were, or changes nothing.** That's proved,
-in `corrections.stet`, and it only changes nothing if that style and size is listed again. It's also
-proved that Undo and correcting a size leave other garments' answers alone, and that a corrected
-garment keeps every feel. If you correct a garment's size, give or remove any other answers and then
+in `corrections.stet`, and it only changes nothing if that very garment is listed again. It's also
+proved that Undo and correcting a label leave other garments' answers alone, and that a corrected
+garment keeps every feel. If you correct a garment's label, give or remove any other answers and then
 remove it, nothing is left of it under either label. That the buttons act on the right garment, that an
 Undo is withdrawn, and longer mixes of corrections and Undos, are only tested.
 
 It's proved too that an area's forecast runs from the tightest to the loosest that your answers allow,
 and that there's none where they clash; that the list of your garments has just those that you've given
-an answer about; that a smaller size is never looser than a larger one; and that "too tight" begins
-within half a centimeter of where the cloth stops stretching.
+an answer about; that a smaller size is never looser than a larger one of the same length; and that
+"too tight" begins within half a centimeter of where the cloth stops stretching.
 
 Saved answers are checked at run time, as they're read. They're set aside if a question has two, or if
 one is about an area that its garment doesn't cover.
@@ -152,21 +169,24 @@ one is about an area that its garment doesn't cover.
 invented numbers, so it catches a slip but not a bad number. Change a number in both places.
 
 - Every cut in the catalog, and where each feel begins on it, is compared with that model.
-- So are the size that's picked and every sentence of the advice, for generated shoppers. Some of
-  their answers are a little off, so that their ranges touch or clash.
+- So are the size and length that are picked and every sentence of the advice, for generated shoppers.
+  Some of their answers are a little off, so that their ranges touch or clash.
 - Page tests read back the clashes, ranges, advice and drawing for generated shoppers.
 - Sixteen random sessions of answers, corrections, removals and Undos are each played with and without
   one garment. Once that's removed, the screen and the saved data have to match.
 - Each kind of message is checked not to cover any step of the dialog, in three sizes of window.
 - Fixed examples check the suggested question, the dialog, the tapes, inches, the key, the chart, the
-  example wardrobe, full storage, and what a second tab does to a dialog or an Undo.
+  choice of length, the keyboard, the example wardrobe, one that was saved before lengths, full
+  storage, and what a second tab does to a dialog or an Undo.
 
 ## The code
 
 The rules are in `site/src`, in files that have no vars or views. Read `fit`, `catalog`, `wardrobe`,
-`corrections`, `estimate`, `advice` and `verdict`, in that order. `state.stet` has what the page
-remembers, and `views/` draws it.
+`corrections`, `estimate`, `advice`, `lengths`, `hems` and `verdict`, in that order. `state.stet` has
+what the page remembers, and `views/` draws it.
 
 The page uses Stet's look, icons, dialog, toasts, tabs, tooltips and data_table. It leaves combobox,
 since twelve garments are easier to pick by their pictures than by typing. It also leaves extra/undo,
-which restores a whole earlier value, and so would lose the answers given since a removal.
+which restores a whole earlier value, and so would lose the answers given since a removal. The length to
+show is chosen with the look's segmented buttons and not with tabs, since it governs the chart as well
+as the drawing's panel.
