@@ -9,6 +9,13 @@ your answers stay in your browser. It's written in Stet, whose pages are experim
     stet test           # runs the tests, some of them in Chromium
     stet release        # writes the site to site/dist
 
+## An open question
+
+Should "Close" go one size down even if that size is certain to be too tight? The request for it makes
+no exception, but SPEC.md says that such a size is never recommended, so the page keeps to SPEC.md. You
+get your usual size and "There's no closer fit than your usual size.", and the last note says where the
+smaller one would be too tight. An Oxford shirt in M that's snug in the chest shows this.
+
 ## How to use it
 
 1. Press **Add a garment**, pick one and its size and length, and say how it fits, one area at a time.
@@ -17,6 +24,8 @@ your answers stay in your browser. It's written in Stet, whose pages are experim
    at the top, where you can change one, correct a size or remove a garment.
 3. Pick something new from the rail. You get a size and a length, the reasons for them, and a drawing
    of any size and length with each area marked. Stripes mean that an area is uncertain.
+4. Under **How do you like it to fit?**, choose Close, As designed or Roomy. It starts on As designed.
+   One choice serves every style and the example, and it's remembered as your unit is.
 
 ## How it reasons
 
@@ -27,7 +36,13 @@ that's smaller by a set margin. An answer runs that backward to a range, and a m
 what all of its answers share. Of the sizes that aren't ruled out, the page picks the one that's
 likely to be most comfortable around the body. Sleeves and legs choose between equals, by each size's
 most comfortable length, counting only ranges with both ends. A tie then goes to the size that's made
-for the body nearest yours, measured around it, and then to the smaller.
+for the body nearest yours, measured around it, and then to the smaller. That's your *usual size*.
+
+"As designed" recommends your usual size, "Close" one size down and "Roomy" one size up. You keep your
+usual size if there's no such size, or if it's certain to be too tight. With Close or Roomy, the first
+note says which happened. The length and the rest of the advice are worked out for the size that's
+recommended. The choice never changes your answers, your measurements, how any size and length is
+forecast to feel, or whether you get a size at all.
 
 A range with one end, such as "over 100 cm", is taken to be near that end. But once some area where
 the style could be tight has a range with both ends, "over 100 cm" only counts toward a larger size,
@@ -65,6 +80,7 @@ These rules aren't in the brief:
 - The drawing and the chart show the length that you choose. That goes back to the recommended one, or
   to Regular if there's none, whenever the style or the recommended size or length changes. The chart
   only marks a row as recommended in the recommended length.
+- Choosing another fit only moves the drawing and the chart if it changes what's recommended.
 - A removal's Undo is withdrawn once that style, size and length is listed again, in any tab, whether
   you add it or correct another's label.
 - A dialog closes if another tab removes its garment or corrects its label, and an answer that's given
