@@ -5,11 +5,13 @@ import ./estimate { all_agree_with, could_measure, estimate, share_only }
 import ./lengths { in_best_length, least_limb_misfit, one_end_is_not_counted, sure_limbs_win }
 import ./misfit { an_end_never_attracts, distance, misfit, one_sided_misfit, worst }
 import ./outlook { Outlook, outlook }
+import ./preference { Preference }
 import ./range { Range, anything }
 import ./wardrobe { Answer, Wardrobe }
 
+// `usual` is what she'd be sent to buy if she liked the fit that the maker meant.
 pub type Advice =
-  | buy(Garment)
+  | buy(garment: Garment, usual: Garment)
   | correct_answers  // Some answers clash, in an area that this style covers.
   | tell_more        // Nothing is known of any area where this style could be tight.
   | all_too_tight
@@ -82,26 +84,30 @@ pub fn is_ruled_out(owned: Wardrobe, garment: Garment) -> Bool {
   Area.all.any(area => must_pull(owned, garment, area))
 }
 
-pub fn advise(owned: Wardrobe, style: Style) -> Advice {
+pub fn advise(owned: Wardrobe, style: Style, preference: Preference) -> Advice {
   // A size that's certain to be too tight anywhere is never recommended.
-  claim if result is :buy(garment) { garment.style == style and not is_ruled_out(owned, garment) }
+  claim if result is :buy(garment, _) {
+    garment.style == style and not is_ruled_out(owned, garment)
+  }
 
-  // Of the other sizes, none ranks better.
-  claim if result is :buy(garment) {
+  // Nor is it her usual size, and of the other sizes, none ranks better than that.
+  claim if result is :buy(_, usual) { usual.style == style and not is_ruled_out(owned, usual) }
+  claim if result is :buy(_, usual) {
     every other: LabelSize {
       is_ruled_out(owned, Garment { style, size: other })
-        or rank(owned, Garment { style, size: garment.size })
+        or rank(owned, Garment { style, size: usual.size })
           <= rank(owned, Garment { style, size: other })
     }
   }
 
-  // It's in that size's best length.
-  claim if result is :buy(garment) {
+  // Each is in its size's best length.
+  claim if result is :buy(garment, usual) {
     garment == in_best_length(owned, Garment { style, size: garment.size })
+      and usual == in_best_length(owned, Garment { style, size: usual.size })
   }
 
   // It takes some answer about an area where the style could be tight.
-  claim if result is :buy(_) {
+  claim if result is :buy(_, _) {
     any area: Area {
       can_be_tight(style, area) and estimate(owned, area) != :within(anything)
     }
@@ -135,9 +141,14 @@ pub fn advise(owned: Wardrobe, style: Style) -> Advice {
   allowed = LabelSize.all.filter(size => not is_ruled_out(owned, Garment { style, size }))
   best = allowed.min_by(size => rank(owned, Garment { style, size }))
   regular = Garment { style, size: best else return :all_too_tight }
-  picked = in_best_length(owned, regular)
-  proof only_girths_rule_out(owned, owned, regular, picked)
-  :buy(picked)
+  usual = in_best_length(owned, regular)
+  proof only_girths_rule_out(owned, owned, regular, usual)
+
+  preferred = Garment { style, size: preference.pick(usual.size, allowed) }
+  if preferred.size == usual.size { return :buy(usual, usual) }
+  picked = in_best_length(owned, preferred)
+  proof only_girths_rule_out(owned, owned, preferred, picked)
+  :buy(picked, usual)
 }
 
 // Less is better. The misfit around the body comes first, then that of the sleeves and legs, then
@@ -189,13 +200,13 @@ pub proof fn a_border_has_both_feels(owned: Wardrobe, garment: Garment, area: Ar
 }
 
 // She's never sent to buy something that she has said is too tight, in any length.
-pub proof fn never_what_already_pulls(owned: Wardrobe, answer: Answer) {
+pub proof fn never_what_already_pulls(owned: Wardrobe, answer: Answer, preference: Preference) {
   require owned.answers.has(answer) and answer.feel == :too_tight and not answer.area.is_length
-  claim if advise(owned, answer.garment.style) returns :buy(garment) {
+  claim if advise(owned, answer.garment.style, preference) returns :buy(garment, _) {
     garment.size != answer.garment.size
   }
 
-  if advise(owned, answer.garment.style) returns :buy(garment)
+  if advise(owned, answer.garment.style, preference) returns :buy(garment, _)
       and garment.size == answer.garment.size {
     only_girths_rule_out(owned, owned, garment, answer.garment)
     prove not must_pull(owned, answer.garment, answer.area)
@@ -203,8 +214,14 @@ pub proof fn never_what_already_pulls(owned: Wardrobe, answer: Answer) {
 }
 
 // She's never sent sleeves or legs that are sure to be short, while that size comes longer.
-pub proof fn never_short_if_it_comes_longer(owned: Wardrobe, picked: Garment, area: Area) {
-  require advise(owned, picked.style) == :buy(picked) and picked.length != :tall
+pub proof fn never_short_if_it_comes_longer(
+  owned: Wardrobe,
+  preference: Preference,
+  picked: Garment,
+  usual: Garment,
+  area: Area,
+) {
+  require advise(owned, picked.style, preference) == :buy(picked, usual) and picked.length != :tall
   require area.is_length and picked.style.covers(area)
   claim any body: Int {
     could_measure(owned, area, body) and picked.bands(area).feel(body) is not :too_tight | :snug
@@ -213,7 +230,11 @@ pub proof fn never_short_if_it_comes_longer(owned: Wardrobe, picked: Garment, ar
   prove estimate(owned, area).range() is some(range) and could_measure(owned, area, range.up_to)
 }
 
-// Whatever she says of sleeves and legs, her size is just as comfortable around the body.
+spec fn is_usual(owned: Wardrobe, garment: Garment) -> Bool {
+  advise(owned, garment.style, :as_designed) == :buy(garment, garment)
+}
+
+// Whatever she says of sleeves and legs, her usual size is just as comfortable around the body.
 pub proof fn limbs_never_cost_comfort(
   before: Wardrobe,
   after: Wardrobe,
@@ -224,7 +245,7 @@ pub proof fn limbs_never_cost_comfort(
     area.is_length or estimate(after, area) == estimate(before, area)
   }
 
-  require advise(before, first.style) == :buy(first) and advise(after, first.style) == :buy(second)
+  require is_usual(before, first) and is_usual(after, second) and second.style == first.style
 
   spec kept = Garment { style: first.style, size: first.size }
   spec rival = Garment { style: first.style, size: second.size }
@@ -271,8 +292,15 @@ pub proof fn smaller_pulls_too(owned: Wardrobe, garment: Garment, area: Area, si
 }
 
 // What she's sent to buy can stretch round some measurement that agrees with all her answers.
-pub proof fn the_cloth_can_reach(owned: Wardrobe, garment: Garment, area: Area) {
-  require advise(owned, garment.style) == :buy(garment) and can_be_tight(garment.style, area)
+pub proof fn the_cloth_can_reach(
+  owned: Wardrobe,
+  preference: Preference,
+  garment: Garment,
+  usual: Garment,
+  area: Area,
+) {
+  require advise(owned, garment.style, preference) == :buy(garment, usual)
+  require can_be_tight(garment.style, area)
 
   spec cut = garment.cut(area)
   claim any body: Int {
@@ -302,11 +330,11 @@ pub spec fn is_right_if_known(owned: Wardrobe, garment: Garment, area: Area) -> 
   estimate(owned, area) == :within(anything) or must_be_right(owned, garment, area)
 }
 
-// If some garment is sure to be right wherever anything is known of her, then so is the one that
-// she's sent to buy.
+// If some garment is sure to be right wherever anything is known of her, then so is her usual
+// one.
 pub proof fn a_sure_fit_wins(owned: Wardrobe, sure: Garment, picked: Garment, area: Area) {
   require every other: Area { is_right_if_known(owned, sure, other) }
-  require advise(owned, sure.style) == :buy(picked)
+  require is_usual(owned, picked) and picked.style == sure.style
   claim is_right_if_known(owned, picked, area)
 
   if not area.is_length {
@@ -324,7 +352,7 @@ pub proof fn a_sure_fit_wins(owned: Wardrobe, sure: Garment, picked: Garment, ar
 // sleeves and legs are.
 pub proof fn a_sure_fit_around_wins(owned: Wardrobe, sure: Garment, picked: Garment, area: Area) {
   require every other: Area { other.is_length or is_right_if_known(owned, sure, other) }
-  require advise(owned, sure.style) == :buy(picked) and not area.is_length
+  require is_usual(owned, picked) and picked.style == sure.style and not area.is_length
   claim is_right_if_known(owned, picked, area)
 
   a_sure_size_has_no_misfit(owned, sure)
@@ -394,7 +422,8 @@ pub proof fn a_bad_fit_never_misleads(
     other == area or estimate(after, other) == estimate(before, other)
   }
 
-  require advise(before, style) == :buy(first) and advise(after, style) == :buy(second)
+  require is_usual(before, first) and is_usual(after, second)
+  require first.style == style and second.style == style
 
   spec size = first.size
   spec next = second.size

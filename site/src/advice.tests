@@ -8,7 +8,7 @@ fn right_all_over(style: Style, size: LabelSize, length: Length = :regular) -> L
 }
 
 fn label_for(owned: Wardrobe, style: Style) -> Text? {
-  if advise(owned, style) is :buy(garment) { garment.label() } else { none }
+  if advise(owned, style, :as_designed) is :buy(garment, _) { garment.label() } else { none }
 }
 
 test "a garment that's right all over is recommended again" {
@@ -16,7 +16,8 @@ test "a garment that's right all over is recommended again" {
     for size in LabelSize.all {
       for length in style.lengths() {
         owned = wardrobe_of(right_all_over(style, size, length: length))
-        expect advise(owned, style) == :buy(Garment { style, size, length })
+        garment = Garment { style, size, length }
+        expect advise(owned, style, :as_designed) == :buy(garment, garment)
       }
     }
   }
@@ -53,7 +54,7 @@ test "a blazer that's far too small doesn't send her to a smaller size" {
 
 test "no size is recommended if even the largest pulls" {
   owned = wardrobe_of([said(:oxford, :xxxl, :chest, :too_tight)])
-  expect advise(owned, :blazer) == :all_too_tight
+  expect advise(owned, :blazer, each(Preference.all)) == :all_too_tight
   expect label_for(owned, :sweater) == "3XL"
 }
 
@@ -80,15 +81,15 @@ test "sleeves choose between sizes that are equally comfortable, if their range 
 }
 
 test "lengths and other parts of the body aren't enough to go on" {
-  expect advise(Wardrobe(), :oxford) == :tell_more
+  expect advise(Wardrobe(), :oxford, :as_designed) == :tell_more
   owned = wardrobe_of([said(:oxford, :m, :arm, :right), said(:jeans, :m, :hips, :right)])
-  expect advise(owned, :oxford) == :tell_more
+  expect advise(owned, :oxford, each(Preference.all)) == :tell_more
 }
 
 test "a clash holds up just the styles that cover its area" {
   clashing = [said(:oxford, :m, :chest, :right), said(:blazer, :l, :chest, :too_tight)]
   owned = wardrobe_of(right_all_over(:chinos, :m) + clashing)
-  expect advise(owned, :dress) == :correct_answers
+  expect advise(owned, :dress, each(Preference.all)) == :correct_answers
   expect label_for(owned, :chinos) == "M"
 }
 
@@ -136,12 +137,23 @@ test "the size and length that are picked are those that the model finds best" (
     } else if areas.all(area => model.is_length(area) or not figure.is_known(area)) {
       :tell_more
     } else if figure.best_size(style) is some(size) {
-      :buy(Garment { style, size, length: figure.best_length(style, size) })
+      usual = Garment { style, size, length: figure.best_length(style, size) }
+      :buy(usual, usual)
     } else {
       :all_too_tight
     }
 
-    expect advise(owned, style) == expected
+    expect advise(owned, style, :as_designed) == expected
+    for preference in [Preference.close, :roomy] {
+      given = advise(owned, style, preference)
+      if expected is :buy(_, usual) {
+        size = figure.liked_size(usual, preference)
+        expect given
+          == :buy(Garment { style, size, length: figure.best_length(style, size) }, usual)
+      } else {
+        expect given == expected
+      }
+    }
   }
 }
 
@@ -151,7 +163,7 @@ test "a size isn't roomy everywhere if a smaller one can't be snug anywhere" (se
   owned = shopper(seed)
   figure = Figure(owned.answers)
   for style in Style.all {
-    :buy(picked) = advise(owned, style) else continue
+    :buy(picked, _) = advise(owned, style, :as_designed) else continue
     if picked.size == :xs { continue }
     smaller = Garment { style, size: LabelSize.all[Int(picked.size) - 1] }
     known = model.areas(style).filter(area => not model.is_length(area) and figure.is_known(area))
@@ -167,17 +179,20 @@ test "no garment that's too small lowers her size, and none that's too big raise
 ) {
   set_time_limit(120s)
   owned = shopper(seed)
-  :buy(picked) = advise(owned, style) else return
+  preference = each(Preference.all)
+  :buy(picked, _) = advise(owned, style, preference) else return
   figure = Figure(owned.answers)
   measured = model.areas(style).filter(area => figure.has_both_ends(area))
   if measured.all(area => model.is_length(area)) { return }
   for area in model.areas(style).filter(area => not figure.is_known(area)) {
     for label in LabelSize.all {
-      too_small = advise(owned.after(:tell(said(:boiler_suit, label, area, :too_tight))), style)
+      too_small =
+        advise(owned.after(:tell(said(:boiler_suit, label, area, :too_tight))), style, preference)
       expect too_small == :all_too_tight
-        or (too_small is :buy(next) and Int(next.size) >= Int(picked.size))
-      too_big = advise(owned.after(:tell(said(:boiler_suit, label, area, :too_loose))), style)
-      expect too_big is :buy(next) and Int(next.size) <= Int(picked.size)
+        or (too_small is :buy(next, _) and Int(next.size) >= Int(picked.size))
+      too_big =
+        advise(owned.after(:tell(said(:boiler_suit, label, area, :too_loose))), style, preference)
+      expect too_big is :buy(next, _) and Int(next.size) <= Int(picked.size)
     }
   }
 }

@@ -3,6 +3,7 @@
 import ./body { Area }
 import ./catalog { Garment, LabelSize, Length, Style }
 import ./fit { Cut, Feel }
+import ./preference { Preference }
 import ./wardrobe { Answer }
 
 // What an M measures, what each size adds, the room that it's meant to leave, and its stretch.
@@ -200,6 +201,14 @@ pub fn Figure.must_pull(self, garment: Garment) -> List<Area> {
 pub fn Figure.best_size(self, style: Style) -> LabelSize? {
   allowed = LabelSize.all.filter(size => @must_pull(Garment { style, size }).is_empty())
   allowed.min_by(size => @score(Garment { style, size }))
+}
+
+// One size down for a close fit, unless that must pull, and one size up for a roomy one.
+pub fn Figure.liked_size(self, usual: Garment, preference: Preference) -> LabelSize {
+  if preference == :roomy and usual.size != :xxxl { return LabelSize.all[Int(usual.size) + 1] }
+  if preference != :close or usual.size == :xs { return usual.size }
+  smaller = Garment { style: usual.style, size: LabelSize.all[Int(usual.size) - 1] }
+  if @must_pull(smaller).is_empty() { smaller.size } else { usual.size }
 }
 
 fn Figure.score(self, garment: Garment) -> (Int, Int, Int) {

@@ -30,8 +30,8 @@ pub live unit = @choices.value.unit
 
 // The style that she's thinking of buying.
 pub live wanted = @choices.value.wanted
-pub live advice = advise(@owned, @wanted)
-pub live recommended: Garment? = if @advice is :buy(garment) { garment } else { none }
+pub live advice = advise(@owned, @wanted, :as_designed)
+pub live recommended: Garment? = if @advice is :buy(garment, _) { garment } else { none }
 
 pub fn measure_in(chosen: Unit) { @choices.change(it => it.unit = chosen) }
 

@@ -16,7 +16,7 @@ pub data Verdict { headline: Text, notes: List<Text> }
 
 pub fn verdict(owned: Wardrobe, style: Style, advice: Advice, unit: Unit) -> Verdict {
   match advice {
-    :buy(garment) => recommendation(owned, garment, unit)
+    :buy(garment, _) => recommendation(owned, garment, unit)
     :tell_more => {
       wanted = parts(style, area => not area.is_length, "or")
       Verdict {

@@ -7,7 +7,7 @@ test "every sentence of the advice says just what the model finds" (seed: u32) {
   owned = shopper(seed, slips: 5, error: each(0, 15))
   figure = Figure(owned.answers)
   for style in Style.all {
-    given = advise(owned, style)
+    given = advise(owned, style, :as_designed)
     said = verdict(owned, style, given, :centimeters)
     expect [said.headline] + said.notes == expected_sentences(figure, style, given)
   }
@@ -16,7 +16,7 @@ test "every sentence of the advice says just what the model finds" (seed: u32) {
 fn expected_sentences(figure: Figure, style: Style, given: Advice) -> List<Text> {
   largest = Garment { style, size: :xxxl }
   match given {
-    :buy(garment) => [expected_headline(figure, garment)]
+    :buy(garment, _) => [expected_headline(figure, garment)]
       + expected_caveats(figure, garment)
       + expected_limit(figure, style)
     :tell_more => {

@@ -180,11 +180,11 @@ test "any shopper's advice, size tag, crossed-out sizes and drawing agree" (
   tab = open_with(owned)
 
   // advice.tests and verdict.tests compare these two with the model.
-  given = advise(owned, style)
+  given = advise(owned, style, :as_designed)
   said = verdict(owned, style, given, :centimeters)
   expect advice_for(tab, style.title) == [said.headline] + said.notes
 
-  picked: List<Garment> = if given is :buy(garment) { [garment] } else { [] }
+  picked: List<Garment> = if given is :buy(garment, _) { [garment] } else { [] }
   pulling = LabelSize.all.filter(size => not figure.must_pull(Garment { style, size }).is_empty())
   expect tab.texts(css(".swing-tag")) == [picked.first()?.label() else "?"]
   expect tab.texts(css("[role=tab] b")) == picked.map(it => copy it.size.title)
