@@ -8,15 +8,26 @@ import ./estimate { could_measure, estimate }
 import ./fit { Feel }
 import ./hems { amount_to_take_up }
 import ./outlook { Outlook }
+import ./preference { Preference }
 import ./units { Unit }
 import ./wardrobe { Wardrobe }
 import ./words
 
 pub data Verdict { headline: Text, notes: List<Text> }
 
-pub fn verdict(owned: Wardrobe, style: Style, advice: Advice, unit: Unit) -> Verdict {
+pub fn verdict(
+  owned: Wardrobe,
+  style: Style,
+  advice: Advice,
+  preference: Preference,
+  unit: Unit,
+) -> Verdict {
   match advice {
-    :buy(garment, _) => recommendation(owned, garment, unit)
+    :buy(garment, usual) => {
+      var said = recommendation(owned, garment, unit)
+      if beside_her_usual(garment, usual, preference) is some(note) { said.notes.insert(0, note) }
+      said
+    }
     :tell_more => {
       wanted = parts(style, area => not area.is_length, "or")
       Verdict {
@@ -40,6 +51,17 @@ pub fn verdict(owned: Wardrobe, style: Style, advice: Advice, unit: Unit) -> Ver
         ],
       }
     }
+  }
+}
+
+fn beside_her_usual(garment: Garment, usual: Garment, preference: Preference) -> Text? {
+  has_moved = garment.size != usual.size
+  match preference {
+    :as_designed => none
+    :close if has_moved => "For a close fit, that's one size down from your usual {usual.label()}."
+    :roomy if has_moved => "For a roomy fit, that's one size up from your usual {usual.label()}."
+    :close => "There's no closer fit than your usual size."
+    :roomy => "There's no roomier fit than your usual size."
   }
 }
 

@@ -7,16 +7,24 @@ test "every sentence of the advice says just what the model finds" (seed: u32) {
   owned = shopper(seed, slips: 5, error: each(0, 15))
   figure = Figure(owned.answers)
   for style in Style.all {
-    given = advise(owned, style, :as_designed)
-    said = verdict(owned, style, given, :centimeters)
-    expect [said.headline] + said.notes == expected_sentences(figure, style, given)
+    for preference in Preference.all {
+      given = advise(owned, style, preference)
+      said = verdict(owned, style, given, preference, :centimeters)
+      expect [said.headline] + said.notes == expected_sentences(figure, style, given, preference)
+    }
   }
 }
 
-fn expected_sentences(figure: Figure, style: Style, given: Advice) -> List<Text> {
+fn expected_sentences(
+  figure: Figure,
+  style: Style,
+  given: Advice,
+  preference: Preference,
+) -> List<Text> {
   largest = Garment { style, size: :xxxl }
   match given {
-    :buy(garment, _) => [expected_headline(figure, garment)]
+    :buy(garment, usual) => [expected_headline(figure, garment)]
+      + expected_step(garment, usual, preference)
       + expected_caveats(figure, garment)
       + expected_limit(figure, style)
     :tell_more => {
@@ -38,7 +46,7 @@ fn expected_sentences(figure: Figure, style: Style, given: Advice) -> List<Text>
 fn expected_headline(figure: Figure, garment: Garment) -> Text {
   girths = model.areas(garment.style).filter(area => not model.is_length(area))
   feels = girths.map(area => figure.feels(garment, area))
-  size = garment.size.title + [" Petite", "", " Tall"][Int(garment.length)]
+  size = expected_label(garment)
   if feels.any(it => it.has(:too_tight)) { return "The best guess is {size}" }
   if feels.any(it => it == [:too_loose]) { return "The closest is {size}" }
   if feels.any(it => it.has(:too_loose)) { return "The best guess is {size}" }
@@ -47,6 +55,21 @@ fn expected_headline(figure: Figure, garment: Garment) -> Text {
   }
 
   "Your size is {size}"
+}
+
+fn expected_label(garment: Garment) -> Text {
+  garment.size.title + [" Petite", "", " Tall"][Int(garment.length)]
+}
+
+fn expected_step(garment: Garment, usual: Garment, preference: Preference) -> List<Text> {
+  label = expected_label(usual)
+  match (Int(garment.size) - Int(usual.size), preference) {
+    (-1, _) => ["For a close fit, that's one size down from your usual {label}."]
+    (1, _) => ["For a roomy fit, that's one size up from your usual {label}."]
+    (_, :close) => ["There's no closer fit than your usual size."]
+    (_, :roomy) => ["There's no roomier fit than your usual size."]
+    else => []
+  }
 }
 
 // In the order that they're said. The areas go in place of the star.

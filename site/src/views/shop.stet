@@ -65,7 +65,7 @@ view Rail() {
 }
 
 view Recommendation() {
-  said = verdict(state.owned, state.wanted, state.advice, state.unit)
+  said = verdict(state.owned, state.wanted, state.advice, :as_designed, state.unit)
 
   <div class="verdict" role="status">
     <div class="headline">

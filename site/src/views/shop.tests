@@ -181,7 +181,7 @@ test "any shopper's advice, size tag, crossed-out sizes and drawing agree" (
 
   // advice.tests and verdict.tests compare these two with the model.
   given = advise(owned, style, :as_designed)
-  said = verdict(owned, style, given, :centimeters)
+  said = verdict(owned, style, given, :as_designed, :centimeters)
   expect advice_for(tab, style.title) == [said.headline] + said.notes
 
   picked: List<Garment> = if given is :buy(garment, _) { [garment] } else { [] }
