@@ -14,8 +14,7 @@ your answers stay in your browser. It's written in Stet, whose pages are experim
 Should "Close" go one size down even if that size is certain to be too tight? The request for it makes
 no exception, but SPEC.md says that such a size is never recommended, so the page keeps to SPEC.md. You
 get your usual size and "There's no closer fit than your usual size.", and the last note says where the
-smaller one would be too tight. To see it, add an Oxford shirt in M that's snug in the chest and right
-elsewhere, and try on the same shirt.
+smaller one would be too tight. The example shows this, with the Boiler suit.
 
 ## How to use it
 

@@ -9,7 +9,7 @@ import ./views/measurements { Measurements }
 import ./views/shop { Shop }
 
 // No handler saves anything of its own, where a removed garment could linger.
-claim never uses Storage.set except [state.update, state.want, state.measure_in]
+claim never uses Storage.set except [state.update, state.want, state.measure_in, state.prefer]
 
 view Page() {
   <div class="page">

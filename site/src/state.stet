@@ -8,10 +8,16 @@ import ./catalog { Garment, Style }
 import ./corrections { relabeled, restored }
 import ./estimate { estimate }
 import ./example { example_wardrobe }
+import ./preference { Preference }
 import ./units { Unit }
 import ./wardrobe { Answer, Wardrobe }
 
-data Choices { wanted: Style = :boiler_suit, unit: Unit = :centimeters }
+data Choices {
+  wanted: Style = :boiler_suit,
+  unit: Unit = :centimeters,
+  preference: Preference = :as_designed,
+}
+
 Choices is Json
 
 const wardrobe_key = "wardrobe"
@@ -27,13 +33,16 @@ pub live is_example = @example is not none
 pub live is_unreadable = @saved.is_unreadable
 pub live has_clashes = Area.all.any(area => estimate(@owned, area) is :impossible(_))
 pub live unit = @choices.value.unit
+pub live preference = @choices.value.preference
 
 // The style that she's thinking of buying.
 pub live wanted = @choices.value.wanted
-pub live advice = advise(@owned, @wanted, :as_designed)
+pub live advice = advise(@owned, @wanted, @preference)
 pub live recommended: Garment? = if @advice is :buy(garment, _) { garment } else { none }
 
 pub fn measure_in(chosen: Unit) { @choices.change(it => it.unit = chosen) }
+
+pub fn prefer(chosen: Preference) { @choices.change(it => it.preference = chosen) }
 
 pub fn want(style: Style) { @choices.change(it => it.wanted = style) }
 

@@ -36,6 +36,8 @@ pub fn advice_for(tab: BrowserTab, style: Str) -> List<Text> {
   tab.texts(css(".verdict strong, .verdict p"))
 }
 
+pub fn prefer(tab: BrowserTab, fit: Str) { tab.click(css(".preference button", text: fit)) }
+
 pub fn show_size(tab: BrowserTab, size: LabelSize) {
   tab.click(css("[role=tab]:nth-child({Int(size) + 1})"))
 }

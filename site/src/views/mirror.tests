@@ -140,7 +140,7 @@ test "on a phone, a length and a size can be chosen by keyboard" {
   set_time_limit(120s)
   tab = open_with_short_chinos()
   tab.resize(360, 640)
-  tab.focus("Try on the Pencil skirt")
+  tab.focus("Roomy")
   for key in ["tab", "enter"] { tab.press(key) }
   expect lengths(tab) == ["Petite", "Tall"] and tab.is_focused("Petite")
   expect not tab.overflows_horizontally(css("html"))

@@ -28,6 +28,10 @@ h3 { font-family: var(--font-heading); font-size: 1.6rem; }
   .fitting-room { grid-template-columns: minmax(0, 2fr) minmax(0, 3.3fr); }
 }
 
+.preference { display: grid; gap: 0.4rem; font-size: 0.9rem; }
+.preference .segmented { display: flex; }
+.preference button { flex: auto; }
+
 .verdict { display: grid; gap: 0.5rem; }
 .verdict p { padding-left: 0.7rem; border-left: 2px solid var(--tape); font-size: 0.92rem; }
 

@@ -1,6 +1,7 @@
 // The new garment: the rail that it's picked from, and the size to buy.
 import ../catalog { Length, Style }
 import ../next_question { next_question }
+import ../preference { Preference }
 import ../state
 import ../verdict { verdict }
 import ../words
@@ -33,6 +34,7 @@ pub view Shop() {
           <h3>{state.wanted.title}</h3>
           <p>"{state.wanted.blurb} {state.wanted.brand.title} {state.wanted.brand.habit}."</p>
         </hgroup>
+        <PreferenceSwitch/>
         <Recommendation/>
         <ToBeSurer/>
       </div>
@@ -64,8 +66,21 @@ view Rail() {
   </div>
 }
 
+view PreferenceSwitch() {
+  <div class="preference">
+    <h4 id="preference-title">"How do you like it to fit?"</h4>
+    <div class="segmented" role="group" aria-labelledby="preference-title">
+      for choice in Preference.all {
+        <button aria-pressed={choice == state.preference} on.click={state.prefer(choice)}>
+          {choice.title}
+        </button>
+      }
+    </div>
+  </div>
+}
+
 view Recommendation() {
-  said = verdict(state.owned, state.wanted, state.advice, :as_designed, state.unit)
+  said = verdict(state.owned, state.wanted, state.advice, state.preference, state.unit)
 
   <div class="verdict" role="status">
     <div class="headline">

@@ -3,7 +3,7 @@ import ../advice { advise }
 import ../catalog { Garment, LabelSize }
 import ../model { Figure }
 import ../shoppers { shopper }
-import ../steps { add_garment, advice_for, choose, open_with }
+import ../steps { add_garment, advice_for, choose, open_with, prefer }
 
 with test_tabs
 
@@ -173,15 +173,17 @@ test "it warns of a range that's too wide to help, and of a sleeve that's too sh
 test "any shopper's advice, size tag, crossed-out sizes and drawing agree" (
   seed: u32,
   style: Style,
+  preference: Preference,
 ) {
   set_time_limit(120s)
   owned = shopper(seed, slips: 5)
   figure = Figure(owned.answers)
   tab = open_with(owned)
+  prefer(tab, preference.title)
 
   // advice.tests and verdict.tests compare these two with the model.
-  given = advise(owned, style, :as_designed)
-  said = verdict(owned, style, given, :as_designed, :centimeters)
+  given = advise(owned, style, preference)
+  said = verdict(owned, style, given, preference, :centimeters)
   expect advice_for(tab, style.title) == [said.headline] + said.notes
 
   picked: List<Garment> = if given is :buy(garment, _) { [garment] } else { [] }
