@@ -100,6 +100,26 @@ pub fn advise(owned: Wardrobe, style: Style, preference: Preference) -> Advice {
     }
   }
 
+  // She gets the size that she'd like if it's made and isn't ruled out, and otherwise her usual
+  // one.
+  claim if result is :buy(garment, usual) {
+    (garment == usual or Int(garment.size) == Int(usual.size) + preference.steps)
+      and every size: LabelSize {
+        if Int(size) == Int(usual.size) + preference.steps {
+          (garment.size == size) == not is_ruled_out(owned, Garment { style, size })
+        }
+      }
+  }
+
+  // A close fit is never larger than her usual size, nor a roomy one smaller.
+  claim if result is :buy(garment, usual) {
+    match preference {
+      :close => Int(garment.size) <= Int(usual.size)
+      :as_designed => garment == usual
+      :roomy => Int(garment.size) >= Int(usual.size)
+    }
+  }
+
   // Each is in its size's best length.
   claim if result is :buy(garment, usual) {
     garment == in_best_length(owned, Garment { style, size: garment.size })
@@ -199,6 +219,40 @@ pub proof fn a_border_has_both_feels(owned: Wardrobe, garment: Garment, area: Ar
     == Outlook { tightest: bands.feel(body + 1), loosest: bands.feel(body) }
 }
 
+// Her choice of fit changes neither her usual size and length, nor whether she gets a size and why
+// not.
+pub proof fn the_choice_keeps_her_usual(owned: Wardrobe, style: Style, preference: Preference) {
+  claim if advise(owned, style, preference) returns given
+      and advise(owned, style, :as_designed) returns designed {
+    designed == if given is :buy(_, usual) { Advice.buy(usual, usual) } else { given }
+  }
+}
+
+// A close fit is one size down, unless there's none or it's sure to be too tight.
+pub proof fn close_is_one_size_down(owned: Wardrobe, picked: Garment, usual: Garment) {
+  require advise(owned, usual.style, :close) == :buy(picked, usual)
+
+  spec can_go_down = any size: LabelSize {
+    Int(size) == Int(usual.size) - 1
+      and not is_ruled_out(owned, Garment { style: usual.style, size })
+  }
+
+  claim if can_go_down { Int(picked.size) == Int(usual.size) - 1 } else { picked == usual }
+}
+
+// A roomy fit is one size up, unless there's none.
+pub proof fn roomy_is_one_size_up(owned: Wardrobe, picked: Garment, usual: Garment) {
+  require advise(owned, usual.style, :roomy) == :buy(picked, usual)
+  claim if usual.size == :xxxl { picked == usual } else { Int(picked.size) == Int(usual.size) + 1 }
+
+  size = LabelSize.all.get(Int(usual.size) + 1) else return
+  larger = Garment { style: usual.style, size }
+  only_girths_rule_out(owned, owned, usual, Garment { style: usual.style, size: usual.size })
+  prove every area: Area { not must_pull(owned, larger, area) } by {
+    if must_pull(owned, larger, area) { smaller_pulls_too(owned, larger, area, usual.size) }
+  }
+}
+
 // She's never sent to buy something that she has said is too tight, in any length.
 pub proof fn never_what_already_pulls(owned: Wardrobe, answer: Answer, preference: Preference) {
   require owned.answers.has(answer) and answer.feel == :too_tight and not answer.area.is_length
@@ -209,8 +263,17 @@ pub proof fn never_what_already_pulls(owned: Wardrobe, answer: Answer, preferenc
   if advise(owned, answer.garment.style, preference) returns :buy(garment, _)
       and garment.size == answer.garment.size {
     only_girths_rule_out(owned, owned, garment, answer.garment)
-    prove not must_pull(owned, answer.garment, answer.area)
+    what_she_says_pulls_must_pull(owned, answer)
   }
+}
+
+proof fn what_she_says_pulls_must_pull(owned: Wardrobe, answer: Answer) {
+  require owned.answers.has(answer) and answer.feel == :too_tight and not answer.area.is_length
+  require estimate(owned, answer.area) is not :impossible(_)
+  claim must_pull(owned, answer.garment, answer.area)
+
+  range = estimate(owned, answer.area).range() else return
+  prove all_agree_with(owned, answer.area, range.above + 1)
 }
 
 // She's never sent sleeves or legs that are sure to be short, while that size comes longer.
@@ -407,6 +470,54 @@ pub proof fn a_bad_fit_never_misleads(
   before: Wardrobe,
   after: Wardrobe,
   style: Style,
+  preference: Preference,
+  area: Area,
+) {
+  require any other: Area {
+    can_be_tight(style, other)
+      and estimate(before, other).range() is some(range)
+      and range.has_both_ends()
+  }
+
+  require estimate(before, area) == :within(anything)
+  require every other: Area {
+    other == area or estimate(after, other) == estimate(before, other)
+  }
+
+  claim if advise(before, style, preference) returns :buy(first, _)
+      and advise(after, style, preference) returns :buy(second, _)
+      and estimate(after, area) is :within(range) {
+    (range.has_ceiling() or Int(second.size) >= Int(first.size))
+      and (range.has_floor() or Int(second.size) <= Int(first.size))
+  }
+
+  if advise(before, style, preference) returns :buy(first, usual)
+      and advise(after, style, preference) returns :buy(second, next)
+      and estimate(after, area) is :within(range)
+      and not range.has_both_ends() {
+    her_usual_size_is_never_misled(before, after, style, preference, area, usual, next)
+    if preference == :roomy {
+      roomy_is_one_size_up(before, first, usual)
+      roomy_is_one_size_up(after, second, next)
+    }
+
+    // "Over" can only rule out the size below her usual one, and "at most" can't change that.
+    if preference == :close {
+      close_is_one_size_down(before, first, usual)
+      close_is_one_size_down(after, second, next)
+      size = LabelSize.all.get(Int(usual.size) - 1) else return
+      smaller = Garment { style, size }
+      one_end_only_adds_its_misfit(before, after, smaller, area, range)
+      prove range.has_floor() or not must_pull(after, smaller, area)
+    }
+  }
+}
+
+proof fn her_usual_size_is_never_misled(
+  before: Wardrobe,
+  after: Wardrobe,
+  style: Style,
+  preference: Preference,
   area: Area,
   first: Garment,
   second: Garment,
@@ -422,8 +533,8 @@ pub proof fn a_bad_fit_never_misleads(
     other == area or estimate(after, other) == estimate(before, other)
   }
 
-  require is_usual(before, first) and is_usual(after, second)
-  require first.style == style and second.style == style
+  require advise(before, style, preference) is :buy(_, usual) and usual == first
+  require advise(after, style, preference) is :buy(_, usual) and usual == second
 
   spec size = first.size
   spec next = second.size

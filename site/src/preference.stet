@@ -10,5 +10,10 @@ pub table Preference | title: Str    | steps: Int {
 
 // She keeps her usual size if the one that she'd like isn't made, or isn't allowed.
 pub fn Preference.pick(self, usual: LabelSize, allowed: [LabelSize]) -> LabelSize {
+  claim result == usual or (allowed.has(result) and Int(result) == Int(usual) + @steps)
+  claim every size in allowed {
+    if Int(size) == Int(usual) + @steps { result == size }
+  }
+
   allowed.first_where(size => Int(size) == Int(usual) + @steps) else usual
 }

@@ -22,6 +22,12 @@ pub fn verdict(
   preference: Preference,
   unit: Unit,
 ) -> Verdict {
+  // Whatever fit she likes, the headline and the warnings are those of the garment to buy.
+  claim if advice is :buy(garment, _) and recommendation(owned, garment, unit) returns said {
+    result.headline == said.headline
+      and result.notes[if preference == :as_designed { 0 } else { 1 }..] == said.notes
+  }
+
   match advice {
     :buy(garment, usual) => {
       var said = recommendation(owned, garment, unit)
