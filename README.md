@@ -92,30 +92,40 @@ These rules aren't in the brief:
 
 - Areas are never compared. A thigh that comes out larger than the hips isn't a clash, and gets a size.
 - Narrowing a range may move your size either way. Giving "over 94 cm" a distant upper end can raise it.
+- Close and Roomy step from your usual size, even where sleeves or legs settled a tie for it. So with
+  either, an answer about those can move you to a size that's less comfortable around the body.
 - The browser keeps a copy of saved text that this version couldn't read in full. The page never uses
   it, and removing a garment doesn't erase it.
 - A version of the page from before lengths reads every garment as Regular, and would save it so. If
-  two lengths of one size answer the same question, it sets the wardrobe aside.
+  two lengths of one size answer the same question, it sets the wardrobe aside. One from before Close
+  and Roomy forgets that choice when it saves your unit or style.
 
 ## The rules, and what's proved
 
 The proofs are about this model of fit. Its numbers are invented, and haven't been tried on people.
 
 **A size that's certain to be too tight anywhere is never recommended.** That's proved, in
-`advice.stet`, for every length. It's also proved that you're never told to buy any length of a style
-and size that you've said is too tight, and that wherever the recommended size could be tight, it can
-stretch round some measurement that agrees with all your answers. A size is withheld exactly when
-answers clash, nothing is known of where the style could be tight, or every size is certain to be too
-tight.
+`advice.stet`, for every length and every choice of fit. It's also proved that you're never told to buy
+any length of a style and size that you've said is too tight, and that wherever the recommended size
+could be tight, it can stretch round some measurement that agrees with all your answers. A size is
+withheld exactly when answers clash, nothing is known of where the style could be tight, or every size
+is certain to be too tight.
 
-**Of the other sizes, you get the best.** It's proved that none scores better. It's also proved that
-if some size and length is certain to be right wherever anything is known of you, so is the recommended
-one. How the score weighs one misfit against another, and settles a tie, is only tested.
+**Of the other sizes, your usual one is the best.** It's proved that none scores better. It's also
+proved that if some size and length is certain to be right wherever anything is known of you, so is your
+usual one. How the score weighs one misfit against another, and settles a tie, is only tested.
+
+**Close is never larger than your usual size, nor Roomy smaller, and As designed is your usual size.**
+That's proved. So is that Roomy is one size up unless you're a 3XL, and that Close is one size down
+unless you're an XS or that size is certain to be too tight. It's also proved that the choice changes
+neither your usual size and length, nor whether a size is withheld and why. Measurements and forecasts
+are worked out without it. That choosing leaves your answers and the rest of the page alone, that it's
+remembered, and the note about your usual size, are only tested.
 
 **A better length never costs you comfort around the body.** It's proved that a size is cut the same
-there in every length, and that whatever you say of sleeves and legs, any size that you're given scores
-the same there. If some size is certain to be right around the body, wherever anything is known, so is
-the recommended one, however wrong the first one's sleeves and legs are.
+there in every length, and that whatever you say of sleeves and legs, your usual size scores the same
+there. If some size is certain to be right around the body, wherever anything is known, so is your
+usual one, however wrong the first one's sleeves and legs are.
 
 **You're never sent sleeves or legs that are certain to be short or too short, while that size comes
 longer.** That's proved, and so is that no length scores better unless it's left out for that reason.
@@ -128,7 +138,7 @@ knitted, and that it leaves them made for the largest such measurement. The sent
 
 **A bad fit doesn't send you the wrong way,** once some area where the style could be tight has a range
 with both ends. It's proved that going from "not known yet" to "over 100 cm" in another area never
-lowers your size, and that going to "at most 100 cm" never raises it.
+lowers your size, and that going to "at most 100 cm" never raises it, whichever fit you've chosen.
 
 **The advice means what it says.** These are proved, in `verdict.stet`:
 
@@ -185,24 +195,24 @@ one is about an area that its garment doesn't cover.
 invented numbers, so it catches a slip but not a bad number. Change a number in both places.
 
 - Every cut in the catalog, and where each feel begins on it, is compared with that model.
-- So are the size and length that are picked and every sentence of the advice, for generated shoppers.
-  Some of their answers are a little off, so that their ranges touch or clash.
+- So are the size and length that are picked and every sentence of the advice, for generated shoppers
+  and each choice of fit. Some of their answers are a little off, so that their ranges touch or clash.
 - Page tests read back the clashes, ranges, advice and drawing for generated shoppers.
 - Sixteen random sessions of answers, corrections, removals and Undos are each played with and without
   one garment. Once that's removed, the screen and the saved data have to match.
 - Each kind of message is checked not to cover any step of the dialog, in three sizes of window.
 - Fixed examples check the suggested question, the dialog, the tapes, inches, the key, the chart, the
-  choice of length, the keyboard, the example wardrobe, one that was saved before lengths, full
-  storage, and what a second tab does to a dialog or an Undo.
+  choices of length and fit, the keyboard, the example wardrobe, what was saved before lengths or before
+  the choice of fit, full storage, and what a second tab does to a dialog, an Undo or that choice.
 
 ## The code
 
 The rules are in `site/src`, in files that have no vars or views. Read `fit`, `catalog`, `wardrobe`,
-`corrections`, `estimate`, `advice`, `lengths`, `hems` and `verdict`, in that order. `state.stet` has
-what the page remembers, and `views/` draws it.
+`corrections`, `estimate`, `preference`, `advice`, `lengths`, `hems` and `verdict`, in that order.
+`state.stet` has what the page remembers, and `views/` draws it.
 
 The page uses Stet's look, icons, dialog, toasts, tabs, tooltips and data_table. It leaves combobox,
 since twelve garments are easier to pick by their pictures than by typing. It also leaves extra/undo,
 which restores a whole earlier value, and so would lose the answers given since a removal. The length to
 show is chosen with the look's segmented buttons and not with tabs, since it governs the chart as well
-as the drawing's panel.
+as the drawing's panel. So is the fit, which is a setting like the unit.

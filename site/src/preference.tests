@@ -34,6 +34,12 @@ test "the length is picked afresh for the size that's recommended" {
   expect labels_for(sweater + [said(:coat, :s, :arm, :snug)], :sweater) == "S Tall, M, L"
 }
 
+test "where sleeves settle a tie for her usual size, a close or a roomy fit starts from the winner" {
+  chest = said(:oxford, :m, :chest, :snug)
+  expect labels_for([chest], :sweater) == "S, M, L"
+  expect labels_for([chest, said(:coat, :s, :arm, :right)], :sweater) == "XS, S, M"
+}
+
 test "no choice finds a size where she has no usual one" {
   pulls = said(:oxford, :xxxl, :chest, :too_tight)
   answers: List<Answer> = each([], [pulls], [pulls, said(:tee, :s, :chest, :right)])
