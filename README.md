@@ -102,71 +102,87 @@ These rules aren't in the brief:
 
 ## The rules, and what's proved
 
-The proofs are about this model of fit. Its numbers are invented, and haven't been tried on people.
+These limits apply to every rule below:
+
+- The proofs are about this model of fit. Its numbers are invented, and haven't been tried on people.
+- They cover what the page works out. The sentences, numbers and drawings that show it are only tested,
+  apart from when it says "Your size is".
+- "Certain" means on every measurement that agrees with your answers, and "might" on at least one. For
+  a range such as "84.5–89.5 cm", that leaves out 84.5 itself.
+- "Tight" and "baggy" are about the fit around the body. Sleeves and legs are "short" or "long".
 
 **A size that's certain to be too tight anywhere is never recommended.** That's proved, in
-`advice.stet`, for every length and every choice of fit. It's also proved that you're never told to buy
-any length of a style and size that you've said is too tight, and that wherever the recommended size
-could be tight, it can stretch round some measurement that agrees with all your answers. A size is
-withheld exactly when answers clash, nothing is known of where the style could be tight, or every size
-is certain to be too tight.
+`advice.stet`, for every length and every choice of fit. So are these:
 
-**Of the other sizes, your usual one is the best.** It's proved that none scores better. It's also
-proved that if some size and length is certain to be right wherever anything is known of you, so is your
-usual one. How the score weighs one misfit against another, and settles a tie, is only tested.
+- You're never told to buy a style and size that you've said is too tight, in any length.
+- Wherever the recommended size could be tight, it can stretch round some measurement that agrees with
+  your answers.
+- You get a size unless answers clash in an area that the style covers, nothing is known of where it
+  could be tight, or every size is certain to be too tight.
+
+**Of the sizes that aren't ruled out, your usual one has the best score for comfort.** That's proved.
+So is that if some size and length is certain to be right wherever anything is known of you, your usual
+one is too. Otherwise it isn't proved that the best score is a good fit. How the score weighs one misfit
+against another, and settles a tie, is only tested.
 
 **Close is never larger than your usual size, nor Roomy smaller, and As designed is your usual size.**
-That's proved. So is that Roomy is one size up unless you're a 3XL, and that Close is one size down
-unless you're an XS or that size is certain to be too tight. It's also proved that the choice changes
-neither your usual size and length, nor whether a size is withheld and why. Measurements and forecasts
-are worked out without it. That choosing leaves your answers and the rest of the page alone, that it's
-remembered, and the note about your usual size, are only tested.
+That's proved. So are these:
 
-**A better length never costs you comfort around the body.** It's proved that a size is cut the same
-there in every length, and that whatever you say of sleeves and legs, your usual size scores the same
-there. If some size is certain to be right around the body, wherever anything is known, so is your
-usual one, however wrong the first one's sleeves and legs are.
+- Roomy is one size up, unless you're a 3XL.
+- Close is one size down, unless you're an XS or that size is certain to be too tight.
+- The choice changes neither your usual size and length, nor whether you get a size and why not.
+
+Measurements and forecasts are worked out without the choice. That it's remembered, and that choosing
+leaves your answers and the rest of the page alone, are only tested.
+
+**A better length never makes your usual size less comfortable around the body.** It's proved that a
+size is cut the same there in every length, and that your usual size scores the same there whatever you
+say of sleeves and legs. If some size is certain to be right around the body, wherever anything is
+known, so is your usual one. This rule doesn't hold for the size that Close or Roomy gives (see Limits).
 
 **You're never sent sleeves or legs that are certain to be short or too short, while that size comes
-longer.** That's proved, and so is that no length scores better unless it's left out for that reason.
-That "over" and "at most" only count one way there, and how a tie is settled, are only tested.
+longer.** That's proved, and so is that you get the best-scoring of the lengths that this leaves. That
+"over" only counts toward a longer one and "at most" toward a shorter, and how a tie is settled, are
+only tested.
 
 **Taking up the advised amount never leaves a sleeve or a leg short,** on any measurement that agrees
 with your answers. That's proved, in `hems.stet`, even for 2 mm more, which covers rounding to inches.
-It's also proved that there's an amount exactly when they're certain to be long or too long and aren't
-knitted, and that it leaves them made for the largest such measurement. The sentence is only tested.
+It's also proved that you get an amount exactly when they're certain to be long or too long and aren't
+knitted, and that what's left is made for the top of your range.
 
-**A bad fit doesn't send you the wrong way,** once some area where the style could be tight has a range
-with both ends. It's proved that going from "not known yet" to "over 100 cm" in another area never
-lowers your size, and that going to "at most 100 cm" never raises it, whichever fit you've chosen.
+**A bad fit shouldn't send you the wrong way, but only one case of that is proved.** A "too tight"
+answer never lowers your size, and a "baggy" one never raises it, whichever fit you've chosen, if both
+of these hold:
+
+- That area was "not known yet".
+- Another area where the style could be tight already has a range with both ends.
+
+Otherwise it can move you several sizes the wrong way. REVIEWS.md has examples.
 
 **The advice means what it says.** These are proved, in `verdict.stet`:
 
-- "Your size is" is only said of a size that can't be too tight or baggy anywhere, on any measurement
-  that agrees with your answers. Nor is it said if sleeves or legs are certain to be too short or too
-  long, and you're then warned which. Those that only might be don't change the headline.
-- A size counts as a best guess exactly when it might be too tight, or might be baggy and isn't certain
-  to be anywhere. Each area that might be too tight is among those that "could still be too tight" or
-  of which "too little is known". The warning that an area "could be baggy" is only tested.
-- Any other size counts as the closest exactly when it's certain to be baggy, too short or too long
-  somewhere.
-- An area that "will be" snug, loose, baggy, short, long, too short or too long is so on every such
-  measurement. "Short" may turn out too short, and "long" too long.
-- Every area that's certain not to be right gets a warning.
+- "Your size is" is never said of a size that might be too tight or baggy anywhere, or whose sleeves or
+  legs are certain to be too short or too long. It can be said if those only might be.
+- A size that might be too tight is a best guess. So is one that might be baggy, unless it's certain to
+  be baggy somewhere. No other size is.
+- Any other size is "the closest" exactly when it's certain to be baggy, too short or too long somewhere.
+- Every area that's certain not to be right gets a warning. If sleeves or legs are certain to be too
+  short or too long, it says which.
+- For each area that might be too tight, you're told that it "could still be too tight", or that "too
+  little is known". The warning that an area "could be baggy" is only tested.
+- An area that "will be" snug, loose, baggy, short, long, too short or too long is certain to be.
+  "Short" may turn out too short, and "long" too long.
 - In the areas where "M and smaller would be too tight", every one of those sizes is certain to be.
-
-Apart from "Your size is", those proofs stop short of the words. Putting their findings into sentences,
-with the right label, is only tested.
 
 **Answers that imply an impossible measurement are shown together, and never averaged away.** It's
 proved, in `estimate.stet`, that an area clashes exactly when its answers' printed ranges share no
-measurement. There's then no range, and the answers listed in its place are exactly those that share
-none with some other answer. That the page shows that list is only tested.
+measurement. There's then no range, and the answers listed in its place are exactly those that
+contradict another. Each area is judged alone, so a thigh that's larger than the hips isn't caught.
 
-**A measurement that's shown agrees with every answer.** It's proved that you get a single measurement
-exactly when the printed ranges share that one and no other, and that a garment is uncertain there only
-between the feels on either side of it. Any other range holds, above its lower end, exactly the
-measurements that agree with every answer. Printing the numbers is only tested.
+**A measurement that's shown agrees with every answer.** It's proved that a range holds exactly the
+measurements that agree with your answers, apart from its lower end. It's also proved that you get one
+measurement, such as "about 89.5 cm", exactly when the answers' printed ranges share only that one. A
+garment is then uncertain only if its feel changes just there.
 
 **Removing a garment gives exactly the result of never having mentioned it.** It's proved, in
 `wardrobe.stet`, that after any history of answers and removals, removing a garment leaves the same
@@ -174,17 +190,24 @@ answers, in the same order, as that history would without the garment. The page 
 from those answers, and the compiler checks that only `state.stet` writes to local or session storage.
 That the screen and the saved data come out the same is only tested.
 
-**Undo brings back all of a garment's answers, just as they were, or changes nothing.** That's proved,
-in `corrections.stet`, and it only changes nothing if that very garment is listed again. It's also
-proved that Undo and correcting a label leave other garments' answers alone, and that a corrected
-garment keeps every feel. If you correct a garment's label, give or remove any other answers and then
-remove it, nothing is left of it under either label. That the buttons act on the right garment, that an
-Undo is withdrawn, and longer mixes of corrections and Undos, are only tested.
+**Undo brings back all of a garment's answers, just as they were,** unless that style, size and length
+has been listed again. Then it changes nothing. That's proved, in `corrections.stet`. So are these:
 
-It's proved too that an area's forecast runs from the tightest to the loosest that your answers allow,
-and that there's none where they clash; that the list of your garments has just those that you've given
-an answer about; that a smaller size is never looser than a larger one of the same length; and that
-"too tight" begins within half a centimeter of where the cloth stops stretching.
+- Undo and correcting a label leave other garments' answers alone.
+- A garment keeps all of its answers when you correct its label.
+- If you correct a label, give or remove any other answers and then remove that garment, nothing is left
+  of it under either label.
+
+That the buttons act on the right garment, when an Undo is on offer, and longer mixes of corrections and
+Undos, are only tested.
+
+These smaller rules are proved too:
+
+- An area's forecast runs from the tightest to the loosest that your answers allow, and there's none
+  where they clash.
+- Your list has just the garments that you've given an answer about.
+- A smaller size is never looser than a larger one of the same style and length.
+- "Too tight" begins within half a centimeter of where the cloth stops stretching.
 
 Saved answers are checked at run time, as they're read. They're set aside if a question has two, or if
 one is about an area that its garment doesn't cover.
