@@ -63,3 +63,56 @@ These follow the rules as they're written, but could hurt a shopper.
    garment copies it to `wardrobe.unread`. It's still there once every garment has been removed.
 
 README.md's open question about Close also stands. The example's Boiler suit behaves as it says.
+
+## 2027-01-08, a second review, at 2e85836
+
+One new bug, and two things for the owner to decide. The code hasn't changed since the review above, so
+its bug is still open. The owner has already settled its questions 4 and 7: the ticket in 0ac6376 keeps
+both as limits.
+
+### What I tried
+
+I looked where that review didn't, on the released page in Chromium. Phones were emulated.
+
+- The dialog in 13 sizes of window, down to 320 by 225, and what a press near its buttons lands on.
+- Dark mode, high contrast, and the drawing's labels at 320 wide.
+- 2,600 random presses, with no reload between most of them. After each, the recommended label, the
+  drawing, the chart and the areas that clash matched a model written for this review.
+- Site data blocked, storage cleared by another tab, saved text with an unknown style, length or field,
+  and Enter or Space held down on Remove. Nothing crashed, and failed saves were announced.
+- A tab left open on the page from before lengths. It showed a Petite as Regular, but its save was
+  refused with a notice, so the length wasn't lost.
+- In the model alone: 6,000 truthful shoppers, each of the 210 garments owned alone and right everywhere
+  (each gets its own label back), and whether the question under "To be surer of" can help (it always could).
+
+### Bug: on a short screen, a tap that just misses Next changes the answer to one that's out of sight
+
+Start with no garments, on a phone that's turned on its side (640 by 360), and try on the Pencil skirt.
+
+1. Add the Pencil skirt in M, and choose "Too tight" for the waist.
+2. Tap the blank strip just under Next. Missing the button by 2 pixels is enough, and a touch as wide as
+   a finger does the same.
+3. Nothing seems to come of it, so tap Next. Choose "Right" for the hips, and press Done.
+
+**The right answer** is what she gets without step 2, since a tap on blank space should change nothing:
+"The best guess is L" and "M and smaller would be too tight in the waist."
+
+**The page says** "Your size is M" and "It will be loose in the waist.", of the very skirt that she said
+is too tight there. Step 2 replaced her answer with "Loose", which wasn't on the screen, and saved it.
+The only signs in the dialog are that "Too tight" is no longer marked and the figure's band turns blue.
+Her list then reads "Waist loose", and still does after a reload.
+
+Which answer she gets depends on the window. Upright at 320 by 568 it's "Not sure", and the best guess
+is M. It's also "Not sure" with a mouse at 911 by 438, which is a small laptop zoomed to 150%. At 360 by
+560, "Not sure" lies under that strip for the Boiler suit's shoulders and sleeves. At 360 by 640 and 390
+by 664, no answer did in any of that suit's questions.
+
+### For the owner to decide
+
+1. **Should a garment that she owns, and says is right everywhere, win a tie?** With the Everyday tee in L,
+   right everywhere, the tee gets "Your size is L". Add the Tea dress in XL, right everywhere, and it's
+   "Your size is XL". Both sizes are forecast to be right, and the tie-break is README.md's, but nothing
+   says why it isn't the size that she has tried.
+2. **Should the page work in high contrast?** With dark forced colors, the chosen style's name on the rail
+   is black on black, the tapes lose their marks, and the drawing's key loses its colors. The ranges and
+   the advice can still be read as text.
