@@ -1,7 +1,10 @@
 import json
 import test_tabs { BrowserTab, css, open_tab, wait }
 import ../helpers { said, wardrobe_of }
-import ../steps { add_garment, answers_given, choose, garments, open_with, start_garment }
+import ../steps {
+  add_garment, advice_for, answers_given, choose, garments, open_with, press_in_dialog,
+  start_garment,
+}
 
 with test_tabs
 
@@ -273,4 +276,25 @@ test "no message covers a button or an answer, at any step of the dialog in any 
     tab.click(target)
     if target != "Close" { expect_uncovered(tab) }
   }
+}
+
+test "a press that just misses Next leaves her answer alone" {
+  set_time_limit(120s)
+  tab = open_tab("/")
+  (width, height) = each((640, 360), (320, 568), (911, 438))
+  tab.resize(width, height)
+  start_garment(tab, "Pencil skirt", "M")
+  choose(tab, "Too tight")
+  next = tab.bounding_box("Next")
+  press_in_dialog(tab, next.x + next.width / 2.0, next.y + next.height + 2.0)
+  expect tab.is_checked(css(".choice[data-feel=too_tight] input"))
+  tab.click("Next")
+  choose(tab, "Right")
+  tab.click("Done")
+  expect answers_given(tab) == ["Waist too tight", "Hips right"]
+  tab.reload()
+  expect answers_given(tab) == ["Waist too tight", "Hips right"]
+  advice = advice_for(tab, "Pencil skirt")
+  expect advice.first() == "The best guess is L"
+  expect advice.last() == "M and smaller would be too tight in the waist."
 }
