@@ -85,6 +85,8 @@ These rules aren't in the brief:
   you add it or correct another's label.
 - A dialog closes if another tab removes its garment or corrects its label, and an answer that's given
   before this tab has heard of that is dropped. A dialog on a garment with no answer yet stays open.
+- A press on blank space in a dialog changes nothing, and a press only chooses an answer that shows
+  there. In a short window the answers scroll under the buttons, and in a tiny one the buttons scroll too.
 - No message covers an open dialog's buttons or answers. Undo is hidden while one is open, though its
   ten seconds still run. A notice that a save has failed goes inside the dialog, under its title.
 
@@ -94,6 +96,7 @@ These rules aren't in the brief:
 - Narrowing a range may move your size either way. Giving "over 94 cm" a distant upper end can raise it.
 - Close and Roomy step from your usual size, even where sleeves or legs settled a tie for it. So with
   either, an answer about those can move you to a size that's less comfortable around the body.
+- A phone's browser may take a tap that just misses a button, or an answer that shows, as a press on it.
 - The browser keeps a copy of saved text that this version couldn't read in full. The page never uses
   it, and removing a garment doesn't erase it.
 - A version of the page from before lengths reads every garment as Regular, and would save it so. If
@@ -224,6 +227,8 @@ invented numbers, so it catches a slip but not a bad number. Change a number in 
 - Sixteen random sessions of answers, corrections, removals and Undos are each played with and without
   one garment. Once that's removed, the screen and the saved data have to match.
 - Each kind of message is checked not to cover any step of the dialog, in three sizes of window.
+- Blank space is pressed at random at each step of the dialog, in seven sizes of window. In each, every
+  answer is reached by scrolling and by the arrow keys.
 - Fixed examples check the suggested question, the dialog, the tapes, inches, the key, the chart, the
   choices of length and fit, the keyboard, the example wardrobe, what was saved before lengths or before
   the choice of fit, full storage, and what a second tab does to a dialog, an Undo or that choice.

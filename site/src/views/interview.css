@@ -14,11 +14,23 @@
 .interview > * { margin: 0; }
 .top, .bottom { display: flex; gap: 0.75rem; align-items: center; justify-content: space-between; }
 
-.bottom {
-  position: sticky;
-  bottom: 0;
-  background: var(--panel);
-  box-shadow: 0 1rem 0 1.4rem var(--panel);
+/*
+ * Answers scroll under the buttons, unless that would leave them no room. The bar takes the place of
+ * the dialog's padding, so that it catches a press wherever it hides an answer.
+ */
+@media (min-height: 10rem) {
+  .interview:has(.bottom) { padding-bottom: 0; }
+
+  .bottom {
+    position: sticky;
+    bottom: 0;
+    margin-top: -0.4rem;
+    padding-block: 0.4rem 1.5rem;
+    background: var(--panel);
+  }
+
+  /* The arrow keys bring an answer out from under it. */
+  .choice :focus-visible { scroll-margin-bottom: 6rem; }
 }
 
 .progress { margin-inline-start: auto; }
