@@ -100,6 +100,28 @@ test "the legs of her chinos decide the length of the next pair, in the headline
   expect tab.texts(css(".swing-tag")) == [label]
 }
 
+test "she's warned of legs that could still be too short, unless she's told that they'll be short" {
+  tab = open_tab("/")
+  (label, legs, note) = each(
+    ("M Petite", "Too short", "The legs could still be too short."),
+    ("M Tall", "Short", "The legs will be short."),
+  )
+  add_garment(tab, "Skinny jeans", label, ["Right", "Right", "Right", legs])
+  expect advice_for(tab, "Skinny jeans")
+    == ["Your size is M Tall", note, "S and smaller would be too tight in the waist."]
+}
+
+test "sleeves and legs that could both be too short share one warning" {
+  tab = open_tab("/")
+  girths = ["Right", "Right", "Right", "Right", "Right"]
+  add_garment(tab, "Boiler suit", "M Petite", girths + ["Too short", "Too short"])
+  expect advice_for(tab, "Boiler suit") == [
+    "Your size is M Tall",
+    "The sleeves and legs could still be too short.",
+    "XS would be too tight in the chest, waist and hips.",
+  ]
+}
+
 // A Regular's sleeves would be sure to be too short, which leaves nothing to ask.
 test "the question that it offers is about the recommended length" {
   tab = open_tab("/")
