@@ -249,6 +249,14 @@ pub proof fn every_risk_is_named(owned: Wardrobe, garment: Garment, area: Area) 
     or areas_with(:unknown, owned, garment).has(area)
 }
 
+// Sleeves or legs that are too short on anyone who could have given the answers are named in a
+// note.
+pub proof fn every_short_limb_is_named(owned: Wardrobe, garment: Garment, area: Area, body: Int) {
+  require area.is_length and garment.style.covers(area) and could_measure(owned, area, body)
+  require garment.bands(area).feel(body) == :too_tight
+  claim any kind: Caveat { areas_with(kind, owned, garment).has(area) }
+}
+
 // Wherever it's sure not to be right, as when a sleeve must be too short, she's told something.
 pub proof fn every_flaw_is_named(owned: Wardrobe, garment: Garment, area: Area) {
   require garment.style.covers(area) and estimate(owned, area) is not :impossible(_)

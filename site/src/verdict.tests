@@ -82,6 +82,7 @@ const caveats: List<Text> = [
   "It will be baggy in the *.",
   "The * will be too short.",
   "The * will be short.",
+  "The * could still be too short.",
   "The * will be too long.",
   "The * will be long.",
   "Too little is known about the *.",
@@ -93,6 +94,7 @@ fn expected_caveat(area: Area, feels: [Feel]) -> Text? {
   if model.is_length(area) {
     if feels == [:too_tight] { return "The * will be too short." }
     if feels.all(feel => feel is :too_tight | :snug) { return "The * will be short." }
+    if feels.has(:too_tight) { return "The * could still be too short." }
     if feels == [:too_loose] { return "The * will be too long." }
     if is_roomy { return "The * will be long." }
   } else {
