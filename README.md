@@ -72,6 +72,8 @@ These rules aren't in the brief:
   your answers" means below. "Over 106 cm" and "99.5–107 cm" are shown together as "106–107 cm".
 - Sleeves and legs never rule a size out. But if they're certain to be too short or too long,
   you're told so, and "Your size is" becomes "The closest is". A best guess stays a best guess.
+- If they might be too short, and no other note names them, you're told that they "could still be too
+  short", after any note that something "will be short". That doesn't change the headline.
 - For a style with sleeves or legs to ask about, the drawing's key has the words for a length too.
 - A garment is a style, a size and a length, so adding the same one twice edits the first. Yours are
   listed in that order, shortest first. A label reads "M Petite", "M Tall", or just "M" for Regular.
@@ -173,6 +175,8 @@ Otherwise it can move you several sizes the wrong way. REVIEWS.md has examples.
   short or too long, it says which.
 - For each area that might be too tight, you're told that it "could still be too tight", or that "too
   little is known". The warning that an area "could be baggy" is only tested.
+- Sleeves or legs that might be too short are always named. They "will be" short or too short, or "could
+  still be too short", or "too little is known" about them.
 - An area that "will be" snug, loose, baggy, short, long, too short or too long is certain to be.
   "Short" may turn out too short, and "long" too long.
 - In the areas where "M and smaller would be too tight", every one of those sizes is certain to be.

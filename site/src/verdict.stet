@@ -76,18 +76,19 @@ fn parts(style: Style, is_meant: fn(Area) -> Bool, conjunction: Str) -> Text {
 }
 
 // What she should know about a size before she buys it, with the most pressing first.
-table Caveat | before: Str                          | after: Str {
-  may_pull   | "It could still be too tight in the" | "."
-  may_hang   | "It could be baggy in the"           | "."
-  snug       | "It will be snug in the"             | "."
-  loose      | "It will be loose in the"            | "."
-  roomy      | "It will be loose or baggy in the"   | "."
-  baggy      | "It will be baggy in the"            | "."
-  too_short  | "The"                                | " will be too short."
-  short      | "The"                                | " will be short."
-  too_long   | "The"                                | " will be too long."
-  long       | "The"                                | " will be long."
-  unknown    | "Too little is known about the"      | "."
+table Caveat       | before: Str                          | after: Str {
+  may_pull         | "It could still be too tight in the" | "."
+  may_hang         | "It could be baggy in the"           | "."
+  snug             | "It will be snug in the"             | "."
+  loose            | "It will be loose in the"            | "."
+  roomy            | "It will be loose or baggy in the"   | "."
+  baggy            | "It will be baggy in the"            | "."
+  too_short        | "The"                                | " will be too short."
+  short            | "The"                                | " will be short."
+  may_be_too_short | "The"                                | " could still be too short."
+  too_long         | "The"                                | " will be too long."
+  long             | "The"                                | " will be long."
+  unknown          | "Too little is known about the"      | "."
 }
 
 fn caveat(area: Area, outlook: Outlook) -> Caveat? {
@@ -101,6 +102,7 @@ fn caveat(area: Area, outlook: Outlook) -> Caveat? {
     (false, :too_loose, _) => :baggy
     (true, _, :too_tight) => :too_short
     (true, _, :snug) => :short
+    (true, :too_tight, _) => :may_be_too_short
     (true, :too_loose, _) => :too_long
     (true, :loose, _) => :long
     else => none
@@ -118,7 +120,7 @@ spec fn describes(kind: Caveat, area: Area, feel: Feel) -> Bool {
     :short => area.is_length and feel is :snug | :too_tight
     :too_long => area.is_length and feel == :too_loose
     :long => area.is_length and feel is :loose | :too_loose
-    :may_pull | :may_hang | :unknown => true
+    :may_pull | :may_hang | :may_be_too_short | :unknown => true
   }
 }
 
@@ -254,7 +256,10 @@ pub proof fn every_risk_is_named(owned: Wardrobe, garment: Garment, area: Area) 
 pub proof fn every_short_limb_is_named(owned: Wardrobe, garment: Garment, area: Area, body: Int) {
   require area.is_length and garment.style.covers(area) and could_measure(owned, area, body)
   require garment.bands(area).feel(body) == :too_tight
-  claim any kind: Caveat { areas_with(kind, owned, garment).has(area) }
+  claim areas_with(:too_short, owned, garment).has(area)
+    or areas_with(:short, owned, garment).has(area)
+    or areas_with(:may_be_too_short, owned, garment).has(area)
+    or areas_with(:unknown, owned, garment).has(area)
 }
 
 // Wherever it's sure not to be right, as when a sleeve must be too short, she's told something.
@@ -265,7 +270,7 @@ pub proof fn every_flaw_is_named(owned: Wardrobe, garment: Garment, area: Area) 
   }
 
   claim any kind: Caveat {
-    kind != :unknown and areas_with(kind, owned, garment).has(area)
+    kind is not :unknown | :may_be_too_short and areas_with(kind, owned, garment).has(area)
   }
 
   // Her range can't straddle the bodies that it's right on, so it lies to one side of them.
