@@ -63,6 +63,31 @@ test "Undo and correcting a size work in the example, and save nothing" {
   expect all_stored(tab).is_empty()
 }
 
+test "her Undo outlasts a look at the example, though that has the same shirt" {
+  tab = open_tab("/")
+  add_garment(tab, "Oxford shirt", "S", ["Right", "Too tight"])
+  tab.click("Remove the Oxford shirt in S")
+  tab.click("See an example")
+  expect garments(tab).has("Oxford shirt in S") and tab.is_visible("Undo")
+  tab.click("Undo")
+  for _ in 0..2 {
+    expect garments(tab) == ["Oxford shirt in S"] and tab.is_visible("Add a garment")
+    expect answers_given(tab) == ["Shoulders right", "Chest too tight", "Waist?", "Sleeves?"]
+    tab.reload()
+  }
+}
+
+test "her Undo lasts its ten seconds, and no longer, while the example is shown" {
+  tab = open_with(wardrobe_of([said(:skirt, :m, :waist, :right)]))
+  tab.click("Remove the Pencil skirt in M")
+  wait(4s)
+  tab.click("See an example")
+  wait(5s)
+  expect tab.is_visible("Undo")
+  wait(2s)
+  expect not tab.is_visible("Undo") and tab.is_visible("Use my own clothes")
+}
+
 test "Undo works when the browser has no room to save" {
   tab = open_with(wardrobe_of([said(:skirt, :m, :waist, :right)]))
   tab.set_storage_full(true)
