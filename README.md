@@ -83,8 +83,10 @@ These rules aren't in the brief:
   to Regular if there's none, whenever the style or the recommended size or length changes. The chart
   only marks a row as recommended in the recommended length.
 - Choosing another fit only moves the drawing and the chart if it changes what's recommended.
-- A removal's Undo is withdrawn once that style, size and length is listed again, in any tab, whether
-  you add it or correct another's label.
+- An Undo only puts a garment back in the wardrobe that it came from. It's withdrawn once that wardrobe
+  lists the style, size and length again, in any tab, whether you add it or correct another's label.
+- Your own Undo keeps its ten seconds while the example is shown, and pressing it shows your own clothes.
+  An Undo of one of the example's garments ends when you leave the example.
 - A dialog closes if another tab removes its garment or corrects its label, and an answer that's given
   before this tab has heard of that is dropped. A dialog on a garment with no answer yet stays open.
 - A press on blank space in a dialog changes nothing, and a press only chooses an answer that shows
@@ -205,8 +207,8 @@ has been listed again. Then it changes nothing. That's proved, in `corrections.s
 - If you correct a label, give or remove any other answers and then remove that garment, nothing is left
   of it under either label.
 
-That the buttons act on the right garment, when an Undo is on offer, and longer mixes of corrections and
-Undos, are only tested.
+That the buttons act on the right garment and wardrobe, when an Undo is on offer, and longer mixes of
+corrections and Undos, are only tested.
 
 These smaller rules are proved too:
 
@@ -230,6 +232,8 @@ invented numbers, so it catches a slip but not a bad number. Change a number in 
 - Page tests read back the clashes, ranges, advice and drawing for generated shoppers.
 - Sixteen random sessions of answers, corrections, removals and Undos are each played with and without
   one garment. Once that's removed, the screen and the saved data have to match.
+- Twenty-four more go in and out of the example. Each Undo has to go to its own wardrobe, and the example
+  must never be saved.
 - Each kind of message is checked not to cover any step of the dialog, in three sizes of window.
 - Blank space is pressed at random at each step of the dialog, in seven sizes of window. In each, every
   answer is reached by scrolling and by the arrow keys.

@@ -78,21 +78,31 @@ pub fn relabel(garment: Garment, corrected: Garment) {
 pub action remove(garment: Garment) {
   overlap if running
 
+  is_hers = not @is_example
   removed = update(it => it.after(:remove(garment))).answers_about(garment)
-
-  // The offer is withdrawn once that style, size and length is listed again, in any tab.
   wants_it_back = await race(
     () => await toasts.show_with_button("Removed the {garment.title()}.", "Undo"),
     () => {
-      await until @owned.has(garment)
+      await until not can_put_back(garment, is_hers)
       false
     },
   )
-  if wants_it_back { update(it => restored(it, removed)) }
+  if not wants_it_back { return }
+  if is_hers {
+    show_example(false)
+    update(it => restored(it, removed))
+  } else {
+    @example = @example.map(it => restored(it, removed))
+  }
+}
+
+// An Undo is withdrawn once the wardrobe that it's for has gone, or lists that style, size and
+// length again, as hers may from any tab.
+fn can_put_back(garment: Garment, is_hers: Bool) -> Bool {
+  if is_hers { return not @saved.value.has(garment) }
+  @example is some(example) and not example.has(garment)
 }
 
 pub fn show_example(is_shown: Bool) {
-  // An Undo that's still on offer would put its garment into the wrong wardrobe.
-  remove.stop()
   @example = if is_shown { example_wardrobe() } else { none }
 }
