@@ -37,6 +37,20 @@ test "a size is only called hers when it can't be too tight" {
     and for_coat.has("Too little is known about the hips.")
 }
 
+test "the size that she owns and says is right everywhere wins a tie, until she's unsure of it" {
+  tab = open_tab("/")
+  add_garment(tab, "Everyday tee", "L", ["Right", "Right", "Right"])
+  add_garment(tab, "Tea dress", "XL", ["Right", "Right", "Right", "Right"])
+  expect advice_for(tab, "Everyday tee")
+    == ["Your size is L", "S and smaller would be too tight in the chest."]
+  prefer(tab, "Roomy")
+  expect advice_for(tab, "Everyday tee")[..2]
+    == ["Your size is XL", "For a roomy fit, that's one size up from your usual L."]
+  prefer(tab, "As designed")
+  add_garment(tab, "Everyday tee", "L", ["Not sure"])
+  expect advice_for(tab, "Everyday tee")[0] == "Your size is XL"
+}
+
 test "a size that must be baggy is only the closest" {
   tab = open_tab("/")
   add_garment(tab, "Slouchy sweater", "XS Tall", ["Baggy", "Baggy", "Short"])
