@@ -425,6 +425,26 @@ pub proof fn a_sure_fit_around_wins(owned: Wardrobe, sure: Garment, picked: Garm
   if sure.style.covers(area) { lengths_are_alike_around(regular, picked, area) }
 }
 
+spec fn she_calls_right(owned: Wardrobe, garment: Garment) -> Bool {
+  every area: Area {
+    if garment.style.covers(area) { owned.answers.has(Answer { garment, area, feel: :right }) }
+  }
+}
+
+// If she says that some garment is right everywhere, her usual size in its style is one that she
+// has said that of. A border is left out, since that very garment may then be uncertain.
+pub proof fn she_keeps_a_size_she_has_tried(owned: Wardrobe, tried: Garment, picked: Garment) {
+  require she_calls_right(owned, tried)
+  require every area: Area {
+    if tried.style.covers(area) { estimate(owned, area) is not :about(_) }
+  }
+
+  require is_usual(owned, picked) and picked.style == tried.style
+  claim any length in picked.style.lengths() {
+    she_calls_right(owned, Garment { ..picked, length })
+  }
+}
+
 proof fn a_sure_size_has_no_misfit(owned: Wardrobe, sure: Garment) {
   require every area: Area { area.is_length or is_right_if_known(owned, sure, area) }
 

@@ -157,6 +157,26 @@ test "the size and length that are picked are those that the model finds best" (
   }
 }
 
+// Made-up shoppers seldom own anything that's right everywhere.
+test "with two garments that are right all over, or nearly, her size is the model's" {
+  set_time_limit(120s)
+  style = each(Style.all)
+  for size in [LabelSize.s, :xl] {
+    for length in style.lengths() {
+      owned = right_all_over(style, size, length: length)
+      for other in Style.all {
+        for step in [-1, 0, 1] {
+          both = owned + right_all_over(other, LabelSize.all[Int(size) + step])
+          for answers in [both, both[1..]] {
+            :buy(_, usual) = advise(wardrobe_of(answers), style, :as_designed) else continue
+            expect usual.size == Figure(wardrobe_of(answers).answers).best_size(style)
+          }
+        }
+      }
+    }
+  }
+}
+
 // This one doesn't depend on how the sizes are scored.
 test "a size isn't roomy everywhere if a smaller one can't be snug anywhere" (seed: u32) {
   set_time_limit(120s)

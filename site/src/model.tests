@@ -131,7 +131,7 @@ pub fn clashing(answers: [Answer], area: Area) -> List<Answer> {
 
 // For each area, the measurements on the tape that agree with every answer. If the printed ranges
 // share only one, that has the next millimeter with it, which shows whether a feel changes there.
-pub type Figure { bodies: List<List<Int>> }
+pub type Figure { answers: List<Answer>, bodies: List<List<Int>> }
 
 pub fn Figure.new(answers: [Answer]) -> Figure {
   var bodies = List<List<Int>>()
@@ -145,7 +145,7 @@ pub fn Figure.new(answers: [Answer]) -> Figure {
     }
   }
 
-  Figure { bodies }
+  Figure { answers, bodies }
 }
 
 pub fn Figure.is_on_a_border(self, area: Area) -> Bool { @bodies[Int(area)].size == 2 }
@@ -197,7 +197,8 @@ pub fn Figure.must_pull(self, garment: Garment) -> List<Area> {
 }
 
 // Of the sizes that might fit, the most comfortable around the body. Of equals, it's the one with
-// the best sleeves and legs, and then the one that's made for the nearest body.
+// the best sleeves and legs, then one that she has found right, and then the one that's made for the
+// nearest body.
 pub fn Figure.best_size(self, style: Style) -> LabelSize? {
   allowed = LabelSize.all.filter(size => @must_pull(Garment { style, size }).is_empty())
   allowed.min_by(size => @score(Garment { style, size }))
@@ -211,7 +212,7 @@ pub fn Figure.liked_size(self, usual: Garment, preference: Preference) -> LabelS
   if @must_pull(smaller).is_empty() { smaller.size } else { usual.size }
 }
 
-fn Figure.score(self, garment: Garment) -> (Int, Int, Int) {
+fn Figure.score(self, garment: Garment) -> (Int, Int, Int, Int) {
   known = areas(garment.style).filter(area => not is_length(area) and @is_known(area))
   has_a_girth = known.any(area => @has_both_ends(area))
   var total = 0, distance = 0
@@ -234,7 +235,12 @@ fn Figure.score(self, garment: Garment) -> (Int, Int, Int) {
   limbs = areas(garment.style).filter(area => is_length(area) and @has_both_ends(area))
   by_length = lengths(garment.style)
     .map(length => limbs.sum(area => @mean_discomfort(Garment { ..garment, length }, area)))
-  (total, by_length.sorted()[0], distance)
+  rights = @answers.filter(it => it.feel == :right).map(it => it.garment)
+  is_tried = rights.any(
+    one => (one.style, one.size) == (garment.style, garment.size)
+      and rights.count(other => other == one) == areas(one.style).size
+  )
+  (total, by_length.sorted()[0], if is_tried { 0 } else { 1 }, distance)
 }
 
 // The most comfortable length that isn't sure to be short. Of equals, it's the first that's tried.
