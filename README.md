@@ -35,8 +35,10 @@ and *too tight* on one that's bigger than the cloth can stretch. It's *loose* or
 that's smaller by a set margin. An answer runs that backward to a range, and a measurement's range is
 what all of its answers share. Of the sizes that aren't ruled out, the page picks the one that's
 likely to be most comfortable around the body. Sleeves and legs choose between equals, by each size's
-most comfortable length, counting only ranges with both ends. A tie then goes to the size that's made
-for the body nearest yours, measured around it, and then to the smaller. That's your *usual size*.
+most comfortable length, counting only ranges with both ends. A tie then goes to a size that you own in
+that style, in any length, if you've answered "Right" for every area of that one garment. After that it
+goes to the size that's made for the body nearest yours, measured around it, and then to the smaller.
+That's your *usual size*.
 
 "As designed" recommends your usual size, "Close" one size down and "Roomy" one size up. You keep your
 usual size if there's no such size, or if it's certain to be too tight. With Close or Roomy, the first
@@ -98,6 +100,8 @@ These rules aren't in the brief:
 
 - Areas are never compared. A thigh that comes out larger than the hips isn't a clash, and gets a size.
 - Narrowing a range may move your size either way. Giving "over 94 cm" a distant upper end can raise it.
+- A size that you own and call right everywhere only wins a tie. If another answer leaves you one
+  measurement, at the very edge of where it's right, the next size can score better.
 - Close and Roomy step from your usual size, even where sleeves or legs settled a tie for it. So with
   either, an answer about those can move you to a size that's less comfortable around the body.
 - A phone's browser may take a tap that just misses a button, or an answer that shows, as a press on it.
@@ -130,7 +134,10 @@ These limits apply to every rule below:
 **Of the sizes that aren't ruled out, your usual one has the best score for comfort.** That's proved.
 So is that if some size and length is certain to be right wherever anything is known of you, your usual
 one is too. Otherwise it isn't proved that the best score is a good fit. How the score weighs one misfit
-against another, and settles a tie, is only tested.
+against another is only tested, and so is how it settles a tie, apart from the next rule.
+
+**If you call a garment right everywhere, your usual size in its style is one that you've said that of.**
+That's proved, unless one of the style's areas has come down to one measurement (see Limits).
 
 **Close is never larger than your usual size, nor Roomy smaller, and As designed is your usual size.**
 That's proved. So are these:

@@ -1,8 +1,11 @@
 // Which size and length of a new garment to buy.
 import ./body { Area }
 import ./catalog { Garment, LabelSize, Style, lengths_are_alike_around, smaller_is_never_looser }
-import ./estimate { all_agree_with, could_measure, estimate, share_only }
-import ./lengths { in_best_length, least_limb_misfit, one_end_is_not_counted, sure_limbs_win }
+import ./estimate { all_agree_with, could_measure, estimate, is_true_of, share_only }
+import ./lengths {
+  in_best_length, least_limb_misfit, one_end_is_not_counted, sure_limbs_have_no_misfit,
+  sure_limbs_win,
+}
 import ./misfit { an_end_never_attracts, distance, misfit, one_sided_misfit, worst }
 import ./outlook { Outlook, outlook }
 import ./preference { Preference }
@@ -171,15 +174,29 @@ pub fn advise(owned: Wardrobe, style: Style, preference: Preference) -> Advice {
   :buy(picked, usual)
 }
 
-// Less is better. The misfit around the body comes first, then that of the sleeves and legs, then
-// the distance around the body, and then the smaller size.
-fn rank(owned: Wardrobe, garment: Garment) -> (Int, Int, Int, Int) {
+// Less is better. The misfit around the body comes first, then that of the sleeves and legs, then a
+// size that she has found right, then the distance around the body, and then the smaller size.
+fn rank(owned: Wardrobe, garment: Garment) -> (Int, Int, Int, Int, Int) {
   claim result.0 >= 0
   claim (result.0 == 0) == every area: Area { has_no_misfit(owned, garment, area) }
 
   scores = Area.all.map(area => score(owned, garment, area))
   limbs = least_limb_misfit(owned, garment)
-  (scores.sum(it => it.misfit), limbs, scores.sum(it => it.distance), Int(garment.size))
+  untried = if has_found_right(owned, garment) { 0 } else { 1 }
+  (scores.sum(it => it.misfit), limbs, untried, scores.sum(it => it.distance), Int(garment.size))
+}
+
+// Whether she owns this style and size in some length, and says that one is right everywhere.
+fn has_found_right(owned: Wardrobe, garment: Garment) -> Bool {
+  claim result == any length in garment.style.lengths() {
+    she_calls_right(owned, Garment { ..garment, length })
+  }
+
+  garment.style.lengths().any(length => garment.style.areas().all(area => owned.answers.has(Answer {
+    garment: Garment { ..garment, length },
+    area,
+    feel: :right,
+  })))
 }
 
 data Score { misfit: Int where 0 <= it <= worst = 0, distance: Int where 0 <= it <= worst = 0 }
@@ -443,6 +460,19 @@ pub proof fn she_keeps_a_size_she_has_tried(owned: Wardrobe, tried: Garment, pic
   claim any length in picked.style.lengths() {
     she_calls_right(owned, Garment { ..picked, length })
   }
+
+  prove every area: Area { is_right_if_known(owned, tried, area) }
+
+  a_sure_size_has_no_misfit(owned, tried)
+  regular = Garment { style: tried.style, size: tried.size }
+  sure_limbs_have_no_misfit(owned, tried)
+  prove has_found_right(owned, regular)
+  rival = Garment { style: tried.style, size: picked.size }
+  prove rank(owned, rival) <= rank(owned, regular)
+  prove rank(owned, regular).1 == 0 and rank(owned, regular).2 == 0
+  prove rank(owned, rival).1 >= 0
+  prove rank(owned, rival).2 == 0
+  prove has_found_right(owned, rival)
 }
 
 proof fn a_sure_size_has_no_misfit(owned: Wardrobe, sure: Garment) {
@@ -483,6 +513,34 @@ proof fn no_misfit_is_a_sure_fit(owned: Wardrobe, sure: Garment, garment: Garmen
   prove could_measure(owned, area, range.above + 1) and could_measure(owned, area, range.up_to)
 }
 
+spec fn finds_the_same_right(before: Wardrobe, after: Wardrobe, style: Style) -> Bool {
+  every size: LabelSize {
+    has_found_right(after, Garment { style, size })
+      == has_found_right(before, Garment { style, size })
+  }
+}
+
+// A bad fit in an area that wasn't known can't take the place of a "Right", so the next rule covers
+// it.
+pub proof fn a_first_bad_fit_changes_no_right(before: Wardrobe, answer: Answer, style: Style) {
+  require estimate(before, answer.area) == :within(anything) and answer.feel != :right
+  claim if before.after(:tell(answer)) returns after { finds_the_same_right(before, after, style) }
+
+  if before.after(:tell(answer)) returns after {
+    replaced = Answer { ..answer, feel: :right }
+    prove could_measure(before, answer.area, anything.up_to)
+      and not is_true_of(replaced, anything.up_to)
+    prove not before.answers.has(replaced)
+    prove every other: Answer {
+      if other.feel == :right { after.answers.has(other) == before.answers.has(other) }
+    }
+
+    prove every garment: Garment {
+      she_calls_right(after, garment) == she_calls_right(before, garment)
+    }
+  }
+}
+
 // Say that her answers have fixed both ends of some measurement where the style could be tight, and
 // she then gives the first ones about another area. If those only show that she's over some size,
 // as "too tight" does, she isn't sent to a smaller one. Nor does "baggy" send her to a larger one.
@@ -503,6 +561,8 @@ pub proof fn a_bad_fit_never_misleads(
   require every other: Area {
     other == area or estimate(after, other) == estimate(before, other)
   }
+
+  require finds_the_same_right(before, after, style)
 
   claim if advise(before, style, preference) returns :buy(first, _)
       and advise(after, style, preference) returns :buy(second, _)
@@ -553,6 +613,7 @@ proof fn her_usual_size_is_never_misled(
     other == area or estimate(after, other) == estimate(before, other)
   }
 
+  require finds_the_same_right(before, after, style)
   require advise(before, style, preference) is :buy(_, usual) and usual == first
   require advise(after, style, preference) is :buy(_, usual) and usual == second
 
@@ -575,6 +636,8 @@ proof fn her_usual_size_is_never_misled(
 
   // A size on the wrong side lost to hers before, and has gained nothing on it.
   prove not is_ruled_out(before, rival)
+  prove rank(after, kept).2 == rank(before, kept).2
+    and rank(after, rival).2 == rank(before, rival).2
   prove rank(before, kept) < rank(before, rival)
   if (not range.has_ceiling() and Int(next) < Int(size))
       or (not range.has_floor() and Int(next) > Int(size)) {
@@ -608,8 +671,8 @@ proof fn one_end_only_adds_its_misfit(
 
   claim rank(after, garment).0 == rank(before, garment).0 + added
   claim rank(after, garment).1 == rank(before, garment).1
-  claim rank(after, garment).2 == rank(before, garment).2
   claim rank(after, garment).3 == rank(before, garment).3
+  claim rank(after, garment).4 == rank(before, garment).4
   claim is_ruled_out(after, garment)
     == (is_ruled_out(before, garment) or must_pull(after, garment, area))
 
@@ -633,5 +696,5 @@ proof fn one_score_moves_the_rank(before: Wardrobe, after: Wardrobe, garment: Ga
   }
 
   claim rank(after, garment).0 == rank(before, garment).0 + score(after, garment, area).misfit
-  claim rank(after, garment).2 == rank(before, garment).2 + score(after, garment, area).distance
+  claim rank(after, garment).3 == rank(before, garment).3 + score(after, garment, area).distance
 }

@@ -124,6 +124,14 @@ test "a size that's right all over beats one that's made for a nearer body" {
   expect label_for(wardrobe_of(right_all_over(:turtleneck, :xl) + tee), :turtleneck) == "XL"
 }
 
+test "a size only wins a tie as tried if one garment is right everywhere, sleeves and all" {
+  blazer = right_all_over(:blazer, :l, length: :tall)
+  (regular, tall) = (right_all_over(:oxford, :m), right_all_over(:oxford, :m, length: :tall))
+  expect label_for(wardrobe_of(blazer + tall), :oxford) == "M Tall"
+  expect label_for(wardrobe_of(blazer + tall[..3]), :oxford) == "L Tall"
+  expect label_for(wardrobe_of(blazer + regular[..3] + tall[3..]), :oxford) == "L Tall"
+}
+
 test "the size and length that are picked are those that the model finds best" (seed: u32) {
   set_time_limit(120s)
   owned = shopper(seed, slips: 5, error: each(0, 15))

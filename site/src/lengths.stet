@@ -117,6 +117,16 @@ pub proof fn one_end_is_not_counted(
   }
 }
 
+pub proof fn sure_limbs_have_no_misfit(owned: Wardrobe, sure: Garment) {
+  require is_right_if_known(owned, sure, :arm) and is_right_if_known(owned, sure, :leg)
+  claim least_limb_misfit(owned, Garment { ..sure, length: :regular }) == 0
+
+  no_misfit_is_a_sure_limb(owned, sure, sure, :arm)
+  no_misfit_is_a_sure_limb(owned, sure, sure, :leg)
+  prove firm_total(owned, sure) == 0
+  prove sure.style.lengths().has(sure.length)
+}
+
 // If some garment's sleeves and legs are sure to be right, then so are those of the length that's
 // picked for any size that does as well by them.
 pub proof fn sure_limbs_win(owned: Wardrobe, sure: Garment, garment: Garment, area: Area) {
@@ -126,10 +136,7 @@ pub proof fn sure_limbs_win(owned: Wardrobe, sure: Garment, garment: Garment, ar
     <= least_limb_misfit(owned, Garment { ..sure, length: :regular })
   claim if in_best_length(owned, garment) returns picked { is_right_if_known(owned, picked, area) }
 
-  no_misfit_is_a_sure_limb(owned, sure, sure, :arm)
-  no_misfit_is_a_sure_limb(owned, sure, sure, :leg)
-  prove firm_total(owned, sure) == 0
-  prove sure.style.lengths().has(sure.length)
+  sure_limbs_have_no_misfit(owned, sure)
 
   // So this size has a length with no misfit, which isn't left out.
   length = garment.style.lengths()

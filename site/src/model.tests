@@ -197,8 +197,8 @@ pub fn Figure.must_pull(self, garment: Garment) -> List<Area> {
 }
 
 // Of the sizes that might fit, the most comfortable around the body. Of equals, it's the one with
-// the best sleeves and legs, then one that she has found right, and then the one that's made for the
-// nearest body.
+// the best sleeves and legs, then one that she has found right, and then the one that's made for
+// the nearest body.
 pub fn Figure.best_size(self, style: Style) -> LabelSize? {
   allowed = LabelSize.all.filter(size => @must_pull(Garment { style, size }).is_empty())
   allowed.min_by(size => @score(Garment { style, size }))
