@@ -152,6 +152,41 @@ test "a size isn't called hers when all that's known is that a larger one is bag
     == ["The best guess is XL", "It could be baggy in the waist and hips."]
 }
 
+test "a blazer that hangs off her doesn't send her to larger jeans" {
+  tab = open_tab("/")
+  add_garment(tab, "Trench coat", "M", ["Loose", "Baggy", "Baggy", "Long"])
+  if each(false, true) {
+    add_garment(tab, "Tailored blazer", "3XL", ["Baggy", "Baggy", "Baggy", "Too long"])
+  }
+
+  expect advice_for(tab, "Skinny jeans") == [
+    "The best guess is S",
+    "It could be baggy in the hips.",
+    "Too little is known about the waist, thighs and legs.",
+  ]
+  for (fit, size) in [("Close", "XS"), ("Roomy", "M")] {
+    prefer(tab, fit)
+    expect tab.texts(css(".swing-tag")) == [size]
+  }
+}
+
+test "a blazer that's too tight doesn't send her to smaller trousers, but ranges that point both ways may" {
+  tab = open_tab("/")
+  add_garment(tab, "Boiler suit", "XL", [
+    "Not sure", "Not sure", "Not sure", "Not sure", "Too tight",
+  ])
+  add_garment(tab, "Tailored blazer", "XS", ["Too tight", "Too tight", "Too tight"])
+  expect advice_for(tab, "Wide trousers") == [
+    "The best guess is 3XL",
+    "It could still be too tight in the thighs.",
+    "Too little is known about the waist, hips and legs.",
+    "XS would be too tight in the waist and thighs.",
+  ]
+  tab.click("Remove the Tailored blazer in XS")
+  add_garment(tab, "Tailored blazer", "3XL", ["Not sure", "Not sure", "Baggy"])
+  expect advice_for(tab, "Wide trousers")[0] == "The best guess is XL"
+}
+
 test "nothing is recommended if every size would pull" {
   tab = open_tab("/")
   add_garment(tab, "Pencil skirt", "3XL", ["Too tight", "Right"])
