@@ -79,7 +79,7 @@ pub fn might_hang(owned: Wardrobe, garment: Garment, area: Area) -> Bool {
   can_be_tight(garment.style, area) and forecast(owned, garment, area)?.loosest == :too_loose
 }
 
-fn can_be_tight(style: Style, area: Area) -> Bool { style.covers(area) and not area.is_length }
+pub fn can_be_tight(style: Style, area: Area) -> Bool { style.covers(area) and not area.is_length }
 
 pub fn is_ruled_out(owned: Wardrobe, garment: Garment) -> Bool {
   claim result == any area: Area { must_pull(owned, garment, area) }

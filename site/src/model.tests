@@ -201,7 +201,25 @@ pub fn Figure.must_pull(self, garment: Garment) -> List<Area> {
 // the nearest body.
 pub fn Figure.best_size(self, style: Style) -> LabelSize? {
   allowed = LabelSize.all.filter(size => @must_pull(Garment { style, size }).is_empty())
+  if allowed.is_empty() { return none }
+
+  // If her ranges are all "over", or all "at most", it's the largest or the smallest that one gives.
+  known = areas(style).filter(area => not is_length(area) and @is_known(area))
+  is_over = known.all(area => @bodies[Int(area)].last() == tape.last())
+  is_at_most = known.all(area => @bodies[Int(area)].first() == tape.first())
+  if known.size > 0 and (is_over or is_at_most) {
+    sizes = known.filter_map(area => @best_size_by(style, area)).sorted_by(size => Int(size))
+    return if is_over { sizes.last() } else { sizes.first() }
+  }
+
   allowed.min_by(size => @score(Garment { style, size }))
+}
+
+// Her size if she had only ever answered about this area.
+fn Figure.best_size_by(self, style: Style, area: Area) -> LabelSize? {
+  alone = Figure(@answers.filter(answer => answer.area == area))
+  allowed = LabelSize.all.filter(size => alone.must_pull(Garment { style, size }).is_empty())
+  allowed.min_by(size => alone.score(Garment { style, size }))
 }
 
 // One size down for a close fit, unless that must pull, and one size up for a roomy one.
