@@ -50,6 +50,12 @@ A range with one end, such as "over 100 cm", is taken to be near that end. But o
 the style could be tight has a range with both ends, "over 100 cm" only counts toward a larger size,
 and "at most 100 cm" toward a smaller one.
 
+Your ranges *point one way* if, of the areas where the style could be tight, all that are known are
+"over", or all are "at most". Those can't settle your size, so a simpler rule takes the place of the one
+above. Each of those areas gives the size that it would alone, without sleeves and legs. Your usual size
+is the largest of these for "over", and the smallest for "at most". Only that deciding area then counts
+for comfort.
+
 A style with sleeves or legs to ask about comes in Petite, Regular and Tall, whose sleeves are 3 cm
 apart and legs 4 cm. The length is picked after the size. A hem can't be let down, so Petite or Regular
 is left out if it's certain to be short or too short. The most comfortable of the rest is taken. Here
@@ -100,6 +106,8 @@ These rules aren't in the brief:
 
 - Areas are never compared. A thigh that comes out larger than the hips isn't a clash, and gets a size.
 - Narrowing a range may move your size either way. Giving "over 94 cm" a distant upper end can raise it.
+- So a bad fit can still move your size either way when it narrows a range to both ends. It can too when
+  your ranges point both ways.
 - A size that you own and call right everywhere only wins a tie. If another answer leaves you one
   measurement, at the very edge of where it's right, the next size can score better.
 - Close and Roomy step from your usual size, even where sleeves or legs settled a tie for it. So with
@@ -131,7 +139,8 @@ These limits apply to every rule below:
 - You get a size unless answers clash in an area that the style covers, nothing is known of where it
   could be tight, or every size is certain to be too tight.
 
-**Of the sizes that aren't ruled out, your usual one has the best score for comfort.** That's proved.
+**Of the sizes that aren't ruled out, your usual one has the best score for comfort,** unless your ranges
+point one way. Then it's the largest or the smallest that scores best in one area alone. That's proved.
 So is that if some size and length is certain to be right wherever anything is known of you, your usual
 one is too. Otherwise it isn't proved that the best score is a good fit. How the score weighs one misfit
 against another is only tested, and so is how it settles a tie, apart from the next rule.
@@ -164,14 +173,16 @@ with your answers. That's proved, in `hems.stet`, even for 2 mm more, which cove
 It's also proved that you get an amount exactly when they're certain to be long or too long and aren't
 knitted, and that what's left is made for the top of your range.
 
-**A bad fit shouldn't send you the wrong way, but only one case of that is proved.** A "too tight"
-answer never lowers your size, and a "baggy" one never raises it, whichever fit you've chosen, if both
-of these hold:
+**A bad fit doesn't send you the wrong way, in two cases.** A "too tight" answer never lowers your size,
+and a "baggy" one never raises it, whichever fit you've chosen, if either of these holds:
 
-- That area was "not known yet".
-- Another area where the style could be tight already has a range with both ends.
+- Your ranges were all "over" before the "too tight", or all "at most" before the "baggy". That's proved
+  in `bad_fits.stet`. It depends on the catalog's numbers, so each build tries every pair of bad fits, and
+  the proof fails if one of them breaks it.
+- That area was "not known yet", and another where the style could be tight has a range with both ends.
+  That's proved in `advice.stet`.
 
-Otherwise it can move you several sizes the wrong way. REVIEWS.md has examples.
+Nothing is proved of other cases, and some do go the wrong way (see Limits).
 
 **The advice means what it says.** These are proved, in `verdict.stet`:
 
@@ -236,6 +247,7 @@ invented numbers, so it catches a slip but not a bad number. Change a number in 
 - Every cut in the catalog, and where each feel begins on it, is compared with that model.
 - So are the size and length that are picked and every sentence of the advice, for generated shoppers
   and each choice of fit. Some of their answers are a little off, so that their ranges touch or clash.
+- So is the size for runs of bad fits, and for pairs of garments that are right everywhere.
 - Page tests read back the clashes, ranges, advice and drawing for generated shoppers.
 - Sixteen random sessions of answers, corrections, removals and Undos are each played with and without
   one garment. Once that's removed, the screen and the saved data have to match.
@@ -251,8 +263,8 @@ invented numbers, so it catches a slip but not a bad number. Change a number in 
 ## The code
 
 The rules are in `site/src`, in files that have no vars or views. Read `fit`, `catalog`, `wardrobe`,
-`corrections`, `estimate`, `preference`, `advice`, `lengths`, `hems` and `verdict`, in that order.
-`state.stet` has what the page remembers, and `views/` draws it.
+`corrections`, `estimate`, `preference`, `advice`, `one_way`, `lengths`, `hems` and `verdict`, in that
+order. `state.stet` has what the page remembers, and `views/` draws it.
 
 The page uses Stet's look, icons, dialog, toasts, tabs, tooltips and data_table. It leaves combobox,
 since twelve garments are easier to pick by their pictures than by typing. It also leaves extra/undo,

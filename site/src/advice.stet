@@ -7,6 +7,7 @@ import ./lengths {
   sure_limbs_win,
 }
 import ./misfit { an_end_never_attracts, distance, misfit, one_sided_misfit, worst }
+import ./one_way { a_sure_fit_is_not_one_way, it_is_allowed, one_way_size, only_girths_decide }
 import ./outlook { Outlook, outlook }
 import ./preference { Preference }
 import ./range { Range, anything }
@@ -93,9 +94,14 @@ pub fn advise(owned: Wardrobe, style: Style, preference: Preference) -> Advice {
     garment.style == style and not is_ruled_out(owned, garment)
   }
 
-  // Nor is it her usual size, and of the other sizes, none ranks better than that.
+  // Nor is it her usual size. If her ranges all point one way, one area decides that, and otherwise
+  // none of the other sizes ranks better.
   claim if result is :buy(_, usual) { usual.style == style and not is_ruled_out(owned, usual) }
-  claim if result is :buy(_, usual) {
+  claim if result is :buy(_, usual) and one_way_size(owned, style) is some(size) {
+    usual.size == size
+  }
+
+  claim if result is :buy(_, usual) and one_way_size(owned, style) is none {
     every other: LabelSize {
       is_ruled_out(owned, Garment { style, size: other })
         or rank(owned, Garment { style, size: usual.size })
@@ -162,8 +168,15 @@ pub fn advise(owned: Wardrobe, style: Style, preference: Preference) -> Advice {
   }
 
   allowed = LabelSize.all.filter(size => not is_ruled_out(owned, Garment { style, size }))
-  best = allowed.min_by(size => rank(owned, Garment { style, size }))
-  regular = Garment { style, size: best else return :all_too_tight }
+  if allowed.is_empty() { return :all_too_tight }
+  best = if one_way_size(owned, style) is some(size) {
+    proof it_is_allowed(owned, Garment { style, size: allowed[0] }, size)
+    size
+  } else {
+    allowed.min_by(size => rank(owned, Garment { style, size })) else panic("it isn't empty")
+  }
+
+  regular = Garment { style, size: best }
   usual = in_best_length(owned, regular)
   proof only_girths_rule_out(owned, owned, regular, usual)
 
@@ -331,6 +344,7 @@ pub proof fn limbs_never_cost_comfort(
   spec rival = Garment { style: first.style, size: second.size }
   claim rank(before, rival).0 == rank(before, kept).0
 
+  only_girths_decide(before, after, first.style)
   only_girths_rule_out(before, after, first, kept)
   only_girths_rule_out(before, after, rival, second)
   only_girths_are_scored(before, after, kept)
@@ -480,7 +494,9 @@ proof fn a_sure_size_has_no_misfit(owned: Wardrobe, sure: Garment) {
 
   spec regular = Garment { style: sure.style, size: sure.size }
   claim rank(owned, regular).0 == 0 and not is_ruled_out(owned, regular)
+  claim one_way_size(owned, sure.style) is none
 
+  a_sure_fit_is_not_one_way(owned, sure)
   prove every area: Area {
     has_no_misfit(owned, regular, area) and not must_pull(owned, regular, area)
   } by {

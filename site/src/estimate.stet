@@ -98,6 +98,11 @@ pub fn estimate(owned: Wardrobe, area: Area) -> Estimate {
     anything.above <= range.above and range.up_to <= anything.up_to
   }
 
+  // A range with one end is just what some answer gives.
+  claim if result is :within(range) and range.has_floor() != range.has_ceiling() {
+    any answer in owned.answers { answer.area == area and implied_by(answer) == range }
+  }
+
   // Ranges that overlap gain nothing from their lower ends.
   claim every body: Int {
     (result is :within(range) and range.has(body)) == all_are_true_of(owned, area, body)

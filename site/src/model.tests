@@ -203,7 +203,8 @@ pub fn Figure.best_size(self, style: Style) -> LabelSize? {
   allowed = LabelSize.all.filter(size => @must_pull(Garment { style, size }).is_empty())
   if allowed.is_empty() { return none }
 
-  // If her ranges are all "over", or all "at most", it's the largest or the smallest that one gives.
+  // If her ranges are all "over", or all "at most", it's the largest or the smallest that one
+  // gives.
   known = areas(style).filter(area => not is_length(area) and @is_known(area))
   is_over = known.all(area => @bodies[Int(area)].last() == tape.last())
   is_at_most = known.all(area => @bodies[Int(area)].first() == tape.first())

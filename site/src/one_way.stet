@@ -1,21 +1,22 @@
 // Her size when her ranges all point one way, wherever the style could be tight. Those can't settle
 // it, and she may be far from any of their ends.
-import ./advice { advise, can_be_tight }
+import ./advice { can_be_tight, is_ruled_out, is_right_if_known, must_pull, smaller_pulls_too }
 import ./body { Area }
-import ./catalog { Style }
-import ./estimate { estimate }
+import ./catalog { Garment, LabelSize, Style }
+import ./estimate { could_measure, estimate }
 import ./fit { Feel }
-import ./preference { Preference }
-import ./range { Range }
-import ./wardrobe { Answer, Wardrobe }
+import ./misfit { distance, misfit }
+import ./outlook { outlook }
+import ./range { Range, anything }
+import ./wardrobe { Wardrobe }
 
-// `feel` is the answer that gives such a range.
-pub table Way | feel: Feel {
-  over        | :too_tight
-  at_most     | :too_loose
+// `feel` is the answer that gives such a range, and `sign` is which way its open end lies.
+pub table Way | feel: Feel | sign: Int {
+  over        | :too_tight | 1
+  at_most     | :too_loose | -1
 }
 
-fn Way.is_open(self, range: Range) -> Bool {
+pub fn Way.is_open(self, range: Range) -> Bool {
   if self == :over { not range.has_ceiling() } else { not range.has_floor() }
 }
 
@@ -27,22 +28,121 @@ pub fn all_point(owned: Wardrobe, style: Style, way: Way) -> Bool {
   )
 }
 
-// While her ranges are all "over", one more "too tight" never lowers her size. Nor does one more
-// "baggy" raise it while they're all "at most".
-pub proof fn one_more_bad_fit_never_misleads(
-  before: Wardrobe,
-  answer: Answer,
-  style: Style,
-  preference: Preference,
-  way: Way,
-) {
-  require all_point(before, style, way) and answer.feel == way.feel
-  claim if before.after(:tell(answer)) returns after
-      and advise(before, style, preference) returns :buy(first, _)
-      and advise(after, style, preference) returns :buy(second, _) {
-    match way {
-      :over => Int(second.size) >= Int(first.size)
-      :at_most => Int(second.size) <= Int(first.size)
+// The largest size that any one area gives if they're all "over", and the smallest if "at most".
+pub fn one_way_size(owned: Wardrobe, style: Style) -> LabelSize? {
+  claim (result is not none)
+    == ((any way: Way { all_point(owned, style, way) })
+      and any area: Area { size_by(owned, style, area) is not none })
+  claim if result is some(size) {
+    any area: Area { size_by(owned, style, area) == size }
+  }
+
+  claim every way: Way {
+    every area: Area {
+      if all_point(owned, style, way) and size_by(owned, style, area) is some(other) {
+        result is some(size) and way.sign * Int(size) >= way.sign * Int(other)
+      }
     }
   }
+
+  way = try Way.all.first_where(it => all_point(owned, style, it))
+  sizes = Area.all.filter_map(area => size_by(owned, style, area))
+  prove every area: Area {
+    if size_by(owned, style, area) is some(size) { sizes.has(size) }
+  }
+
+  prove every other: Way {
+    every area: Area {
+      if all_point(owned, style, other) and size_by(owned, style, area) is not none { other == way }
+    }
+  }
+
+  sizes.max_by(size => way.sign * Int(size))
+}
+
+// It's none if the style can't be tight there, or nothing is known.
+pub fn size_by(owned: Wardrobe, style: Style, area: Area) -> LabelSize? {
+  claim (result is none)
+    == (not can_be_tight(style, area)
+      or estimate(owned, area) is :impossible(_)
+      or estimate(owned, area) == :within(anything))
+
+  if not can_be_tight(style, area) { return none }
+  range = try estimate(owned, area).range()
+  if range == anything { none } else { size_for(style, area, range) }
+}
+
+// The size that she'd get if this range were all that's known.
+pub fn size_for(style: Style, area: Area, range: Range) -> LabelSize {
+  require style.covers(area)
+  require anything.above <= range.above < range.up_to <= anything.up_to
+  claim every size: LabelSize {
+    rank_by(Garment { style, size: result }, area, range)
+      <= rank_by(Garment { style, size }, area, range)
+  }
+
+  LabelSize.all.min_by(size => rank_by(Garment { style, size }, area, range))
+    else panic("there are seven sizes")
+}
+
+// Less is better, and a size that's sure to be too tight comes last.
+fn rank_by(garment: Garment, area: Area, range: Range) -> (Bool, Int, Int, Int) {
+  require garment.style.covers(area)
+  require anything.above <= range.above < range.up_to <= anything.up_to
+
+  cut = garment.cut(area)
+  must_pull = outlook(garment.bands(area), range).loosest == :too_tight
+  (must_pull, misfit(cut, area, range), distance(cut, area, range), Int(garment.size))
+}
+
+// That size is only sure to be too tight if every size is.
+pub proof fn it_is_allowed(owned: Wardrobe, allowed: Garment, size: LabelSize) {
+  require one_way_size(owned, allowed.style) == size and allowed.length == :regular
+  require not is_ruled_out(owned, allowed)
+  claim not is_ruled_out(owned, Garment { ..allowed, size })
+
+  prove every area: Area { not must_pull(owned, Garment { ..allowed, size }, area) } by {
+    it_does_not_pull(owned, allowed, size, area)
+  }
+}
+
+proof fn it_does_not_pull(owned: Wardrobe, allowed: Garment, size: LabelSize, area: Area) {
+  require one_way_size(owned, allowed.style) == size and allowed.length == :regular
+  require not must_pull(owned, allowed, area)
+  claim not must_pull(owned, Garment { ..allowed, size }, area)
+
+  if not must_pull(owned, Garment { ..allowed, size }, area) { return }
+  :within(range) = estimate(owned, area) else return
+  prove range.has_floor()
+  prove all_point(owned, allowed.style, :over)
+  own = size_for(allowed.style, area, range)
+  prove size_by(owned, allowed.style, area) == own
+  prove not rank_by(allowed, area, range).0
+  prove not rank_by(Garment { ..allowed, size: own }, area, range).0
+  smaller_pulls_too(owned, Garment { ..allowed, size }, area, own)
+}
+
+// Sleeves and legs have no say in it.
+pub proof fn only_girths_decide(before: Wardrobe, after: Wardrobe, style: Style) {
+  require every area: Area {
+    area.is_length or estimate(after, area) == estimate(before, area)
+  }
+
+  claim one_way_size(after, style) == one_way_size(before, style)
+
+  prove every area: Area { size_by(after, style, area) == size_by(before, style, area) }
+  prove every way: Way {
+    all_point(after, style, way) == all_point(before, style, way)
+  }
+}
+
+// No garment is sure to be right on a range with one end.
+pub proof fn a_sure_fit_is_not_one_way(owned: Wardrobe, sure: Garment) {
+  require every area: Area { area.is_length or is_right_if_known(owned, sure, area) }
+  claim one_way_size(owned, sure.style) is none
+
+  area = Area.all.first_where(it => size_by(owned, sure.style, it) is not none) else return
+  range = estimate(owned, area).range() else return
+  prove could_measure(owned, area, range.above + 1) and could_measure(owned, area, range.up_to)
+  prove range.has_both_ends()
 }

@@ -1,12 +1,16 @@
 import random
-import ./catalog { LabelSize }
+import ./advice { advise }
 import ./helpers { said }
 import ./model { Figure }
+import ./preference { Preference }
 
 // Made-up shoppers nearly always have some range with both ends, so these give one feel throughout.
-test "with each bad fit, her size is the model's and never moves the wrong way" (seed: u32) {
+test "with each bad fit, her size is the model's and never moves the wrong way" (
+  seed: u32,
+  style: Style,
+) {
   set_time_limit(120s)
-  (way, style) = (each(Way.all), each(Style.all))
+  way = each(Way.all)
   var rng = random.new(seed), owned = Wardrobe(), last = Map<Preference, Int>()
   for _ in 0..6 {
     area = model.areas(style)[rng.below(model.areas(style).size)]

@@ -18,6 +18,10 @@ pub fn Range.has_ceiling(self) -> Bool { @up_to < beyond_anyone }
 
 pub fn Range.has_both_ends(self) -> Bool { @has_floor() and @has_ceiling() }
 
+pub fn Range.is_within(self, other: Range) -> Bool {
+  @above >= other.above and @up_to <= other.up_to
+}
+
 // The measurements that it's read to have. "84.5–89.5 cm" takes in 84.5, and "over 84.5 cm"
 // doesn't.
 pub fn Range.as_printed(self) -> Range {
