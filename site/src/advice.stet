@@ -281,6 +281,9 @@ pub proof fn roomy_is_one_size_up(owned: Wardrobe, picked: Garment, usual: Garme
   prove every area: Area { not must_pull(owned, larger, area) } by {
     if must_pull(owned, larger, area) { smaller_pulls_too(owned, larger, area, usual.size) }
   }
+
+  // Without this, the search is long.
+  prove not is_ruled_out(owned, larger) and picked.size == size
 }
 
 // She's never sent to buy something that she has said is too tight, in any length.
@@ -483,8 +486,6 @@ pub proof fn she_keeps_a_size_she_has_tried(owned: Wardrobe, tried: Garment, pic
   prove has_found_right(owned, regular)
   rival = Garment { style: tried.style, size: picked.size }
   prove rank(owned, rival) <= rank(owned, regular)
-  prove rank(owned, regular).1 == 0 and rank(owned, regular).2 == 0
-  prove rank(owned, rival).1 >= 0
   prove rank(owned, rival).2 == 0
   prove has_found_right(owned, rival)
 }
@@ -546,13 +547,8 @@ pub proof fn a_first_bad_fit_changes_no_right(before: Wardrobe, answer: Answer, 
     replaced = Answer { ..answer, feel: :right }
     prove could_measure(before, answer.area, anything.up_to)
       and not is_true_of(replaced, anything.up_to)
-    prove not before.answers.has(replaced)
     prove every other: Answer {
       if other.feel == :right { after.answers.has(other) == before.answers.has(other) }
-    }
-
-    prove every garment: Garment {
-      she_calls_right(after, garment) == she_calls_right(before, garment)
     }
   }
 }

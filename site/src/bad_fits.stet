@@ -96,6 +96,7 @@ fn try_every_pair() -> Trial {
   Trial { has_passed: true }
 }
 
+// So each range with one end is among those that were tried.
 proof fn a_bad_fit_gives(owned: Wardrobe, area: Area, way: Way, range: Range) {
   require estimate(owned, area) == :within(range) and way.is_open(range) and range != anything
   require not area.is_length
@@ -122,13 +123,13 @@ proof fn it_only_narrows(
   require estimate(before, area) == :within(range) and way.is_open(range)
   claim estimate(after, area) is :within(next) and way.is_open(next) and next.is_within(range)
 
+  // Every answer is true of the furthest measurement at the open end, so nothing can clash.
   far = if way == :over { anything.up_to } else { 1 }
   prove range.has(far)
   prove every other in before.answers {
     if other.area == area { is_true_of(other, far) }
   }
 
-  prove is_true_of(answer, far)
   prove every other in after.answers {
     if other.area == area { is_true_of(other, far) }
   }
@@ -203,16 +204,11 @@ proof fn her_usual_size_never_turns_back(
     }
   }
 
-  prove all_point(after, style, way)
   prove every size: LabelSize {
     every area: Area {
       (not must_pull(before, Garment { style, size }, area)
           or must_pull(after, Garment { style, size }, area))
         and (way == :over or not must_pull(after, Garment { style, size }, area))
-    }
-  } by {
-    if can_be_tight(style, area) and estimate(after, area) is :within(next) {
-      prove could_measure(after, area, next.above + 1)
     }
   }
 
@@ -251,6 +247,7 @@ pub proof fn one_more_bad_fit_never_misleads(
       roomy_is_one_size_up(after, second, next)
     }
 
+    // "Over" can only rule out more sizes for a close fit, and "at most" rules out none.
     if preference == :close {
       close_is_one_size_down(before, first, usual)
       close_is_one_size_down(after, second, next)

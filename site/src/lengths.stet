@@ -123,8 +123,6 @@ pub proof fn sure_limbs_have_no_misfit(owned: Wardrobe, sure: Garment) {
 
   no_misfit_is_a_sure_limb(owned, sure, sure, :arm)
   no_misfit_is_a_sure_limb(owned, sure, sure, :leg)
-  prove firm_total(owned, sure) == 0
-  prove sure.style.lengths().has(sure.length)
 }
 
 // If some garment's sleeves and legs are sure to be right, then so are those of the length that's
@@ -145,9 +143,7 @@ pub proof fn sure_limbs_win(owned: Wardrobe, sure: Garment, garment: Garment, ar
   flawless = Garment { ..garment, length }
   no_misfit_is_a_sure_limb(owned, sure, flawless, :arm)
   no_misfit_is_a_sure_limb(owned, sure, flawless, :leg)
-  prove length_rank(owned, flawless).0 == 0
   if in_best_length(owned, garment) returns picked {
-    prove length_rank(owned, picked).0 == 0
     prove limb_misfit(owned, picked, area) == 0
     no_misfit_is_a_sure_limb(owned, sure, picked, area)
   }
@@ -160,6 +156,7 @@ proof fn no_misfit_is_a_sure_limb(owned: Wardrobe, sure: Garment, garment: Garme
   claim (firm_misfit(owned, garment, area) == 0) == is_right_if_known(owned, garment, area)
   claim if is_right_if_known(owned, garment, area) { not must_be_short(owned, garment, area) }
 
+  // The sure garment is right at each end of her range, so neither is open.
   range = estimate(owned, area).range() else return
   prove could_measure(owned, area, range.above + 1) and could_measure(owned, area, range.up_to)
   if not garment.style.covers(area) or estimate(owned, area) == :within(anything) { return }
