@@ -9,13 +9,6 @@ your answers stay in your browser. It's written in Stet, whose pages are experim
     stet test           # runs the tests, some of them in Chromium
     stet release        # writes the site to site/dist
 
-## An open question
-
-Should "Close" go one size down even if that size is certain to be too tight? The request for it makes
-no exception, but SPEC.md says that such a size is never recommended, so the page keeps to SPEC.md. You
-get your usual size and "There's no closer fit than your usual size.", and the last note says where the
-smaller one would be too tight. The example shows this, with the Boiler suit.
-
 ## How to use it
 
 1. Press **Add a garment**, pick one and its size and length, and say how it fits, one area at a time.
@@ -106,12 +99,13 @@ These rules aren't in the brief:
 
 - Areas are never compared. A thigh that comes out larger than the hips isn't a clash, and gets a size.
 - Narrowing a range may move your size either way. Giving "over 94 cm" a distant upper end can raise it.
-- So a bad fit can still move your size either way when it narrows a range to both ends. It can too when
-  your ranges point both ways.
+- A bad fit can still move your size either way when your ranges point both ways, or when it narrows one
+  to both ends.
 - A size that you own and call right everywhere only wins a tie. If another answer leaves you one
   measurement, at the very edge of where it's right, the next size can score better.
 - Close and Roomy step from your usual size, even where sleeves or legs settled a tie for it. So with
   either, an answer about those can move you to a size that's less comfortable around the body.
+- The page isn't made for forced high-contrast colors.
 - A phone's browser may take a tap that just misses a button, or an answer that shows, as a press on it.
 - The browser keeps a copy of saved text that this version couldn't read in full. The page never uses
   it, and removing a garment doesn't erase it.
@@ -140,10 +134,10 @@ These limits apply to every rule below:
   could be tight, or every size is certain to be too tight.
 
 **Of the sizes that aren't ruled out, your usual one has the best score for comfort,** unless your ranges
-point one way. Then it's the largest or the smallest that scores best in one area alone. That's proved.
-So is that if some size and length is certain to be right wherever anything is known of you, your usual
-one is too. Otherwise it isn't proved that the best score is a good fit. How the score weighs one misfit
-against another is only tested, and so is how it settles a tie, apart from the next rule.
+point one way. Then it's the largest or the smallest of those that score best in one area alone. That's
+proved. So is that if some size and length is certain to be right wherever anything is known of you, your
+usual one is too. Otherwise it isn't proved that the best score is a good fit. How the score weighs one
+misfit against another is only tested, and so is how it settles a tie, apart from the next rule.
 
 **If you call a garment right everywhere, your usual size in its style is one that you've said that of.**
 That's proved, unless one of the style's areas has come down to one measurement (see Limits).
@@ -177,8 +171,8 @@ knitted, and that what's left is made for the top of your range.
 and a "baggy" one never raises it, whichever fit you've chosen, if either of these holds:
 
 - Your ranges were all "over" before the "too tight", or all "at most" before the "baggy". That's proved
-  in `bad_fits.stet`. It depends on the catalog's numbers, so each build tries every pair of bad fits, and
-  the proof fails if one of them breaks it.
+  in `bad_fits.stet`. It depends on the catalog's numbers, so the compiler tries every pair of bad
+  fits, and the proof fails if one of them breaks it.
 - That area was "not known yet", and another where the style could be tight has a range with both ends.
   That's proved in `advice.stet`.
 
