@@ -646,6 +646,9 @@ proof fn her_usual_size_is_never_misled(
   only_girths_rule_out(before, before, first, kept)
   only_girths_rule_out(after, after, second, rival)
 
+  // She has a range with both ends, so it's the ranking that decides.
+  prove one_way_size(before, style) is none and one_way_size(after, style) is none
+
   // A size on the wrong side lost to hers before, and has gained nothing on it.
   prove not is_ruled_out(before, rival)
   prove rank(after, kept).2 == rank(before, kept).2

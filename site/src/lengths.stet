@@ -156,8 +156,9 @@ proof fn no_misfit_is_a_sure_limb(owned: Wardrobe, sure: Garment, garment: Garme
   claim (firm_misfit(owned, garment, area) == 0) == is_right_if_known(owned, garment, area)
   claim if is_right_if_known(owned, garment, area) { not must_be_short(owned, garment, area) }
 
-  // The sure garment is right at each end of her range, so neither is open.
   range = estimate(owned, area).range() else return
+
+  // The sure garment is right at each end of her range, so neither is open.
   prove could_measure(owned, area, range.above + 1) and could_measure(owned, area, range.up_to)
   if not garment.style.covers(area) or estimate(owned, area) == :within(anything) { return }
   prove range.has_both_ends()

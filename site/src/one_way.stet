@@ -3,7 +3,7 @@
 import ./advice { can_be_tight, is_ruled_out, is_right_if_known, must_pull, smaller_pulls_too }
 import ./body { Area }
 import ./catalog { Garment, LabelSize, Style }
-import ./estimate { could_measure, estimate }
+import ./estimate { could_measure, estimate, is_true_of }
 import ./fit { Feel }
 import ./misfit { distance, misfit }
 import ./outlook { outlook }
@@ -22,6 +22,18 @@ pub fn Way.is_open(self, range: Range) -> Bool {
 
 // An area that isn't known yet is open both ways.
 pub fn all_point(owned: Wardrobe, style: Style, way: Way) -> Bool {
+  // It's so just if she has only said "too tight" of those areas, or only "baggy".
+  claim result == every answer in owned.answers {
+    if can_be_tight(style, answer.area) { answer.feel is none or answer.feel == way.feel }
+  }
+
+  // Just those answers are true of the furthest measurement at the open end.
+  spec far = if way == :over { anything.up_to } else { 1 }
+  prove every area: Area {
+    (estimate(owned, area) is :within(range) and range.has(far))
+      == every answer in owned.answers { answer.area != area or is_true_of(answer, far) }
+  }
+
   Area.all.all(
     area => not can_be_tight(style, area)
       or (estimate(owned, area) is :within(range) and way.is_open(range))
