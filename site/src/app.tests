@@ -2,10 +2,26 @@ import json
 import test_tabs { css, open_tab }
 import ./catalog { LabelSize, Style }
 import ./helpers { said, wardrobe_of }
-import ./steps { choose }
+import ./steps { add_garment, advice_for, choose, measurements }
 import ./wardrobe { Answer }
 
 with test_tabs
+
+test "a shirt and a pair of chinos are enough to size the suit" {
+  tab = open_tab("/")
+  add_garment(tab, "Oxford shirt", "M", ["Right", "Snug", "Right", "Right"])
+  add_garment(tab, "Straight chinos", "M", ["Right", "Right", "Right", "Short"])
+  expect measurements(tab)[1] == "96–100 cm" and measurements(tab)[6] == "80–84 cm"
+  expect advice_for(tab, "Boiler suit") == [
+    "Your size is M Tall",
+    "The sleeves will be long.",
+    "It's safe to take the sleeves up by 1.5 cm.",
+    "S and smaller would be too tight in the chest.",
+  ]
+  expect tab.attribute(css(".fit"), "aria-label")
+    == "Boiler suit in M Tall: shoulders right, chest snug or right, waist right, hips right,"
+      + " thighs right, sleeves long, legs right"
+}
 
 test "the garment that's picked from the rail is still picked after a reload" {
   tab = open_tab("/")

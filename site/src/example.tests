@@ -1,9 +1,9 @@
 // Sessions that go in and out of the example, with Undos on offer from both wardrobes.
 import json
 import random
-import test_tabs { BrowserTab, css }
+import test_tabs { BrowserTab, css, open_tab }
 import ./helpers { said, wardrobe_of }
-import ./steps { garments, open_with }
+import ./steps { advice_for, garments, open_with }
 
 with test_tabs
 
@@ -91,4 +91,22 @@ test "in any session, an Undo goes to the wardrobe that it came from, and only h
 
     session.expect_as_listed()
   }
+}
+
+test "the example gets a size and a way to be surer, but can't be added to" {
+  tab = open_tab("/")
+  tab.click("See an example")
+  expect advice_for(tab, "Boiler suit") == [
+    "Your size is L",
+    "It will be snug in the thighs.",
+    "It will be loose in the waist.",
+    "The sleeves will be long.",
+    "It's safe to take the sleeves up by 1.5 cm.",
+    "M and smaller would be too tight in the thighs.",
+  ]
+  expect tab.texts(css(".surer :is(h4, p)")) == [
+    "To be surer of the hips",
+    "Add something else that covers the hips. A close cut with little stretch tells the most.",
+  ]
+  expect not tab.is_visible("Add another")
 }

@@ -77,6 +77,21 @@ test "her Undo outlasts a look at the example, though that has the same shirt" {
   }
 }
 
+test "two Undos that read alike each go to their own wardrobe" {
+  tab = open_tab("/")
+  add_garment(tab, "Oxford shirt", "S", ["Right"])
+  tab.click("Remove the Oxford shirt in S")
+  tab.click("See an example")
+  tab.click("Remove the Oxford shirt in S")
+  expect tab.count("Undo") == 2
+  tab.click(css("[data-kind]:nth-child(1) button", text: "Undo"))
+  expect tab.is_visible("Use my own clothes") and all_stored(tab).is_empty()
+  expect garments(tab)[0] == "Oxford shirt in S" and answers_given(tab)[0] == "Shoulders snug"
+  tab.click("Undo")
+  expect not tab.is_visible("Use my own clothes") and garments(tab) == ["Oxford shirt in S"]
+  expect answers_given(tab) == ["Shoulders right", "Chest?", "Waist?", "Sleeves?"]
+}
+
 test "her Undo lasts its ten seconds, and no longer, while the example is shown" {
   tab = open_with(wardrobe_of([said(:skirt, :m, :waist, :right)]))
   tab.click("Remove the Pencil skirt in M")

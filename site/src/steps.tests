@@ -28,14 +28,18 @@ pub fn start_garment(tab: BrowserTab, style: Str, size: Str) {
   tab.click("Size {size}")
 }
 
-// Gives the garment's first few answers, and closes the dialog.
-pub fn add_garment(tab: BrowserTab, style: Str, size: Str, answers: [Str]) {
-  start_garment(tab, style, size)
+// Answers the question that's open and those that follow it, and stays on the last.
+pub fn give_answers(tab: BrowserTab, answers: [Str]) {
   for i, answer in answers {
     if i > 0 { tab.click("Next") }
     choose(tab, answer)
   }
+}
 
+// Gives the garment's first few answers, and closes the dialog.
+pub fn add_garment(tab: BrowserTab, style: Str, size: Str, answers: [Str]) {
+  start_garment(tab, style, size)
+  give_answers(tab, answers)
   tab.click("Close")
 }
 

@@ -3,7 +3,7 @@ import ../catalog { Style }
 import ../helpers { said, wardrobe_of }
 import ../model { Figure }
 import ../shoppers { shopper }
-import ../steps { add_garment, choose, measurements, open_with, start_garment }
+import ../steps { add_garment, advice_for, choose, measurements, open_with, start_garment }
 
 with test_tabs
 
@@ -46,6 +46,23 @@ test "removing the odd garment out ends the clash" {
   tab = open_with_clash()
   tab.click(css(".suspect:last-child [data-tip=Remove]"))
   expect measurements(tab)[2] == "75.5–77.5 cm"
+}
+
+test "sleeves that clash hold up a sweater, but not a tee" {
+  tab = open_tab("/")
+  add_garment(tab, "Oxford shirt", "M", ["Right", "Right", "Right", "Too short"])
+  add_garment(tab, "Tailored blazer", "M", ["Not sure", "Not sure", "Not sure", "Long"])
+  expect tab.texts(css(".clash :is(h3, h4, strong)")) == [
+    "Arm: no measurement agrees with all of these",
+    "Oxford shirt in M",
+    "over 63.5 cm",
+    "Tailored blazer in M",
+    "54.5–57.5 cm",
+  ]
+  expect advice_for(tab, "Slouchy sweater")
+    == ["No size until your answers agree", "Your answers about the sleeves can't all be true."]
+  expect advice_for(tab, "Everyday tee")
+    == ["Your size is M", "XS would be too tight in the chest."]
 }
 
 test "she's told of a clash as she answers, and each area's is listed apart" {

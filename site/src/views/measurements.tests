@@ -1,5 +1,5 @@
 import test_tabs { css, open_tab }
-import ../steps { add_garment, choose, measurements, start_garment }
+import ../steps { add_garment, choose, give_answers, measurements, start_garment }
 
 with test_tabs
 
@@ -46,4 +46,25 @@ test "the dialog explains how room and stretch lead to the range" {
     "It measures 100 cm here, is meant to be 2 cm smaller than you, and stretches by 12%."
       + " So you measure 107–112 cm.",
   ]
+}
+
+test "the dialog explains a cut that has no stretch, and sleeves and legs, in either unit" {
+  tab = open_tab("/")
+  reasoning = css(".reasoning p")
+  start_garment(tab, "Trench coat", "M Petite")
+  give_answers(tab, ["Not sure", "Right"])
+  expect tab.texts(reasoning) == [
+    "It measures 108 cm here, is meant to leave 14 cm of room, and doesn't stretch."
+      + " So you measure 91.5–101 cm.",
+  ]
+  tab.click("Next")
+  give_answers(tab, ["Not sure", "Right"])
+  expect tab.texts(reasoning)
+    == ["It measures 61.5 cm here, and is meant to hang 3 cm long. So you measure 57–60 cm."]
+  tab.click("Done")
+  tab.click("inches")
+  start_garment(tab, "Skinny jeans", "M Tall")
+  give_answers(tab, ["Not sure", "Not sure", "Not sure", "Too short"])
+  expect tab.texts(reasoning)
+    == ["It measures 30.3 in here, and is meant to stop 1.2 in short. So you measure over 33.9 in."]
 }

@@ -136,6 +136,19 @@ test "sleeves and legs that could both be too short share one warning" {
   ]
 }
 
+test "sleeves that will be short are named before legs that could still be too short" {
+  tab = open_tab("/")
+  girths = ["Right", "Right", "Right", "Right", "Right"]
+  add_garment(tab, "Boiler suit", "M Petite", girths + ["Not sure", "Too short"])
+  add_garment(tab, "Oxford shirt", "M Tall", ["Not sure", "Not sure", "Not sure", "Short"])
+  expect advice_for(tab, "Boiler suit") == [
+    "Your size is M Tall",
+    "The sleeves will be short.",
+    "The legs could still be too short.",
+    "XS would be too tight in the chest, waist and hips.",
+  ]
+}
+
 // A Regular's sleeves would be sure to be too short, which leaves nothing to ask.
 test "the question that it offers is about the recommended length" {
   tab = open_tab("/")

@@ -70,6 +70,22 @@ test "a size down that must be too tight isn't recommended, and she's told where
   expect tab.texts(css(".swing-tag, [role=tab] b")) == ["M", "M"]
 }
 
+test "when all that's known is that a shirt is too small, each fit steps from the best guess" {
+  tab = open_tab("/")
+  add_garment(tab, "Oxford shirt", "S", ["Not sure", "Too tight", "Not sure", "Short"])
+  expect advice_for(tab, "Oxford shirt")[0] == "The best guess is L"
+  prefer(tab, "Close")
+  expect advice_for(tab, "Oxford shirt") == [
+    "The best guess is M Tall",
+    "For a close fit, that's one size down from your usual L.",
+    "It could still be too tight in the chest.",
+    "Too little is known about the shoulders and waist.",
+    "S and smaller would be too tight in the chest.",
+  ]
+  prefer(tab, "Roomy")
+  expect advice_for(tab, "Oxford shirt")[0] == "The best guess is XL"
+}
+
 test "the drawing opens on the new size in its own best length, whatever she was looking at" {
   tab = open_tab("/")
   add_garment(tab, "Slouchy sweater", "M", ["Right", "Right", "Right"])
