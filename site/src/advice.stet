@@ -1,14 +1,17 @@
 // Which size and length of a new garment to buy.
 import ./body { Area }
-import ./catalog { Garment, LabelSize, Style, lengths_are_alike_around, smaller_is_never_looser }
-import ./estimate { all_agree_with, could_measure, estimate, is_true_of, share_only }
+import ./catalog { Garment, LabelSize, Style, lengths_are_alike_around }
+import ./estimate { all_agree_with, could_measure, estimate, is_true_of }
+import ./forecast {
+  can_be_tight, forecast, is_right_if_known, is_ruled_out, must_pull, only_girths_rule_out,
+  smaller_pulls_too,
+}
 import ./lengths {
   in_best_length, least_limb_misfit, one_end_is_not_counted, sure_limbs_have_no_misfit,
   sure_limbs_win,
 }
 import ./misfit { an_end_never_attracts, distance, misfit, one_sided_misfit, worst }
 import ./one_way { a_sure_fit_is_not_one_way, it_is_allowed, one_way_size, only_girths_decide }
-import ./outlook { Outlook, outlook }
 import ./preference { Preference }
 import ./range { Range, anything }
 import ./wardrobe { Answer, Wardrobe }
@@ -19,74 +22,6 @@ pub type Advice =
   | correct_answers  // Some answers clash, in an area that this style covers.
   | tell_more        // Nothing is known of any area where this style could be tight.
   | all_too_tight
-
-pub fn forecast(owned: Wardrobe, garment: Garment, area: Area) -> Outlook? {
-  require garment.style.covers(area)
-
-  // Answers that clash get no forecast.
-  claim (result is none) == (estimate(owned, area) is :impossible(_))
-
-  // It allows for how the garment would feel on anyone who could have given the answers,
-  claim every body: Int {
-    if could_measure(owned, area, body) {
-      result is some(it)
-        and Int(it.tightest) <= Int(garment.bands(area).feel(body)) <= Int(it.loosest)
-    }
-  }
-
-  // and is no vaguer than that.
-  claim if result is some(it) {
-    (any body: Int {
-      could_measure(owned, area, body) and garment.bands(area).feel(body) == it.tightest
-    })
-      and (any body: Int {
-        could_measure(owned, area, body) and garment.bands(area).feel(body) == it.loosest
-      })
-  }
-
-  range = estimate(owned, area).range() else return none
-  outlook(garment.bands(area), range)
-}
-
-// Whether the garment is too tight in this area on everyone who could have given the answers.
-pub fn must_pull(owned: Wardrobe, garment: Garment, area: Area) -> Bool {
-  claim result
-    == (can_be_tight(garment.style, area)
-      and (any body: Int { could_measure(owned, area, body) })
-      and every body: Int {
-        if could_measure(owned, area, body) { garment.bands(area).feel(body) == :too_tight }
-      })
-
-  can_be_tight(garment.style, area) and forecast(owned, garment, area)?.loosest == :too_tight
-}
-
-// Whether it's too tight there on anyone who could have given them.
-pub fn might_pull(owned: Wardrobe, garment: Garment, area: Area) -> Bool {
-  claim result
-    == (can_be_tight(garment.style, area) and any body: Int {
-      could_measure(owned, area, body) and garment.bands(area).feel(body) == :too_tight
-    })
-
-  can_be_tight(garment.style, area) and forecast(owned, garment, area)?.tightest == :too_tight
-}
-
-// Whether it's baggy there on anyone who could have given them.
-pub fn might_hang(owned: Wardrobe, garment: Garment, area: Area) -> Bool {
-  claim result
-    == (can_be_tight(garment.style, area) and any body: Int {
-      could_measure(owned, area, body) and garment.bands(area).feel(body) == :too_loose
-    })
-
-  can_be_tight(garment.style, area) and forecast(owned, garment, area)?.loosest == :too_loose
-}
-
-pub fn can_be_tight(style: Style, area: Area) -> Bool { style.covers(area) and not area.is_length }
-
-pub fn is_ruled_out(owned: Wardrobe, garment: Garment) -> Bool {
-  claim result == any area: Area { must_pull(owned, garment, area) }
-
-  Area.all.any(area => must_pull(owned, garment, area))
-}
 
 pub fn advise(owned: Wardrobe, style: Style, preference: Preference) -> Advice {
   // A size that's certain to be too tight anywhere is never recommended.
@@ -240,15 +175,6 @@ spec fn has_no_misfit(owned: Wardrobe, garment: Garment, area: Area) -> Bool {
   score(owned, garment, area).misfit == 0
 }
 
-// On a border, a garment has its one feel, or both if its feel changes just there.
-pub proof fn a_border_has_both_feels(owned: Wardrobe, garment: Garment, area: Area, body: Int) {
-  require garment.style.covers(area) and share_only(owned, area, body)
-
-  spec bands = garment.bands(area)
-  claim forecast(owned, garment, area)
-    == Outlook { tightest: bands.feel(body + 1), loosest: bands.feel(body) }
-}
-
 // Her choice of fit changes neither her usual size and length, nor whether she gets a size and why
 // not.
 pub proof fn the_choice_keeps_her_usual(owned: Wardrobe, style: Style, preference: Preference) {
@@ -354,22 +280,6 @@ pub proof fn limbs_never_cost_comfort(
   only_girths_are_scored(before, after, rival)
 }
 
-// Neither her limbs nor a garment's length has any bearing on whether its size is ruled out.
-proof fn only_girths_rule_out(before: Wardrobe, after: Wardrobe, one: Garment, other: Garment) {
-  require every area: Area {
-    area.is_length or estimate(after, area) == estimate(before, area)
-  }
-
-  require one.style == other.style and one.size == other.size
-  claim is_ruled_out(before, one) == is_ruled_out(after, other)
-
-  prove every area: Area {
-    must_pull(before, one, area) == must_pull(after, other, area)
-  } by {
-    if can_be_tight(one.style, area) { lengths_are_alike_around(one, other, area) }
-  }
-}
-
 proof fn only_girths_are_scored(before: Wardrobe, after: Wardrobe, garment: Garment) {
   require every area: Area {
     area.is_length or estimate(after, area) == estimate(before, area)
@@ -378,14 +288,6 @@ proof fn only_girths_are_scored(before: Wardrobe, after: Wardrobe, garment: Garm
   claim rank(before, garment).0 == rank(after, garment).0
 
   prove every area: Area { score(before, garment, area) == score(after, garment, area) }
-}
-
-// Where a size must pull, so must every smaller one.
-pub proof fn smaller_pulls_too(owned: Wardrobe, garment: Garment, area: Area, size: LabelSize) {
-  require must_pull(owned, garment, area) and Int(size) <= Int(garment.size)
-  claim must_pull(owned, Garment { ..garment, size }, area)
-
-  smaller_is_never_looser(Garment { ..garment, size }, garment, area)
 }
 
 // What she's sent to buy can stretch round some measurement that agrees with all her answers.
@@ -412,19 +314,6 @@ pub proof fn the_cloth_can_reach(
     smallest = range.above + 1
     prove all_agree_with(owned, area, smallest)
   }
-}
-
-// Whether the garment is right in this area on everyone who could have given the answers.
-spec fn must_be_right(owned: Wardrobe, garment: Garment, area: Area) -> Bool {
-  every body: Int {
-    if garment.style.covers(area) and could_measure(owned, area, body) {
-      garment.bands(area).feel(body) == :right
-    }
-  }
-}
-
-pub spec fn is_right_if_known(owned: Wardrobe, garment: Garment, area: Area) -> Bool {
-  estimate(owned, area) == :within(anything) or must_be_right(owned, garment, area)
 }
 
 // If some garment is sure to be right wherever anything is known of her, then so is her usual

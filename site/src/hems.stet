@@ -1,9 +1,9 @@
 // How much of a sleeve or a leg it's safe to take up.
-import ./advice { forecast }
 import ./body { Area }
 import ./catalog { Garment }
 import ./estimate { all_agree_with, could_measure, estimate }
 import ./fit { Cut }
+import ./forecast { forecast }
 import ./wardrobe { Wardrobe }
 
 // It's none unless they're sure to be long or too long, and can be hemmed.

@@ -1,8 +1,8 @@
 // How comfortable a size's sleeves and legs are in each of its lengths, and which of those to buy.
-import ./advice { forecast, is_right_if_known }
 import ./body { Area }
 import ./catalog { Garment, Length }
 import ./estimate { could_measure, estimate }
+import ./forecast { is_right_if_known, must_be_short }
 import ./misfit { length_misfit, misfit }
 import ./range { anything }
 import ./wardrobe { Wardrobe }
@@ -30,20 +30,6 @@ fn is_left_out(owned: Wardrobe, garment: Garment) -> Bool {
     == (garment.length != :tall and any area: Area { must_be_short(owned, garment, area) })
 
   garment.length != :tall and Area.all.any(area => must_be_short(owned, garment, area))
-}
-
-fn must_be_short(owned: Wardrobe, garment: Garment, area: Area) -> Bool {
-  claim result
-    == (area.is_length
-      and garment.style.covers(area)
-      and (any body: Int { could_measure(owned, area, body) })
-      and every body: Int {
-        if could_measure(owned, area, body) { garment.bands(area).feel(body) is :too_tight | :snug }
-      })
-
-  area.is_length
-    and garment.style.covers(area)
-    and forecast(owned, garment, area)?.loosest is some(:too_tight | :snug)
 }
 
 // Less is better.

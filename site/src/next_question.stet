@@ -1,8 +1,8 @@
 // What she could say next to make the forecast for a garment surer.
-import ./advice { forecast }
 import ./body { Area }
 import ./catalog { Garment }
 import ./estimate { estimate }
+import ./forecast { forecast }
 import ./wardrobe { Wardrobe }
 
 // `about` is a garment that she has added but not been asked this of. Without one, it takes

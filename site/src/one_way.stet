@@ -1,10 +1,10 @@
 // Her size when her ranges all point one way, wherever the style could be tight. Those can't settle
 // it, and she may be far from any of their ends.
-import ./advice { can_be_tight, is_ruled_out, is_right_if_known, must_pull, smaller_pulls_too }
 import ./body { Area }
 import ./catalog { Garment, LabelSize, Style }
 import ./estimate { could_measure, estimate, is_true_of }
 import ./fit { Feel }
+import ./forecast { can_be_tight, is_right_if_known, is_ruled_out, must_pull, smaller_pulls_too }
 import ./misfit { distance, misfit }
 import ./outlook { outlook }
 import ./range { Range, anything }

@@ -1,11 +1,10 @@
 // The advice, put into sentences with its reasons and its doubts.
-import ./advice {
-  Advice, forecast, is_ruled_out, might_hang, might_pull, must_pull, smaller_pulls_too,
-}
+import ./advice { Advice }
 import ./body { Area }
 import ./catalog { Garment, LabelSize, Style }
 import ./estimate { could_measure, estimate }
 import ./fit { Feel }
+import ./forecast { forecast, is_ruled_out, might_hang, might_pull, must_pull, smaller_pulls_too }
 import ./hems { amount_to_take_up }
 import ./outlook { Outlook }
 import ./preference { Preference }

@@ -1,8 +1,8 @@
 // The figure in the new garment, with each area marked by how it will feel.
-import ../advice { forecast }
 import ../body { Area }
 import ../catalog { Garment }
 import ../fit { Feel }
+import ../forecast { forecast }
 import ../outlook { Outlook }
 import ../state
 import ../words

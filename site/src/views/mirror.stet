@@ -1,7 +1,7 @@
 // Lets her see any size and length of the new garment on the figure.
 import widgets/tabs
-import ../advice { is_ruled_out }
 import ../catalog { Garment, LabelSize, Length, Style }
+import ../forecast { is_ruled_out }
 import ../state
 import ./fit_drawing { FitDrawing }
 

@@ -1,9 +1,9 @@
 // Every size of the new garment at once, in one length: what it measures, and how that will feel.
 import fields
 import extra/data_table
-import ../advice { forecast, is_ruled_out }
 import ../body { Area }
 import ../catalog { Garment, LabelSize, Length, Style }
+import ../forecast { forecast, is_ruled_out }
 import ../state
 import ../words
 import ./mirror { Marked }
