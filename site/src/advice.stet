@@ -7,13 +7,15 @@ import ./forecast {
   smaller_pulls_too,
 }
 import ./lengths {
-  in_best_length, least_limb_misfit, one_end_is_not_counted, sure_limbs_have_no_misfit,
-  sure_limbs_win,
+  in_best_length, one_end_is_not_counted, sure_limbs_have_no_misfit, sure_limbs_win,
 }
-import ./misfit { an_end_never_attracts, distance, misfit, one_sided_misfit, worst }
+import ./misfit { an_end_never_attracts, one_sided_misfit }
 import ./one_way { a_sure_fit_is_not_one_way, it_is_allowed, one_way_size, only_girths_decide }
 import ./preference { Preference }
 import ./range { Range, anything }
+import ./ranking {
+  Score, has_found_right, has_no_misfit, is_measured_for, rank, score, she_calls_right,
+}
 import ./wardrobe { Answer, Wardrobe }
 
 // `usual` is what she'd be sent to buy if she liked the fit that the maker meant.
@@ -120,59 +122,6 @@ pub fn advise(owned: Wardrobe, style: Style, preference: Preference) -> Advice {
   picked = in_best_length(owned, preferred)
   proof only_girths_rule_out(owned, owned, preferred, picked)
   :buy(picked, usual)
-}
-
-// Less is better. The misfit around the body comes first, then that of the sleeves and legs, then a
-// size that she has found right, then the distance around the body, and then the smaller size.
-fn rank(owned: Wardrobe, garment: Garment) -> (Int, Int, Int, Int, Int) {
-  claim result.0 >= 0
-  claim (result.0 == 0) == every area: Area { has_no_misfit(owned, garment, area) }
-
-  scores = Area.all.map(area => score(owned, garment, area))
-  limbs = least_limb_misfit(owned, garment)
-  untried = if has_found_right(owned, garment) { 0 } else { 1 }
-  (scores.sum(it => it.misfit), limbs, untried, scores.sum(it => it.distance), Int(garment.size))
-}
-
-// Whether she owns this style and size in some length, and says that one is right everywhere.
-fn has_found_right(owned: Wardrobe, garment: Garment) -> Bool {
-  claim result == any length in garment.style.lengths() {
-    she_calls_right(owned, Garment { ..garment, length })
-  }
-
-  garment.style.lengths().any(length => garment.style.areas().all(area => owned.answers.has(Answer {
-    garment: Garment { ..garment, length },
-    area,
-    feel: :right,
-  })))
-}
-
-data Score { misfit: Int where 0 <= it <= worst = 0, distance: Int where 0 <= it <= worst = 0 }
-
-fn score(owned: Wardrobe, garment: Garment, area: Area) -> Score {
-  if not can_be_tight(garment.style, area) { return Score {} }
-  range = estimate(owned, area).range() else return Score {}
-
-  // She may be far from a range's only end, so it mustn't draw her away from a firmer measurement.
-  if is_measured_for(owned, garment.style) and not range.has_both_ends() {
-    return Score { misfit: one_sided_misfit(garment, area, range) }
-  }
-
-  cut = garment.cut(area)
-  Score { misfit: misfit(cut, area, range), distance: distance(cut, area, range) }
-}
-
-// Whether her range has both of its ends in some area where the style could be tight.
-fn is_measured_for(owned: Wardrobe, style: Style) -> Bool {
-  Area.all.any(
-    area => can_be_tight(style, area)
-      and estimate(owned, area).range() is some(range)
-      and range.has_both_ends()
-  )
-}
-
-spec fn has_no_misfit(owned: Wardrobe, garment: Garment, area: Area) -> Bool {
-  score(owned, garment, area).misfit == 0
 }
 
 // Her choice of fit changes neither her usual size and length, nor whether she gets a size and why
@@ -346,12 +295,6 @@ pub proof fn a_sure_fit_around_wins(owned: Wardrobe, sure: Garment, picked: Garm
   prove rank(owned, regular).0 == 0
   no_misfit_is_a_sure_fit(owned, sure, regular, area)
   if sure.style.covers(area) { lengths_are_alike_around(regular, picked, area) }
-}
-
-spec fn she_calls_right(owned: Wardrobe, garment: Garment) -> Bool {
-  every area: Area {
-    if garment.style.covers(area) { owned.answers.has(Answer { garment, area, feel: :right }) }
-  }
 }
 
 // If she says that some garment is right everywhere, her usual size in its style is one that she

@@ -3,8 +3,9 @@ import ./body { Area }
 import ./catalog { Garment, Length }
 import ./estimate { could_measure, estimate }
 import ./forecast { is_right_if_known, must_be_short }
-import ./misfit { length_misfit, misfit }
+import ./misfit { length_misfit }
 import ./range { anything }
+import ./ranking { firm_misfit, firm_total, least_limb_misfit }
 import ./wardrobe { Wardrobe }
 
 // The same style and size, in the length to buy.
@@ -49,34 +50,6 @@ table place_in_a_tie(length: Length) -> Int {
   :regular => 0
   :tall    => 1
   :petite  => 2
-}
-
-// The misfit of the sleeves and legs in the most comfortable length of this garment's size.
-pub fn least_limb_misfit(owned: Wardrobe, garment: Garment) -> Int {
-  claim result >= 0
-  claim every length in garment.style.lengths() {
-    result <= firm_total(owned, Garment { ..garment, length })
-  }
-
-  claim any length in garment.style.lengths() {
-    result == firm_total(owned, Garment { ..garment, length })
-  }
-
-  garment.style.lengths().map(length => firm_total(owned, Garment { ..garment, length })).min()
-    else panic("every style comes in Regular")
-}
-
-fn firm_total(owned: Wardrobe, garment: Garment) -> Int {
-  firm_misfit(owned, garment, :arm) + firm_misfit(owned, garment, :leg)
-}
-
-// This only counts a range with both ends, since she may be far from a range's only end.
-fn firm_misfit(owned: Wardrobe, garment: Garment, area: Area) -> Int {
-  claim result >= 0
-
-  if not garment.style.covers(area) { return 0 }
-  range = estimate(owned, area).range() else return 0
-  if range.has_both_ends() { misfit(garment.cut(area), area, range) } else { 0 }
 }
 
 // Going from no range to one with a single end changes nothing that chooses between sizes here.
