@@ -1,7 +1,7 @@
 // Which size and length of a new garment to buy.
 import ./body { Area }
 import ./catalog { Garment, LabelSize, Style, lengths_are_alike_around }
-import ./estimate { all_agree_with, could_measure, estimate, is_true_of }
+import ./estimate { could_measure, estimate, is_true_of }
 import ./forecast {
   can_be_tight, forecast, is_right_if_known, is_ruled_out, must_pull, only_girths_rule_out,
   smaller_pulls_too,
@@ -10,8 +10,9 @@ import ./lengths {
   in_best_length, one_end_is_not_counted, sure_limbs_have_no_misfit, sure_limbs_win,
 }
 import ./misfit { an_end_never_attracts, one_sided_misfit }
-import ./one_way { a_sure_fit_is_not_one_way, it_is_allowed, one_way_size, only_girths_decide }
+import ./one_way { a_sure_fit_is_not_one_way, it_is_allowed, one_way_size }
 import ./preference { Preference }
+import ./promises/close_and_roomy { close_is_one_size_down, roomy_is_one_size_up }
 import ./range { Range, anything }
 import ./ranking {
   Score, has_found_right, has_no_misfit, is_measured_for, rank, score, she_calls_right,
@@ -124,145 +125,8 @@ pub fn advise(owned: Wardrobe, style: Style, preference: Preference) -> Advice {
   :buy(picked, usual)
 }
 
-// Her choice of fit changes neither her usual size and length, nor whether she gets a size and why
-// not.
-pub proof fn the_choice_keeps_her_usual(owned: Wardrobe, style: Style, preference: Preference) {
-  claim if advise(owned, style, preference) returns given
-      and advise(owned, style, :as_designed) returns designed {
-    designed == if given is :buy(_, usual) { Advice.buy(usual, usual) } else { given }
-  }
-}
-
-// A close fit is one size down, unless there's none or it's sure to be too tight.
-pub proof fn close_is_one_size_down(owned: Wardrobe, picked: Garment, usual: Garment) {
-  require advise(owned, usual.style, :close) == :buy(picked, usual)
-
-  spec can_go_down = any size: LabelSize {
-    Int(size) == Int(usual.size) - 1
-      and not is_ruled_out(owned, Garment { style: usual.style, size })
-  }
-
-  claim if can_go_down { Int(picked.size) == Int(usual.size) - 1 } else { picked == usual }
-}
-
-// A roomy fit is one size up, unless there's none.
-pub proof fn roomy_is_one_size_up(owned: Wardrobe, picked: Garment, usual: Garment) {
-  require advise(owned, usual.style, :roomy) == :buy(picked, usual)
-  claim if usual.size == :xxxl { picked == usual } else { Int(picked.size) == Int(usual.size) + 1 }
-
-  size = LabelSize.all.get(Int(usual.size) + 1) else return
-  larger = Garment { style: usual.style, size }
-  only_girths_rule_out(owned, owned, usual, Garment { style: usual.style, size: usual.size })
-  prove every area: Area { not must_pull(owned, larger, area) } by {
-    if must_pull(owned, larger, area) { smaller_pulls_too(owned, larger, area, usual.size) }
-  }
-
-  // Without this, the search is long.
-  prove not is_ruled_out(owned, larger) and picked.size == size
-}
-
-// She's never sent to buy something that she has said is too tight, in any length.
-pub proof fn never_what_already_pulls(owned: Wardrobe, answer: Answer, preference: Preference) {
-  require owned.answers.has(answer) and answer.feel == :too_tight and not answer.area.is_length
-  claim if advise(owned, answer.garment.style, preference) returns :buy(garment, _) {
-    garment.size != answer.garment.size
-  }
-
-  if advise(owned, answer.garment.style, preference) returns :buy(garment, _)
-      and garment.size == answer.garment.size {
-    only_girths_rule_out(owned, owned, garment, answer.garment)
-    what_she_says_pulls_must_pull(owned, answer)
-  }
-}
-
-proof fn what_she_says_pulls_must_pull(owned: Wardrobe, answer: Answer) {
-  require owned.answers.has(answer) and answer.feel == :too_tight and not answer.area.is_length
-  require estimate(owned, answer.area) is not :impossible(_)
-  claim must_pull(owned, answer.garment, answer.area)
-
-  range = estimate(owned, answer.area).range() else return
-  prove all_agree_with(owned, answer.area, range.above + 1)
-}
-
-// She's never sent sleeves or legs that are sure to be short, while that size comes longer.
-pub proof fn never_short_if_it_comes_longer(
-  owned: Wardrobe,
-  preference: Preference,
-  picked: Garment,
-  usual: Garment,
-  area: Area,
-) {
-  require advise(owned, picked.style, preference) == :buy(picked, usual) and picked.length != :tall
-  require area.is_length and picked.style.covers(area)
-  claim any body: Int {
-    could_measure(owned, area, body) and picked.bands(area).feel(body) is not :too_tight | :snug
-  }
-
-  prove estimate(owned, area).range() is some(range) and could_measure(owned, area, range.up_to)
-}
-
-spec fn is_usual(owned: Wardrobe, garment: Garment) -> Bool {
+pub spec fn is_usual(owned: Wardrobe, garment: Garment) -> Bool {
   advise(owned, garment.style, :as_designed) == :buy(garment, garment)
-}
-
-// Whatever she says of sleeves and legs, her usual size is just as comfortable around the body.
-pub proof fn limbs_never_cost_comfort(
-  before: Wardrobe,
-  after: Wardrobe,
-  first: Garment,
-  second: Garment,
-) {
-  require every area: Area {
-    area.is_length or estimate(after, area) == estimate(before, area)
-  }
-
-  require is_usual(before, first) and is_usual(after, second) and second.style == first.style
-
-  spec kept = Garment { style: first.style, size: first.size }
-  spec rival = Garment { style: first.style, size: second.size }
-  claim rank(before, rival).0 == rank(before, kept).0
-
-  only_girths_decide(before, after, first.style)
-  only_girths_rule_out(before, after, first, kept)
-  only_girths_rule_out(before, after, rival, second)
-  only_girths_are_scored(before, after, kept)
-  only_girths_are_scored(before, after, rival)
-}
-
-proof fn only_girths_are_scored(before: Wardrobe, after: Wardrobe, garment: Garment) {
-  require every area: Area {
-    area.is_length or estimate(after, area) == estimate(before, area)
-  }
-
-  claim rank(before, garment).0 == rank(after, garment).0
-
-  prove every area: Area { score(before, garment, area) == score(after, garment, area) }
-}
-
-// What she's sent to buy can stretch round some measurement that agrees with all her answers.
-pub proof fn the_cloth_can_reach(
-  owned: Wardrobe,
-  preference: Preference,
-  garment: Garment,
-  usual: Garment,
-  area: Area,
-) {
-  require advise(owned, garment.style, preference) == :buy(garment, usual)
-  require can_be_tight(garment.style, area)
-
-  spec cut = garment.cut(area)
-  claim any body: Int {
-    could_measure(owned, area, body)
-      and all_agree_with(owned, area, body)
-      and body * 100 <= cut.measure * (100 + cut.stretch)
-  }
-
-  // The smallest body in her range is one.
-  prove not must_pull(owned, garment, area)
-  if estimate(owned, area).range() is some(range) {
-    smallest = range.above + 1
-    prove all_agree_with(owned, area, smallest)
-  }
 }
 
 // If some garment is sure to be right wherever anything is known of her, then so is her usual

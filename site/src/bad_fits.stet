@@ -1,12 +1,13 @@
 // The proof that a bad fit never moves her size the wrong way while her ranges all point one way.
 // The page runs none of this.
-import ./advice { advise, close_is_one_size_down, roomy_is_one_size_up }
+import ./advice { advise }
 import ./body { Area }
 import ./catalog { Garment, LabelSize, Style, lengths_are_alike_around }
-import ./estimate { could_measure, estimate, implied_by, is_true_of }
+import ./estimate { estimate, implied_by, is_true_of }
 import ./forecast { can_be_tight, is_ruled_out, must_pull }
 import ./one_way { Way, all_point, one_way_size, size_by, size_for }
 import ./preference { Preference }
+import ./promises/close_and_roomy { close_is_one_size_down, roomy_is_one_size_up }
 import ./range { Range, anything }
 import ./wardrobe { Answer, Wardrobe }
 

@@ -134,20 +134,6 @@ proof fn it_does_not_pull(owned: Wardrobe, allowed: Garment, size: LabelSize, ar
   smaller_pulls_too(owned, Garment { ..allowed, size }, area, own)
 }
 
-// Sleeves and legs have no say in it.
-pub proof fn only_girths_decide(before: Wardrobe, after: Wardrobe, style: Style) {
-  require every area: Area {
-    area.is_length or estimate(after, area) == estimate(before, area)
-  }
-
-  claim one_way_size(after, style) == one_way_size(before, style)
-
-  prove every area: Area { size_by(after, style, area) == size_by(before, style, area) }
-  prove every way: Way {
-    all_point(after, style, way) == all_point(before, style, way)
-  }
-}
-
 // No garment is sure to be right on a range with one end.
 pub proof fn a_sure_fit_is_not_one_way(owned: Wardrobe, sure: Garment) {
   require every area: Area { area.is_length or is_right_if_known(owned, sure, area) }
