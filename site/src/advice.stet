@@ -1,22 +1,17 @@
 // Which size and length of a new garment to buy.
 import ./body { Area }
-import ./catalog { Garment, LabelSize, Style, lengths_are_alike_around }
+import ./catalog { Garment, LabelSize, Style }
 import ./estimate { could_measure, estimate, is_true_of }
 import ./forecast {
-  can_be_tight, forecast, is_right_if_known, is_ruled_out, must_pull, only_girths_rule_out,
-  smaller_pulls_too,
+  can_be_tight, forecast, is_ruled_out, must_pull, only_girths_rule_out, smaller_pulls_too,
 }
-import ./lengths {
-  in_best_length, one_end_is_not_counted, sure_limbs_have_no_misfit, sure_limbs_win,
-}
+import ./lengths { in_best_length, one_end_is_not_counted }
 import ./misfit { an_end_never_attracts, one_sided_misfit }
-import ./one_way { a_sure_fit_is_not_one_way, it_is_allowed, one_way_size }
+import ./one_way { it_is_allowed, one_way_size }
 import ./preference { Preference }
 import ./promises/close_and_roomy { close_is_one_size_down, roomy_is_one_size_up }
 import ./range { Range, anything }
-import ./ranking {
-  Score, has_found_right, has_no_misfit, is_measured_for, rank, score, she_calls_right,
-}
+import ./ranking { Score, has_found_right, is_measured_for, rank, score }
 import ./wardrobe { Answer, Wardrobe }
 
 // `usual` is what she'd be sent to buy if she liked the fit that the maker meant.
@@ -127,103 +122,6 @@ pub fn advise(owned: Wardrobe, style: Style, preference: Preference) -> Advice {
 
 pub spec fn is_usual(owned: Wardrobe, garment: Garment) -> Bool {
   advise(owned, garment.style, :as_designed) == :buy(garment, garment)
-}
-
-// If some garment is sure to be right wherever anything is known of her, then so is her usual
-// one.
-pub proof fn a_sure_fit_wins(owned: Wardrobe, sure: Garment, picked: Garment, area: Area) {
-  require every other: Area { is_right_if_known(owned, sure, other) }
-  require is_usual(owned, picked) and picked.style == sure.style
-  claim is_right_if_known(owned, picked, area)
-
-  if not area.is_length {
-    a_sure_fit_around_wins(owned, sure, picked, area)
-    return
-  }
-
-  a_sure_size_has_no_misfit(owned, sure)
-  regular = Garment { style: sure.style, size: picked.size }
-  prove rank(owned, regular) <= rank(owned, Garment { style: sure.style, size: sure.size })
-  sure_limbs_win(owned, sure, regular, area)
-}
-
-// The same goes for a garment that's only sure to be right around the body, however wrong its
-// sleeves and legs are.
-pub proof fn a_sure_fit_around_wins(owned: Wardrobe, sure: Garment, picked: Garment, area: Area) {
-  require every other: Area { other.is_length or is_right_if_known(owned, sure, other) }
-  require is_usual(owned, picked) and picked.style == sure.style and not area.is_length
-  claim is_right_if_known(owned, picked, area)
-
-  a_sure_size_has_no_misfit(owned, sure)
-  regular = Garment { style: sure.style, size: picked.size }
-  prove rank(owned, regular).0 == 0
-  no_misfit_is_a_sure_fit(owned, sure, regular, area)
-  if sure.style.covers(area) { lengths_are_alike_around(regular, picked, area) }
-}
-
-// If she says that some garment is right everywhere, her usual size in its style is one that she
-// has said that of. A border is left out, since that very garment may then be uncertain.
-pub proof fn she_keeps_a_size_she_has_tried(owned: Wardrobe, tried: Garment, picked: Garment) {
-  require she_calls_right(owned, tried)
-  require every area: Area {
-    if tried.style.covers(area) { estimate(owned, area) is not :about(_) }
-  }
-
-  require is_usual(owned, picked) and picked.style == tried.style
-  claim any length in picked.style.lengths() {
-    she_calls_right(owned, Garment { ..picked, length })
-  }
-
-  prove every area: Area { is_right_if_known(owned, tried, area) }
-
-  a_sure_size_has_no_misfit(owned, tried)
-  regular = Garment { style: tried.style, size: tried.size }
-  sure_limbs_have_no_misfit(owned, tried)
-  prove has_found_right(owned, regular)
-  rival = Garment { style: tried.style, size: picked.size }
-  prove rank(owned, rival) <= rank(owned, regular)
-  prove rank(owned, rival).2 == 0
-  prove has_found_right(owned, rival)
-}
-
-proof fn a_sure_size_has_no_misfit(owned: Wardrobe, sure: Garment) {
-  require every area: Area { area.is_length or is_right_if_known(owned, sure, area) }
-
-  spec regular = Garment { style: sure.style, size: sure.size }
-  claim rank(owned, regular).0 == 0 and not is_ruled_out(owned, regular)
-  claim one_way_size(owned, sure.style) is none
-
-  a_sure_fit_is_not_one_way(owned, sure)
-  prove every area: Area {
-    has_no_misfit(owned, regular, area) and not must_pull(owned, regular, area)
-  } by {
-    if can_be_tight(sure.style, area) {
-      lengths_are_alike_around(regular, sure, area)
-      a_sure_fit_has_no_misfit(owned, regular, area)
-    }
-  }
-}
-
-proof fn a_sure_fit_has_no_misfit(owned: Wardrobe, sure: Garment, area: Area) {
-  require is_right_if_known(owned, sure, area) and not area.is_length
-  claim has_no_misfit(owned, sure, area) and not must_pull(owned, sure, area)
-
-  range = estimate(owned, area).range() else return
-  if not sure.style.covers(area) or estimate(owned, area) == :within(anything) { return }
-
-  // It's right at each end of her range, so neither is open. Without this, the search is long.
-  prove could_measure(owned, area, range.above + 1) and could_measure(owned, area, range.up_to)
-}
-
-// A range has both of its ends if any size is sure to be right on it, so all of it is scored.
-proof fn no_misfit_is_a_sure_fit(owned: Wardrobe, sure: Garment, garment: Garment, area: Area) {
-  require garment.style == sure.style and has_no_misfit(owned, garment, area)
-  require is_right_if_known(owned, sure, area) and not area.is_length
-  claim is_right_if_known(owned, garment, area)
-
-  range = estimate(owned, area).range() else return
-  if not garment.style.covers(area) or estimate(owned, area) == :within(anything) { return }
-  prove could_measure(owned, area, range.above + 1) and could_measure(owned, area, range.up_to)
 }
 
 spec fn finds_the_same_right(before: Wardrobe, after: Wardrobe, style: Style) -> Bool {

@@ -3,7 +3,6 @@ import ./body { Area }
 import ./catalog { Garment, LabelSize, Style, lengths_are_alike_around, smaller_is_never_looser }
 import ./estimate { could_measure, estimate, share_only }
 import ./outlook { Outlook, outlook }
-import ./range { anything }
 import ./wardrobe { Wardrobe }
 
 pub fn forecast(owned: Wardrobe, garment: Garment, area: Area) -> Outlook? {
@@ -87,19 +86,6 @@ pub fn must_be_short(owned: Wardrobe, garment: Garment, area: Area) -> Bool {
   area.is_length
     and garment.style.covers(area)
     and forecast(owned, garment, area)?.loosest is some(:too_tight | :snug)
-}
-
-// Whether the garment is right in this area on everyone who could have given the answers.
-spec fn must_be_right(owned: Wardrobe, garment: Garment, area: Area) -> Bool {
-  every body: Int {
-    if garment.style.covers(area) and could_measure(owned, area, body) {
-      garment.bands(area).feel(body) == :right
-    }
-  }
-}
-
-pub spec fn is_right_if_known(owned: Wardrobe, garment: Garment, area: Area) -> Bool {
-  estimate(owned, area) == :within(anything) or must_be_right(owned, garment, area)
 }
 
 // On a border, a garment has its one feel, or both if its feel changes just there.

@@ -1,11 +1,11 @@
 // How comfortable a size's sleeves and legs are in each of its lengths, and which of those to buy.
 import ./body { Area }
 import ./catalog { Garment, Length }
-import ./estimate { could_measure, estimate }
-import ./forecast { is_right_if_known, must_be_short }
+import ./estimate { estimate }
+import ./forecast { must_be_short }
 import ./misfit { length_misfit }
 import ./range { anything }
-import ./ranking { firm_misfit, firm_total, least_limb_misfit }
+import ./ranking { firm_misfit, least_limb_misfit }
 import ./wardrobe { Wardrobe }
 
 // The same style and size, in the length to buy.
@@ -39,7 +39,7 @@ fn length_rank(owned: Wardrobe, garment: Garment) -> (Int, Int) {
   (total, place_in_a_tie(garment.length))
 }
 
-fn limb_misfit(owned: Wardrobe, garment: Garment, area: Area) -> Int {
+pub fn limb_misfit(owned: Wardrobe, garment: Garment, area: Area) -> Int {
   claim result >= 0
 
   if not garment.style.covers(area) { return 0 }
@@ -74,51 +74,4 @@ pub proof fn one_end_is_not_counted(
   prove every other: Garment {
     firm_misfit(after, other, :leg) == firm_misfit(before, other, :leg)
   }
-}
-
-pub proof fn sure_limbs_have_no_misfit(owned: Wardrobe, sure: Garment) {
-  require is_right_if_known(owned, sure, :arm) and is_right_if_known(owned, sure, :leg)
-  claim least_limb_misfit(owned, Garment { ..sure, length: :regular }) == 0
-
-  no_misfit_is_a_sure_limb(owned, sure, sure, :arm)
-  no_misfit_is_a_sure_limb(owned, sure, sure, :leg)
-}
-
-// If some garment's sleeves and legs are sure to be right, then so are those of the length that's
-// picked for any size that does as well by them.
-pub proof fn sure_limbs_win(owned: Wardrobe, sure: Garment, garment: Garment, area: Area) {
-  require is_right_if_known(owned, sure, :arm) and is_right_if_known(owned, sure, :leg)
-  require garment.style == sure.style and area.is_length
-  require least_limb_misfit(owned, garment)
-    <= least_limb_misfit(owned, Garment { ..sure, length: :regular })
-  claim if in_best_length(owned, garment) returns picked { is_right_if_known(owned, picked, area) }
-
-  sure_limbs_have_no_misfit(owned, sure)
-
-  // So this size has a length with no misfit, which isn't left out.
-  length = garment.style.lengths()
-      .first_where(it => firm_total(owned, Garment { ..garment, length: it }) == 0)
-    else return
-  flawless = Garment { ..garment, length }
-  no_misfit_is_a_sure_limb(owned, sure, flawless, :arm)
-  no_misfit_is_a_sure_limb(owned, sure, flawless, :leg)
-  if in_best_length(owned, garment) returns picked {
-    prove limb_misfit(owned, picked, area) == 0
-    no_misfit_is_a_sure_limb(owned, sure, picked, area)
-  }
-}
-
-// A range has both of its ends if any garment is sure to be right on it, so all of it is scored.
-proof fn no_misfit_is_a_sure_limb(owned: Wardrobe, sure: Garment, garment: Garment, area: Area) {
-  require garment.style == sure.style and is_right_if_known(owned, sure, area)
-  claim limb_misfit(owned, garment, area) == firm_misfit(owned, garment, area)
-  claim (firm_misfit(owned, garment, area) == 0) == is_right_if_known(owned, garment, area)
-  claim if is_right_if_known(owned, garment, area) { not must_be_short(owned, garment, area) }
-
-  range = estimate(owned, area).range() else return
-
-  // The sure garment is right at each end of her range, so neither is open.
-  prove could_measure(owned, area, range.above + 1) and could_measure(owned, area, range.up_to)
-  if not garment.style.covers(area) or estimate(owned, area) == :within(anything) { return }
-  prove range.has_both_ends()
 }

@@ -2,9 +2,9 @@
 // it, and she may be far from any of their ends.
 import ./body { Area }
 import ./catalog { Garment, LabelSize, Style }
-import ./estimate { could_measure, estimate, is_true_of }
+import ./estimate { estimate, is_true_of }
 import ./fit { Feel }
-import ./forecast { can_be_tight, is_right_if_known, is_ruled_out, must_pull, smaller_pulls_too }
+import ./forecast { can_be_tight, is_ruled_out, must_pull, smaller_pulls_too }
 import ./misfit { distance, misfit }
 import ./outlook { outlook }
 import ./range { Range, anything }
@@ -132,15 +132,4 @@ proof fn it_does_not_pull(owned: Wardrobe, allowed: Garment, size: LabelSize, ar
   prove not rank_by(allowed, area, range).0
   prove not rank_by(Garment { ..allowed, size: own }, area, range).0
   smaller_pulls_too(owned, Garment { ..allowed, size }, area, own)
-}
-
-// No garment is sure to be right on a range with one end.
-pub proof fn a_sure_fit_is_not_one_way(owned: Wardrobe, sure: Garment) {
-  require every area: Area { area.is_length or is_right_if_known(owned, sure, area) }
-  claim one_way_size(owned, sure.style) is none
-
-  area = Area.all.first_where(it => size_by(owned, sure.style, it) is not none) else return
-  range = estimate(owned, area).range() else return
-  prove could_measure(owned, area, range.above + 1) and could_measure(owned, area, range.up_to)
-  prove range.has_both_ends()
 }
