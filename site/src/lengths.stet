@@ -4,8 +4,6 @@ import ./catalog { Garment, Length }
 import ./estimate { estimate }
 import ./forecast { must_be_short }
 import ./misfit { length_misfit }
-import ./range { anything }
-import ./ranking { firm_misfit, least_limb_misfit }
 import ./wardrobe { Wardrobe }
 
 // The same style and size, in the length to buy.
@@ -50,28 +48,4 @@ table place_in_a_tie(length: Length) -> Int {
   :regular => 0
   :tall    => 1
   :petite  => 2
-}
-
-// Going from no range to one with a single end changes nothing that chooses between sizes here.
-pub proof fn one_end_is_not_counted(
-  before: Wardrobe,
-  after: Wardrobe,
-  garment: Garment,
-  area: Area,
-) {
-  require estimate(before, area) == :within(anything)
-  require estimate(after, area) is :within(range) and not range.has_both_ends()
-  require every other: Area {
-    other == area or estimate(after, other) == estimate(before, other)
-  }
-
-  claim least_limb_misfit(after, garment) == least_limb_misfit(before, garment)
-
-  prove every other: Garment {
-    firm_misfit(after, other, :arm) == firm_misfit(before, other, :arm)
-  }
-
-  prove every other: Garment {
-    firm_misfit(after, other, :leg) == firm_misfit(before, other, :leg)
-  }
 }

@@ -1,15 +1,12 @@
-// The proof that a bad fit never moves her size the wrong way while her ranges all point one way.
-// The page runs none of this.
-import ./advice { advise }
-import ./body { Area }
-import ./catalog { Garment, LabelSize, Style, lengths_are_alike_around }
-import ./estimate { estimate, implied_by, is_true_of }
-import ./forecast { can_be_tight, is_ruled_out, must_pull }
-import ./one_way { Way, all_point, one_way_size, size_by, size_for }
-import ./preference { Preference }
-import ./promises/close_and_roomy { close_is_one_size_down, roomy_is_one_size_up }
-import ./range { Range, anything }
-import ./wardrobe { Answer, Wardrobe }
+// Why one more bad fit never moves her usual size the wrong way, while her ranges all point one
+// way. bad_fits.stet has the rule that this serves.
+import ../body { Area }
+import ../catalog { Garment, LabelSize, Style, lengths_are_alike_around }
+import ../estimate { estimate, implied_by, is_true_of }
+import ../forecast { can_be_tight, is_ruled_out, must_pull }
+import ../one_way { Way, all_point, one_way_size, size_by, size_for }
+import ../range { Range, anything }
+import ../wardrobe { Answer, Wardrobe }
 
 // Each answer that gives such a range. Around the body, a Regular stands for every length.
 fn bad_fits(area: Area, way: Way) -> List<Answer> {
@@ -167,7 +164,7 @@ proof fn no_area_turns_back(
   prove keeps_order(style, area, way)
 }
 
-proof fn her_usual_size_never_turns_back(
+pub proof fn her_usual_size_never_turns_back(
   before: Wardrobe,
   after: Wardrobe,
   answer: Answer,
@@ -215,45 +212,4 @@ proof fn her_usual_size_never_turns_back(
   first = one_way_size(before, style) else return
   deciding = Area.all.first_where(area => size_by(before, style, area) == first) else return
   no_area_turns_back(before, after, answer, style, deciding, way)
-}
-
-// While her ranges are all "over", one more "too tight" never lowers her size. Nor does one more
-// "baggy" raise it while they're all "at most".
-pub proof fn one_more_bad_fit_never_misleads(
-  before: Wardrobe,
-  answer: Answer,
-  style: Style,
-  preference: Preference,
-  way: Way,
-) {
-  require all_point(before, style, way) and answer.feel == way.feel
-  claim if before.after(:tell(answer)) returns after
-      and advise(before, style, preference) returns :buy(first, _)
-      and advise(after, style, preference) returns :buy(second, _) {
-    match way {
-      :over => Int(second.size) >= Int(first.size)
-      :at_most => Int(second.size) <= Int(first.size)
-    }
-  }
-
-  if before.after(:tell(answer)) returns after
-      and advise(before, style, preference) returns :buy(first, usual)
-      and advise(after, style, preference) returns :buy(second, next) {
-    her_usual_size_never_turns_back(before, after, answer, style, way)
-    prove one_way_size(before, style) is not none
-    prove way.sign * Int(next.size) >= way.sign * Int(usual.size)
-    if preference == :roomy {
-      roomy_is_one_size_up(before, first, usual)
-      roomy_is_one_size_up(after, second, next)
-    }
-
-    // "Over" can only rule out more sizes for a close fit, and "at most" rules out none.
-    if preference == :close {
-      close_is_one_size_down(before, first, usual)
-      close_is_one_size_down(after, second, next)
-      size = LabelSize.all.get(Int(usual.size) - 1) else return
-      smaller = Garment { style, size }
-      prove way == :over or not (is_ruled_out(before, smaller) or is_ruled_out(after, smaller))
-    }
-  }
 }

@@ -1,0 +1,123 @@
+// The two cases in which a bad fit never moves her size the wrong way. Each has a file beside this
+// one that shows it of her usual size.
+import ../advice { advise }
+import ../body { Area }
+import ../catalog { Garment, LabelSize, Style }
+import ../estimate { could_measure, estimate, is_true_of }
+import ../forecast { can_be_tight, is_ruled_out, must_pull }
+import ../one_way { Way, all_point, one_way_size }
+import ../preference { Preference }
+import ../range { anything }
+import ../wardrobe { Answer, Wardrobe }
+import ./bad_fits_new_area { finds_the_same_right, her_usual_size_is_never_misled, one_end_only_adds_its_misfit }
+import ./bad_fits_one_way { her_usual_size_never_turns_back }
+import ./close_and_roomy { close_is_one_size_down, roomy_is_one_size_up }
+
+// While her ranges are all "over", one more "too tight" never lowers her size. Nor does one more
+// "baggy" raise it while they're all "at most".
+pub proof fn a_bad_fit_never_misleads_one_way(
+  before: Wardrobe,
+  answer: Answer,
+  style: Style,
+  preference: Preference,
+  way: Way,
+) {
+  require all_point(before, style, way) and answer.feel == way.feel
+  claim if before.after(:tell(answer)) returns after
+      and advise(before, style, preference) returns :buy(first, _)
+      and advise(after, style, preference) returns :buy(second, _) {
+    match way {
+      :over => Int(second.size) >= Int(first.size)
+      :at_most => Int(second.size) <= Int(first.size)
+    }
+  }
+
+  if before.after(:tell(answer)) returns after
+      and advise(before, style, preference) returns :buy(first, usual)
+      and advise(after, style, preference) returns :buy(second, next) {
+    her_usual_size_never_turns_back(before, after, answer, style, way)
+    prove one_way_size(before, style) is not none
+    prove way.sign * Int(next.size) >= way.sign * Int(usual.size)
+    if preference == :roomy {
+      roomy_is_one_size_up(before, first, usual)
+      roomy_is_one_size_up(after, second, next)
+    }
+
+    // "Over" can only rule out more sizes for a close fit, and "at most" rules out none.
+    if preference == :close {
+      close_is_one_size_down(before, first, usual)
+      close_is_one_size_down(after, second, next)
+      size = LabelSize.all.get(Int(usual.size) - 1) else return
+      smaller = Garment { style, size }
+      prove way == :over or not (is_ruled_out(before, smaller) or is_ruled_out(after, smaller))
+    }
+  }
+}
+
+// Say that her answers have fixed both ends of some measurement where the style could be tight, and
+// she then gives the first ones about another area. If those only show that she's over some size,
+// as "too tight" does, she isn't sent to a smaller one. Nor does "baggy" send her to a larger one.
+pub proof fn a_bad_fit_never_misleads_in_a_new_area(
+  before: Wardrobe,
+  after: Wardrobe,
+  style: Style,
+  preference: Preference,
+  area: Area,
+) {
+  require any other: Area {
+    can_be_tight(style, other)
+      and estimate(before, other).range() is some(range)
+      and range.has_both_ends()
+  }
+
+  require estimate(before, area) == :within(anything)
+  require every other: Area {
+    other == area or estimate(after, other) == estimate(before, other)
+  }
+
+  require finds_the_same_right(before, after, style)
+
+  claim if advise(before, style, preference) returns :buy(first, _)
+      and advise(after, style, preference) returns :buy(second, _)
+      and estimate(after, area) is :within(range) {
+    (range.has_ceiling() or Int(second.size) >= Int(first.size))
+      and (range.has_floor() or Int(second.size) <= Int(first.size))
+  }
+
+  if advise(before, style, preference) returns :buy(first, usual)
+      and advise(after, style, preference) returns :buy(second, next)
+      and estimate(after, area) is :within(range)
+      and not range.has_both_ends() {
+    her_usual_size_is_never_misled(before, after, style, preference, area, usual, next)
+    if preference == :roomy {
+      roomy_is_one_size_up(before, first, usual)
+      roomy_is_one_size_up(after, second, next)
+    }
+
+    // "Over" can only rule out the size below her usual one, and "at most" can't change that.
+    if preference == :close {
+      close_is_one_size_down(before, first, usual)
+      close_is_one_size_down(after, second, next)
+      size = LabelSize.all.get(Int(usual.size) - 1) else return
+      smaller = Garment { style, size }
+      one_end_only_adds_its_misfit(before, after, smaller, area, range)
+      prove range.has_floor() or not must_pull(after, smaller, area)
+    }
+  }
+}
+
+// A bad fit in an area that wasn't known can't take the place of a "Right", so the rule above
+// covers it.
+pub proof fn a_first_bad_fit_changes_no_right(before: Wardrobe, answer: Answer, style: Style) {
+  require estimate(before, answer.area) == :within(anything) and answer.feel != :right
+  claim if before.after(:tell(answer)) returns after { finds_the_same_right(before, after, style) }
+
+  if before.after(:tell(answer)) returns after {
+    replaced = Answer { ..answer, feel: :right }
+    prove could_measure(before, answer.area, anything.up_to)
+      and not is_true_of(replaced, anything.up_to)
+    prove every other: Answer {
+      if other.feel == :right { after.answers.has(other) == before.answers.has(other) }
+    }
+  }
+}

@@ -1,0 +1,153 @@
+// Why a first bad fit in some area never moves her usual size the wrong way, once another area has
+// a range with both ends. bad_fits.stet has the rule that this serves.
+import ../advice { advise }
+import ../body { Area }
+import ../catalog { Garment, LabelSize, Style }
+import ../estimate { estimate }
+import ../forecast { can_be_tight, forecast, is_ruled_out, must_pull, only_girths_rule_out, smaller_pulls_too }
+import ../misfit { an_end_never_attracts, one_sided_misfit }
+import ../one_way { one_way_size }
+import ../preference { Preference }
+import ../range { Range, anything }
+import ../ranking { Score, firm_misfit, has_found_right, is_measured_for, least_limb_misfit, rank, score }
+import ../wardrobe { Wardrobe }
+
+pub spec fn finds_the_same_right(before: Wardrobe, after: Wardrobe, style: Style) -> Bool {
+  every size: LabelSize {
+    has_found_right(after, Garment { style, size })
+      == has_found_right(before, Garment { style, size })
+  }
+}
+
+pub proof fn her_usual_size_is_never_misled(
+  before: Wardrobe,
+  after: Wardrobe,
+  style: Style,
+  preference: Preference,
+  area: Area,
+  first: Garment,
+  second: Garment,
+) {
+  require any other: Area {
+    can_be_tight(style, other)
+      and estimate(before, other).range() is some(range)
+      and range.has_both_ends()
+  }
+
+  require estimate(before, area) == :within(anything)
+  require every other: Area {
+    other == area or estimate(after, other) == estimate(before, other)
+  }
+
+  require finds_the_same_right(before, after, style)
+  require advise(before, style, preference) is :buy(_, usual) and usual == first
+  require advise(after, style, preference) is :buy(_, usual) and usual == second
+
+  spec size = first.size
+  spec next = second.size
+  claim if estimate(after, area) is :within(range) {
+    (range.has_ceiling() or Int(next) >= Int(size))
+      and (range.has_floor() or Int(next) <= Int(size))
+  }
+
+  :within(range) = estimate(after, area) else return
+  if size == next or range.has_both_ends() { return }
+  spec kept = Garment { style, size }
+  spec rival = Garment { style, size: next }
+  one_end_only_adds_its_misfit(before, after, kept, area, range)
+  one_end_only_adds_its_misfit(before, after, rival, area, range)
+
+  only_girths_rule_out(before, before, first, kept)
+  only_girths_rule_out(after, after, second, rival)
+
+  // She has a range with both ends, so it's the ranking that decides.
+  prove one_way_size(before, style) is none and one_way_size(after, style) is none
+
+  // A size on the wrong side lost to hers before, and has gained nothing on it.
+  prove not is_ruled_out(before, rival)
+  prove rank(after, kept).2 == rank(before, kept).2
+    and rank(after, rival).2 == rank(before, rival).2
+  prove rank(before, kept) < rank(before, rival)
+  if (not range.has_ceiling() and Int(next) < Int(size))
+      or (not range.has_floor() and Int(next) > Int(size)) {
+    if must_pull(after, kept, area) { smaller_pulls_too(after, kept, area, next) }
+
+    // The new range adds at least as much to its misfit as to hers.
+    if can_be_tight(style, area) and range != anything {
+      an_end_never_attracts(kept, next, area, range)
+    }
+  }
+}
+
+pub proof fn one_end_only_adds_its_misfit(
+  before: Wardrobe,
+  after: Wardrobe,
+  garment: Garment,
+  area: Area,
+  range: Range,
+) {
+  require is_measured_for(before, garment.style) and estimate(before, area) == :within(anything)
+  require estimate(after, area) == :within(range) and not range.has_both_ends()
+  require every other: Area {
+    other == area or estimate(after, other) == estimate(before, other)
+  }
+
+  spec added = if can_be_tight(garment.style, area) {
+    one_sided_misfit(garment, area, range)
+  } else {
+    0
+  }
+
+  claim rank(after, garment).0 == rank(before, garment).0 + added
+  claim rank(after, garment).1 == rank(before, garment).1
+  claim rank(after, garment).3 == rank(before, garment).3
+  claim rank(after, garment).4 == rank(before, garment).4
+  claim is_ruled_out(after, garment)
+    == (is_ruled_out(before, garment) or must_pull(after, garment, area))
+
+  one_end_is_not_counted(before, after, garment, area)
+  prove is_measured_for(after, garment.style)
+  one_score_moves_the_rank(before, after, garment, area)
+  prove not must_pull(before, garment, area)
+  prove every other: Area {
+    other == area or must_pull(after, garment, other) == must_pull(before, garment, other)
+  } by {
+    if other != area and can_be_tight(garment.style, other) {
+      prove forecast(after, garment, other) == forecast(before, garment, other)
+    }
+  }
+}
+
+proof fn one_score_moves_the_rank(before: Wardrobe, after: Wardrobe, garment: Garment, area: Area) {
+  require score(before, garment, area) == Score {}
+  require every other: Area {
+    other == area or score(after, garment, other) == score(before, garment, other)
+  }
+
+  claim rank(after, garment).0 == rank(before, garment).0 + score(after, garment, area).misfit
+  claim rank(after, garment).3 == rank(before, garment).3 + score(after, garment, area).distance
+}
+
+// Going from no range to one with a single end changes nothing that chooses between sizes here.
+proof fn one_end_is_not_counted(
+  before: Wardrobe,
+  after: Wardrobe,
+  garment: Garment,
+  area: Area,
+) {
+  require estimate(before, area) == :within(anything)
+  require estimate(after, area) is :within(range) and not range.has_both_ends()
+  require every other: Area {
+    other == area or estimate(after, other) == estimate(before, other)
+  }
+
+  claim least_limb_misfit(after, garment) == least_limb_misfit(before, garment)
+
+  prove every other: Garment {
+    firm_misfit(after, other, :arm) == firm_misfit(before, other, :arm)
+  }
+
+  prove every other: Garment {
+    firm_misfit(after, other, :leg) == firm_misfit(before, other, :leg)
+  }
+}
