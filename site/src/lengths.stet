@@ -3,8 +3,10 @@ import ./body { Area }
 import ./catalog { Garment, Length }
 import ./estimate { estimate }
 import ./forecast { must_be_short }
-import ./misfit { length_misfit }
+import ./misfit { misfit, one_sided_misfit, worst }
+import ./range { anything }
 import ./wardrobe { Wardrobe }
+import ./way { open_way }
 
 // The same style and size, in the length to buy.
 pub fn in_best_length(owned: Wardrobe, garment: Garment) -> Garment {
@@ -38,10 +40,13 @@ fn length_rank(owned: Wardrobe, garment: Garment) -> (Int, Int) {
 }
 
 pub fn limb_misfit(owned: Wardrobe, garment: Garment, area: Area) -> Int {
-  claim result >= 0
+  claim 0 <= result <= worst
+  claim if estimate(owned, area) == :within(anything) { result == 0 }
 
   if not garment.style.covers(area) { return 0 }
-  length_misfit(garment, area, estimate(owned, area).range() else return 0)
+  range = estimate(owned, area).range() else return 0
+  way = open_way(range) else return misfit(garment.cut(area), area, range)
+  one_sided_misfit(garment, :lengths, area, range, way)
 }
 
 table place_in_a_tie(length: Length) -> Int {

@@ -4,6 +4,7 @@ import ./body { Area }
 import ./catalog { Garment, LabelSize }
 import ./fit { Bands, Cut, Feel }
 import ./range { Range, anything }
+import ./way { Way }
 
 // Tight is worse than loose, and a hem or a cuff matters less than either, since it can be turned
 // up.
@@ -78,64 +79,72 @@ pub fn misfit(cut: Cut, area: Area, range: Range) -> Int {
   total.ceil_div(likely.up_to - likely.above)
 }
 
-// "More than 100 cm" can show that a size is too small, but not that one is too big. So this counts
-// a size as no worse than any smaller one, or for "at most 100 cm", than any larger one.
-pub fn one_sided_misfit(garment: Garment, area: Area, range: Range) -> Int {
+// What she's choosing between: a style's sizes in one length, or its lengths in one size.
+pub type Axis = sizes | lengths
+
+// The garment and its rivals.
+fn Axis.choices(self, garment: Garment) -> List<Garment> {
+  claim result.has(garment)
+  claim every other: Garment {
+    result.has(other)
+      == (other.style == garment.style and match self {
+        :sizes => other.length == garment.length
+        :lengths => other.size == garment.size
+      })
+  }
+
+  match self {
+    :sizes => LabelSize.all.map(size => Garment { ..garment, size })
+    :lengths => garment.style.lengths().map(length => Garment { ..garment, length })
+  }
+}
+
+// This grows with the size, or with the length.
+fn Axis.place(self, garment: Garment) -> Int {
+  if self == :sizes { Int(garment.size) } else { Int(garment.length) }
+}
+
+// "Over 100 cm" can show that a garment is too small, but not that it's too big. So this counts it
+// as no worse than any smaller or shorter one, or for "at most 100 cm", any larger or longer one.
+pub fn one_sided_misfit(garment: Garment, axis: Axis, area: Area, range: Range, way: Way) -> Int {
   require garment.style.covers(area)
   require anything.above <= range.above < range.up_to <= anything.up_to
   claim 0 <= result <= worst
   claim if range == anything { result == 0 }
-  claim every size: LabelSize {
-    if is_toward_the_end(range, Int(garment.size), Int(size)) {
-      result <= misfit(Garment { ..garment, size }.cut(area), area, range)
+  claim every other in axis.choices(garment) {
+    if is_toward_the_end(way, axis.place(garment), axis.place(other)) {
+      result <= misfit(other.cut(area), area, range)
     }
   }
 
-  claim any size: LabelSize {
-    is_toward_the_end(range, Int(garment.size), Int(size))
-      and result == misfit(Garment { ..garment, size }.cut(area), area, range)
+  claim any other in axis.choices(garment) {
+    is_toward_the_end(way, axis.place(garment), axis.place(other))
+      and result == misfit(other.cut(area), area, range)
   }
 
-  LabelSize.all
-      .filter(size => is_toward_the_end(range, Int(garment.size), Int(size)))
-      .map(size => misfit(Garment { ..garment, size }.cut(area), area, range))
+  axis.choices(garment)
+      .filter(other => is_toward_the_end(way, axis.place(garment), axis.place(other)))
+      .map(other => misfit(other.cut(area), area, range))
       .min()
-    else panic("the garment's own size is among them")
+    else panic("the garment itself is among them")
 }
 
-// The misfit of a sleeve or a leg, to compare with its size's other lengths. A range with one end
-// counts as it does above, with lengths in place of sizes.
-pub fn length_misfit(garment: Garment, area: Area, range: Range) -> Int {
+// Whether going from one place to another leads no further toward the open end.
+fn is_toward_the_end(way: Way, from: Int, to: Int) -> Bool { way.sign * to <= way.sign * from }
+
+// "Over 100 cm" never favors a smaller size, and "at most 100 cm" never favors a larger one.
+pub proof fn an_end_never_attracts(
+  garment: Garment,
+  size: LabelSize,
+  area: Area,
+  range: Range,
+  way: Way,
+) {
   require garment.style.covers(area)
   require anything.above <= range.above < range.up_to <= anything.up_to
-  claim 0 <= result <= worst
-  claim if range == anything { result == 0 }
-
-  if range.has_both_ends() { return misfit(garment.cut(area), area, range) }
-  garment.style.lengths()
-      .filter(length => is_toward_the_end(range, Int(garment.length), Int(length)))
-      .map(length => misfit(Garment { ..garment, length }.cut(area), area, range))
-      .min()
-    else panic("the garment's own length is among them")
-}
-
-// `from` and `to` are places in the order of the sizes, or of the lengths.
-fn is_toward_the_end(range: Range, from: Int, to: Int) -> Bool {
-  if range.has_floor() { to <= from } else { to >= from }
-}
-
-// "More than 100 cm" never favors a smaller size, and "at most 100 cm" never favors a larger one.
-pub proof fn an_end_never_attracts(garment: Garment, size: LabelSize, area: Area, range: Range) {
-  require garment.style.covers(area)
-  require anything.above <= range.above < range.up_to <= anything.up_to
-  require if range.has_floor() {
-    Int(size) <= Int(garment.size)
-  } else {
-    Int(size) >= Int(garment.size)
-  }
-
-  claim one_sided_misfit(garment, area, range)
-    <= one_sided_misfit(Garment { ..garment, size }, area, range)
+  require is_toward_the_end(way, Int(garment.size), Int(size))
+  claim one_sided_misfit(garment, :sizes, area, range, way)
+    <= one_sided_misfit(Garment { ..garment, size }, :sizes, area, range, way)
 }
 
 // How far she's likely to be from the body that a cut was made for. This only settles ties.

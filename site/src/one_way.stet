@@ -3,22 +3,12 @@
 import ./body { Area }
 import ./catalog { Garment, LabelSize, Style }
 import ./estimate { estimate, is_true_of }
-import ./fit { Feel }
 import ./forecast { can_be_tight, is_ruled_out, must_pull, smaller_pulls_too }
 import ./misfit { distance, misfit }
 import ./outlook { outlook }
 import ./range { Range, anything }
 import ./wardrobe { Wardrobe }
-
-// `feel` is the answer that gives such a range, and `sign` is which way its open end lies.
-pub table Way | feel: Feel | sign: Int {
-  over        | :too_tight | 1
-  at_most     | :too_loose | -1
-}
-
-pub fn Way.is_open(self, range: Range) -> Bool {
-  if self == :over { not range.has_ceiling() } else { not range.has_floor() }
-}
+import ./way { Way }
 
 // An area that isn't known yet is open both ways.
 pub fn all_point(owned: Wardrobe, style: Style, way: Way) -> Bool {

@@ -1,5 +1,6 @@
 import random
 import ./advice { advise }
+import ./fit { Feel }
 import ./helpers { said }
 import ./model { Figure }
 import ./preference { Preference }

@@ -5,6 +5,7 @@ import ./estimate { estimate }
 import ./forecast { can_be_tight }
 import ./misfit { distance, misfit, one_sided_misfit, worst }
 import ./wardrobe { Answer, Wardrobe }
+import ./way { open_way }
 
 // Less is better. The misfit around the body comes first, then that of the sleeves and legs, then a
 // size that she has found right, then the distance around the body, and then the smaller size.
@@ -25,8 +26,8 @@ pub fn score(owned: Wardrobe, garment: Garment, area: Area) -> Score {
   range = estimate(owned, area).range() else return Score {}
 
   // She may be far from a range's only end, so it mustn't draw her away from a firmer measurement.
-  if is_measured_for(owned, garment.style) and not range.has_both_ends() {
-    return Score { misfit: one_sided_misfit(garment, area, range) }
+  if is_measured_for(owned, garment.style) and open_way(range) is some(way) {
+    return Score { misfit: one_sided_misfit(garment, :sizes, area, range, way) }
   }
 
   cut = garment.cut(area)

@@ -5,11 +5,14 @@ import ../body { Area }
 import ../catalog { Garment, LabelSize, Style }
 import ../estimate { could_measure, estimate, is_true_of }
 import ../forecast { can_be_tight, is_ruled_out, must_pull }
-import ../one_way { Way, all_point, one_way_size }
+import ../one_way { all_point, one_way_size }
 import ../preference { Preference }
 import ../range { anything }
 import ../wardrobe { Answer, Wardrobe }
-import ./bad_fits_new_area { finds_the_same_right, her_usual_size_is_never_misled, one_end_only_adds_its_misfit }
+import ../way { Way }
+import ./bad_fits_new_area {
+  finds_the_same_right, her_usual_size_is_never_misled, one_end_only_adds_its_misfit,
+}
 import ./bad_fits_one_way { her_usual_size_never_turns_back }
 import ./close_and_roomy { close_is_one_size_down, roomy_is_one_size_up }
 

@@ -4,13 +4,18 @@ import ../advice { advise }
 import ../body { Area }
 import ../catalog { Garment, LabelSize, Style }
 import ../estimate { estimate }
-import ../forecast { can_be_tight, forecast, is_ruled_out, must_pull, only_girths_rule_out, smaller_pulls_too }
+import ../forecast {
+  can_be_tight, forecast, is_ruled_out, must_pull, only_girths_rule_out, smaller_pulls_too,
+}
 import ../misfit { an_end_never_attracts, one_sided_misfit }
 import ../one_way { one_way_size }
 import ../preference { Preference }
 import ../range { Range, anything }
-import ../ranking { Score, firm_misfit, has_found_right, is_measured_for, least_limb_misfit, rank, score }
+import ../ranking {
+  Score, firm_misfit, has_found_right, is_measured_for, least_limb_misfit, rank, score,
+}
 import ../wardrobe { Wardrobe }
+import ../way { open_way }
 
 pub spec fn finds_the_same_right(before: Wardrobe, after: Wardrobe, style: Style) -> Bool {
   every size: LabelSize {
@@ -73,8 +78,8 @@ pub proof fn her_usual_size_is_never_misled(
     if must_pull(after, kept, area) { smaller_pulls_too(after, kept, area, next) }
 
     // The new range adds at least as much to its misfit as to hers.
-    if can_be_tight(style, area) and range != anything {
-      an_end_never_attracts(kept, next, area, range)
+    if can_be_tight(style, area) and range != anything and open_way(range) is some(way) {
+      an_end_never_attracts(kept, next, area, range, way)
     }
   }
 }
@@ -92,8 +97,8 @@ pub proof fn one_end_only_adds_its_misfit(
     other == area or estimate(after, other) == estimate(before, other)
   }
 
-  spec added = if can_be_tight(garment.style, area) {
-    one_sided_misfit(garment, area, range)
+  spec added = if can_be_tight(garment.style, area) and open_way(range) is some(way) {
+    one_sided_misfit(garment, :sizes, area, range, way)
   } else {
     0
   }
@@ -129,12 +134,7 @@ proof fn one_score_moves_the_rank(before: Wardrobe, after: Wardrobe, garment: Ga
 }
 
 // Going from no range to one with a single end changes nothing that chooses between sizes here.
-proof fn one_end_is_not_counted(
-  before: Wardrobe,
-  after: Wardrobe,
-  garment: Garment,
-  area: Area,
-) {
+proof fn one_end_is_not_counted(before: Wardrobe, after: Wardrobe, garment: Garment, area: Area) {
   require estimate(before, area) == :within(anything)
   require estimate(after, area) is :within(range) and not range.has_both_ends()
   require every other: Area {

@@ -4,9 +4,10 @@ import ../body { Area }
 import ../catalog { Garment, LabelSize, Style, lengths_are_alike_around }
 import ../estimate { estimate, implied_by, is_true_of }
 import ../forecast { can_be_tight, is_ruled_out, must_pull }
-import ../one_way { Way, all_point, one_way_size, size_by, size_for }
+import ../one_way { all_point, one_way_size, size_by, size_for }
 import ../range { Range, anything }
 import ../wardrobe { Answer, Wardrobe }
+import ../way { Way }
 
 // Each answer that gives such a range. Around the body, a Regular stands for every length.
 fn bad_fits(area: Area, way: Way) -> List<Answer> {

@@ -4,10 +4,11 @@ import ../body { Area }
 import ../catalog { Garment, Style }
 import ../estimate { could_measure, estimate }
 import ../forecast { only_girths_rule_out }
-import ../one_way { Way, all_point, one_way_size, size_by }
+import ../one_way { all_point, one_way_size, size_by }
 import ../preference { Preference }
 import ../ranking { rank, score }
 import ../wardrobe { Wardrobe }
+import ../way { Way }
 
 // She's never sent sleeves or legs that are sure to be short, while that size comes longer.
 pub proof fn never_short_if_it_comes_longer(

@@ -7,7 +7,9 @@ import ../forecast { can_be_tight, is_ruled_out, must_be_short, must_pull }
 import ../lengths { in_best_length, limb_misfit }
 import ../one_way { one_way_size, size_by }
 import ../range { anything }
-import ../ranking { firm_misfit, firm_total, has_found_right, has_no_misfit, least_limb_misfit, rank, she_calls_right }
+import ../ranking {
+  firm_misfit, firm_total, has_found_right, has_no_misfit, least_limb_misfit, rank, she_calls_right,
+}
 import ../wardrobe { Wardrobe }
 
 // Whether the garment is right in this area on everyone who could have given the answers.
