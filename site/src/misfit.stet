@@ -3,7 +3,7 @@
 import ./body { Area }
 import ./catalog { Garment, LabelSize }
 import ./fit { Bands, Cut, Feel }
-import ./range { Range, anything }
+import ./range { BodyRange, Range, anything }
 import ./way { Way }
 
 // Tight is worse than loose, and a hem or a cuff matters less than either, since it can be turned
@@ -35,8 +35,7 @@ fn discomfort(bands: Bands, area: Area, body: Int) -> Int {
 }
 
 // "More than 100 cm" is likelier to be 104 than 140, so an open end is taken to be near the other.
-fn likely_part(range: Range, area: Area) -> Range? {
-  require anything.above <= range.above < range.up_to <= anything.up_to
+fn likely_part(range: BodyRange, area: Area) -> Range? {
   claim never panics
 
   reach = 3 * area.margin
@@ -49,8 +48,7 @@ fn likely_part(range: Range, area: Area) -> Range? {
 }
 
 // The average penalty over the range. It's rounded up, so that any chance of a misfit counts.
-pub fn misfit(cut: Cut, area: Area, range: Range) -> Int {
-  require anything.above <= range.above < range.up_to <= anything.up_to
+pub fn misfit(cut: Cut, area: Area, range: BodyRange) -> Int {
   claim never panics
 
   // Nothing counts against a cut that's sure to be right, and something does if it might not be.
@@ -106,9 +104,14 @@ fn Axis.place(self, garment: Garment) -> Int {
 
 // "Over 100 cm" can show that a garment is too small, but not that it's too big. So this counts it
 // as no worse than any smaller or shorter one, or for "at most 100 cm", any larger or longer one.
-pub fn one_sided_misfit(garment: Garment, axis: Axis, area: Area, range: Range, way: Way) -> Int {
+pub fn one_sided_misfit(
+  garment: Garment,
+  axis: Axis,
+  area: Area,
+  range: BodyRange,
+  way: Way,
+) -> Int {
   require garment.style.covers(area)
-  require anything.above <= range.above < range.up_to <= anything.up_to
   claim 0 <= result <= worst
   claim if range == anything { result == 0 }
   claim every other in axis.choices(garment) {
@@ -137,19 +140,17 @@ pub proof fn an_end_never_attracts(
   garment: Garment,
   size: LabelSize,
   area: Area,
-  range: Range,
+  range: BodyRange,
   way: Way,
 ) {
   require garment.style.covers(area)
-  require anything.above <= range.above < range.up_to <= anything.up_to
   require is_toward_the_end(way, Int(garment.size), Int(size))
   claim one_sided_misfit(garment, :sizes, area, range, way)
     <= one_sided_misfit(Garment { ..garment, size }, :sizes, area, range, way)
 }
 
 // How far she's likely to be from the body that a cut was made for. This only settles ties.
-pub fn distance(cut: Cut, area: Area, range: Range) -> Int {
-  require anything.above <= range.above < range.up_to <= anything.up_to
+pub fn distance(cut: Cut, area: Area, range: BodyRange) -> Int {
   claim 0 <= result <= worst
   claim never panics
 

@@ -6,7 +6,7 @@ import ./estimate { estimate, is_true_of }
 import ./forecast { can_be_tight, is_ruled_out, must_pull, smaller_pulls_too }
 import ./misfit { distance, misfit }
 import ./outlook { outlook }
-import ./range { Range, anything }
+import ./range { BodyRange, anything }
 import ./wardrobe { Wardrobe }
 import ./way { Way }
 
@@ -75,9 +75,8 @@ pub fn size_by(owned: Wardrobe, style: Style, area: Area) -> LabelSize? {
 }
 
 // The size that she'd get if this range were all that's known.
-pub fn size_for(style: Style, area: Area, range: Range) -> LabelSize {
+pub fn size_for(style: Style, area: Area, range: BodyRange) -> LabelSize {
   require style.covers(area)
-  require anything.above <= range.above < range.up_to <= anything.up_to
   claim every size: LabelSize {
     rank_by(Garment { style, size: result }, area, range)
       <= rank_by(Garment { style, size }, area, range)
@@ -88,9 +87,8 @@ pub fn size_for(style: Style, area: Area, range: Range) -> LabelSize {
 }
 
 // Less is better, and a size that's sure to be too tight comes last.
-fn rank_by(garment: Garment, area: Area, range: Range) -> (Bool, Int, Int, Int) {
+fn rank_by(garment: Garment, area: Area, range: BodyRange) -> (Bool, Int, Int, Int) {
   require garment.style.covers(area)
-  require anything.above <= range.above < range.up_to <= anything.up_to
 
   cut = garment.cut(area)
   must_pull = outlook(garment.bands(area), range).loosest == :too_tight

@@ -8,6 +8,9 @@ pub data Range { above: Int, up_to: Int }
 
 pub const anything = Range { above: 0, up_to: beyond_anyone }
 
+// A range that someone could have. It isn't empty, and holds only lengths that a body could be.
+pub type BodyRange = Range where anything.above <= it.above < it.up_to <= anything.up_to
+
 pub fn Range.has(self, body: Int) -> Bool { @above < body <= @up_to }
 
 pub fn Range.is_empty(self) -> Bool { @up_to <= @above }
