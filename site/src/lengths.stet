@@ -34,9 +34,14 @@ fn is_left_out(owned: Wardrobe, garment: Garment) -> Bool {
 }
 
 // Less is better.
-fn length_rank(owned: Wardrobe, garment: Garment) -> (Int, Int) {
-  total = limb_misfit(owned, garment, :arm) + limb_misfit(owned, garment, :leg)
-  (total, place_in_a_tie(garment.length))
+data LengthRank { misfit: Int, place_in_a_tie: Int }
+LengthRank is Ordered
+
+fn length_rank(owned: Wardrobe, garment: Garment) -> LengthRank {
+  LengthRank {
+    misfit: limb_misfit(owned, garment, :arm) + limb_misfit(owned, garment, :leg),
+    place_in_a_tie: place_in_a_tie(garment.length),
+  }
 }
 
 pub fn limb_misfit(owned: Wardrobe, garment: Garment, area: Area) -> Int {

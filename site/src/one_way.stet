@@ -86,13 +86,20 @@ pub fn size_for(style: Style, area: Area, range: BodyRange) -> LabelSize {
     else panic("there are seven sizes")
 }
 
-// Less is better, and a size that's sure to be too tight comes last.
-fn rank_by(garment: Garment, area: Area, range: BodyRange) -> (Bool, Int, Int, Int) {
+// Less is better, so a size that's sure to be too tight comes last.
+data AreaRank { must_pull: Bool, misfit: Int, distance: Int, size: Int }
+AreaRank is Ordered
+
+fn rank_by(garment: Garment, area: Area, range: BodyRange) -> AreaRank {
   require garment.style.covers(area)
 
   cut = garment.cut(area)
-  must_pull = outlook(garment.bands(area), range).loosest == :too_tight
-  (must_pull, misfit(cut, area, range), distance(cut, area, range), Int(garment.size))
+  AreaRank {
+    must_pull: outlook(garment.bands(area), range).loosest == :too_tight,
+    misfit: misfit(cut, area, range),
+    distance: distance(cut, area, range),
+    size: Int(garment.size),
+  }
 }
 
 // That size is only sure to be too tight if every size is.
@@ -117,7 +124,7 @@ proof fn it_does_not_pull(owned: Wardrobe, allowed: Garment, size: LabelSize, ar
   prove all_point(owned, allowed.style, :over)
   own = size_for(allowed.style, area, range)
   prove size_by(owned, allowed.style, area) == own
-  prove not rank_by(allowed, area, range).0
-  prove not rank_by(Garment { ..allowed, size: own }, area, range).0
+  prove not rank_by(allowed, area, range).must_pull
+  prove not rank_by(Garment { ..allowed, size: own }, area, range).must_pull
   smaller_pulls_too(owned, Garment { ..allowed, size }, area, own)
 }

@@ -7,18 +7,32 @@ import ./misfit { distance, misfit, one_sided_misfit, worst }
 import ./wardrobe { Answer, Wardrobe }
 import ./way { open_way }
 
-// Less is better. The misfit around the body comes first, then that of the sleeves and legs, then a
-// size that she has found right, then the distance around the body, and then the smaller size.
-pub fn rank(owned: Wardrobe, garment: Garment) -> (Int, Int, Int, Int, Int) {
-  claim result.0 >= 0
-  claim (result.0 == 0) == every area: Area { has_no_misfit(owned, garment, area) }
-
-  scores = Area.all.map(area => score(owned, garment, area))
-  limbs = least_limb_misfit(owned, garment)
-  untried = if has_found_right(owned, garment) { 0 } else { 1 }
-  (scores.sum(it => it.misfit), limbs, untried, scores.sum(it => it.distance), Int(garment.size))
+// Less is better, and each field only counts where those above it are equal.
+pub data Rank {
+  misfit_around: Int,
+  misfit_of_limbs: Int,
+  is_untried: Bool,
+  distance: Int,
+  size: Int,
 }
 
+Rank is Ordered
+
+pub fn rank(owned: Wardrobe, garment: Garment) -> Rank {
+  claim result.misfit_around >= 0
+  claim (result.misfit_around == 0) == every area: Area { has_no_misfit(owned, garment, area) }
+
+  scores = Area.all.map(area => score(owned, garment, area))
+  Rank {
+    misfit_around: scores.sum(it => it.misfit),
+    misfit_of_limbs: least_limb_misfit(owned, garment),
+    is_untried: not has_found_right(owned, garment),
+    distance: scores.sum(it => it.distance),
+    size: Int(garment.size),
+  }
+}
+
+// What one area around the body adds to a rank.
 pub data Score { misfit: Int where 0 <= it <= worst = 0, distance: Int where 0 <= it <= worst = 0 }
 
 pub fn score(owned: Wardrobe, garment: Garment, area: Area) -> Score {

@@ -70,8 +70,8 @@ pub proof fn her_usual_size_is_never_misled(
 
   // A size on the wrong side lost to hers before, and has gained nothing on it.
   prove not is_ruled_out(before, rival)
-  prove rank(after, kept).2 == rank(before, kept).2
-    and rank(after, rival).2 == rank(before, rival).2
+  prove rank(after, kept).is_untried == rank(before, kept).is_untried
+    and rank(after, rival).is_untried == rank(before, rival).is_untried
   prove rank(before, kept) < rank(before, rival)
   if (not range.has_ceiling() and Int(next) < Int(size))
       or (not range.has_floor() and Int(next) > Int(size)) {
@@ -103,10 +103,10 @@ pub proof fn one_end_only_adds_its_misfit(
     0
   }
 
-  claim rank(after, garment).0 == rank(before, garment).0 + added
-  claim rank(after, garment).1 == rank(before, garment).1
-  claim rank(after, garment).3 == rank(before, garment).3
-  claim rank(after, garment).4 == rank(before, garment).4
+  claim rank(after, garment).misfit_around == rank(before, garment).misfit_around + added
+  claim rank(after, garment).misfit_of_limbs == rank(before, garment).misfit_of_limbs
+  claim rank(after, garment).distance == rank(before, garment).distance
+  claim rank(after, garment).size == rank(before, garment).size
   claim is_ruled_out(after, garment)
     == (is_ruled_out(before, garment) or must_pull(after, garment, area))
 
@@ -129,8 +129,10 @@ proof fn one_score_moves_the_rank(before: Wardrobe, after: Wardrobe, garment: Ga
     other == area or score(after, garment, other) == score(before, garment, other)
   }
 
-  claim rank(after, garment).0 == rank(before, garment).0 + score(after, garment, area).misfit
-  claim rank(after, garment).3 == rank(before, garment).3 + score(after, garment, area).distance
+  claim rank(after, garment).misfit_around
+    == rank(before, garment).misfit_around + score(after, garment, area).misfit
+  claim rank(after, garment).distance
+    == rank(before, garment).distance + score(after, garment, area).distance
 }
 
 // Going from no range to one with a single end changes nothing that chooses between sizes here.

@@ -42,7 +42,7 @@ pub proof fn limbs_never_cost_comfort(
 
   spec kept = Garment { style: first.style, size: first.size }
   spec rival = Garment { style: first.style, size: second.size }
-  claim rank(before, rival).0 == rank(before, kept).0
+  claim rank(before, rival).misfit_around == rank(before, kept).misfit_around
 
   only_girths_decide(before, after, first.style)
   only_girths_rule_out(before, after, first, kept)
@@ -56,7 +56,7 @@ proof fn only_girths_are_scored(before: Wardrobe, after: Wardrobe, garment: Garm
     area.is_length or estimate(after, area) == estimate(before, area)
   }
 
-  claim rank(before, garment).0 == rank(after, garment).0
+  claim rank(before, garment).misfit_around == rank(after, garment).misfit_around
 
   prove every area: Area { score(before, garment, area) == score(after, garment, area) }
 }

@@ -52,7 +52,7 @@ pub proof fn a_sure_fit_around_wins(owned: Wardrobe, sure: Garment, picked: Garm
 
   a_sure_size_has_no_misfit(owned, sure)
   regular = Garment { style: sure.style, size: picked.size }
-  prove rank(owned, regular).0 == 0
+  prove rank(owned, regular).misfit_around == 0
   no_misfit_is_a_sure_fit(owned, sure, regular, area)
   if sure.style.covers(area) { lengths_are_alike_around(regular, picked, area) }
 }
@@ -78,7 +78,7 @@ pub proof fn she_keeps_a_size_she_has_tried(owned: Wardrobe, tried: Garment, pic
   prove has_found_right(owned, regular)
   rival = Garment { style: tried.style, size: picked.size }
   prove rank(owned, rival) <= rank(owned, regular)
-  prove rank(owned, rival).2 == 0
+  prove not rank(owned, rival).is_untried
   prove has_found_right(owned, rival)
 }
 
@@ -86,7 +86,7 @@ proof fn a_sure_size_has_no_misfit(owned: Wardrobe, sure: Garment) {
   require every area: Area { area.is_length or is_right_if_known(owned, sure, area) }
 
   spec regular = Garment { style: sure.style, size: sure.size }
-  claim rank(owned, regular).0 == 0 and not is_ruled_out(owned, regular)
+  claim rank(owned, regular).misfit_around == 0 and not is_ruled_out(owned, regular)
   claim one_way_size(owned, sure.style) is none
 
   a_sure_fit_is_not_one_way(owned, sure)
