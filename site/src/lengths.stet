@@ -39,12 +39,14 @@ LengthRank is Ordered
 
 fn length_rank(owned: Wardrobe, garment: Garment) -> LengthRank {
   LengthRank {
-    misfit: limb_misfit(owned, garment, :arm) + limb_misfit(owned, garment, :leg),
+    misfit: limb_misfit_for_length(owned, garment, :arm)
+      + limb_misfit_for_length(owned, garment, :leg),
     place_in_a_tie: place_in_a_tie(garment.length),
   }
 }
 
-pub fn limb_misfit(owned: Wardrobe, garment: Garment, area: Area) -> Int {
+// What a sleeve or a leg counts in choosing a length. Here a range with one end counts too.
+pub fn limb_misfit_for_length(owned: Wardrobe, garment: Garment, area: Area) -> Int {
   claim 0 <= result <= worst
   claim if estimate(owned, area) == :within(anything) { result == 0 }
 

@@ -6,8 +6,8 @@ import ./fit { Bands, Cut, Feel }
 import ./range { BodyRange, Range, anything }
 import ./way { Way }
 
-// Tight is worse than loose, and a hem or a cuff matters less than either, since it can be turned
-// up.
+// Tight is worse than loose, and short is worse than long. A penalty along a limb is never added to
+// one around the body, so the two scales needn't agree.
 table penalty(is_length: Bool, feel: Feel) -> Int {
   _     | :right     => 0
   false | :too_tight => 4000
@@ -34,7 +34,7 @@ fn discomfort(bands: Bands, area: Area, body: Int) -> Int {
   penalty(area.is_length, bands.feel(body)) + overshoot * per_millimeter
 }
 
-// "More than 100 cm" is likelier to be 104 than 140, so an open end is taken to be near the other.
+// "Over 100 cm" is likelier to be 104 than 140, so an open end is taken to be near the other.
 fn likely_part(range: BodyRange, area: Area) -> Range? {
   claim never panics
 

@@ -25,7 +25,7 @@ pub fn rank(owned: Wardrobe, garment: Garment) -> Rank {
   scores = Area.all.map(area => score(owned, garment, area))
   Rank {
     misfit_around: scores.sum(it => it.misfit),
-    misfit_of_limbs: least_limb_misfit(owned, garment),
+    misfit_of_limbs: best_limbs_misfit_for_size(owned, garment),
     is_untried: not has_found_right(owned, garment),
     distance: scores.sum(it => it.distance),
     size: Int(garment.size),
@@ -62,26 +62,29 @@ pub spec fn has_no_misfit(owned: Wardrobe, garment: Garment, area: Area) -> Bool
 }
 
 // The misfit of the sleeves and legs in the most comfortable length of this garment's size.
-pub fn least_limb_misfit(owned: Wardrobe, garment: Garment) -> Int {
+pub fn best_limbs_misfit_for_size(owned: Wardrobe, garment: Garment) -> Int {
   claim result >= 0
   claim every length in garment.style.lengths() {
-    result <= firm_total(owned, Garment { ..garment, length })
+    result <= both_limbs_misfit_for_size(owned, Garment { ..garment, length })
   }
 
   claim any length in garment.style.lengths() {
-    result == firm_total(owned, Garment { ..garment, length })
+    result == both_limbs_misfit_for_size(owned, Garment { ..garment, length })
   }
 
-  garment.style.lengths().map(length => firm_total(owned, Garment { ..garment, length })).min()
+  garment.style.lengths()
+      .map(length => both_limbs_misfit_for_size(owned, Garment { ..garment, length }))
+      .min()
     else panic("every style comes in Regular")
 }
 
-pub fn firm_total(owned: Wardrobe, garment: Garment) -> Int {
-  firm_misfit(owned, garment, :arm) + firm_misfit(owned, garment, :leg)
+pub fn both_limbs_misfit_for_size(owned: Wardrobe, garment: Garment) -> Int {
+  limb_misfit_for_size(owned, garment, :arm) + limb_misfit_for_size(owned, garment, :leg)
 }
 
-// This only counts a range with both ends, since she may be far from a range's only end.
-pub fn firm_misfit(owned: Wardrobe, garment: Garment, area: Area) -> Int {
+// What a sleeve or a leg counts in choosing a size. That's only a range with both ends, since she
+// may be far from a range's only end.
+pub fn limb_misfit_for_size(owned: Wardrobe, garment: Garment, area: Area) -> Int {
   claim result >= 0
 
   if not garment.style.covers(area) { return 0 }

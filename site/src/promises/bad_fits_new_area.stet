@@ -12,7 +12,8 @@ import ../one_way { one_way_size }
 import ../preference { Preference }
 import ../range { Range, anything }
 import ../ranking {
-  Score, firm_misfit, has_found_right, is_measured_for, least_limb_misfit, rank, score,
+  Score, best_limbs_misfit_for_size, has_found_right, is_measured_for, limb_misfit_for_size, rank,
+  score,
 }
 import ../wardrobe { Wardrobe }
 import ../way { open_way }
@@ -143,13 +144,13 @@ proof fn one_end_is_not_counted(before: Wardrobe, after: Wardrobe, garment: Garm
     other == area or estimate(after, other) == estimate(before, other)
   }
 
-  claim least_limb_misfit(after, garment) == least_limb_misfit(before, garment)
+  claim best_limbs_misfit_for_size(after, garment) == best_limbs_misfit_for_size(before, garment)
 
   prove every other: Garment {
-    firm_misfit(after, other, :arm) == firm_misfit(before, other, :arm)
+    limb_misfit_for_size(after, other, :arm) == limb_misfit_for_size(before, other, :arm)
   }
 
   prove every other: Garment {
-    firm_misfit(after, other, :leg) == firm_misfit(before, other, :leg)
+    limb_misfit_for_size(after, other, :leg) == limb_misfit_for_size(before, other, :leg)
   }
 }

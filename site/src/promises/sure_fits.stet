@@ -4,11 +4,12 @@ import ../body { Area }
 import ../catalog { Garment, lengths_are_alike_around }
 import ../estimate { could_measure, estimate }
 import ../forecast { can_be_tight, is_ruled_out, must_be_short, must_pull }
-import ../lengths { in_best_length, limb_misfit }
+import ../lengths { in_best_length, limb_misfit_for_length }
 import ../one_way { one_way_size, size_by }
 import ../range { anything }
 import ../ranking {
-  firm_misfit, firm_total, has_found_right, has_no_misfit, least_limb_misfit, rank, she_calls_right,
+  best_limbs_misfit_for_size, both_limbs_misfit_for_size, has_found_right, has_no_misfit,
+  limb_misfit_for_size, rank, she_calls_right,
 }
 import ../wardrobe { Wardrobe }
 
@@ -135,7 +136,7 @@ proof fn no_misfit_is_a_sure_fit(owned: Wardrobe, sure: Garment, garment: Garmen
 
 proof fn sure_limbs_have_no_misfit(owned: Wardrobe, sure: Garment) {
   require is_right_if_known(owned, sure, :arm) and is_right_if_known(owned, sure, :leg)
-  claim least_limb_misfit(owned, Garment { ..sure, length: :regular }) == 0
+  claim best_limbs_misfit_for_size(owned, Garment { ..sure, length: :regular }) == 0
 
   no_misfit_is_a_sure_limb(owned, sure, sure, :arm)
   no_misfit_is_a_sure_limb(owned, sure, sure, :leg)
@@ -146,21 +147,21 @@ proof fn sure_limbs_have_no_misfit(owned: Wardrobe, sure: Garment) {
 proof fn sure_limbs_win(owned: Wardrobe, sure: Garment, garment: Garment, area: Area) {
   require is_right_if_known(owned, sure, :arm) and is_right_if_known(owned, sure, :leg)
   require garment.style == sure.style and area.is_length
-  require least_limb_misfit(owned, garment)
-    <= least_limb_misfit(owned, Garment { ..sure, length: :regular })
+  require best_limbs_misfit_for_size(owned, garment)
+    <= best_limbs_misfit_for_size(owned, Garment { ..sure, length: :regular })
   claim if in_best_length(owned, garment) returns picked { is_right_if_known(owned, picked, area) }
 
   sure_limbs_have_no_misfit(owned, sure)
 
   // So this size has a length with no misfit, which isn't left out.
   length = garment.style.lengths()
-      .first_where(it => firm_total(owned, Garment { ..garment, length: it }) == 0)
+      .first_where(it => both_limbs_misfit_for_size(owned, Garment { ..garment, length: it }) == 0)
     else return
   flawless = Garment { ..garment, length }
   no_misfit_is_a_sure_limb(owned, sure, flawless, :arm)
   no_misfit_is_a_sure_limb(owned, sure, flawless, :leg)
   if in_best_length(owned, garment) returns picked {
-    prove limb_misfit(owned, picked, area) == 0
+    prove limb_misfit_for_length(owned, picked, area) == 0
     no_misfit_is_a_sure_limb(owned, sure, picked, area)
   }
 }
@@ -168,8 +169,8 @@ proof fn sure_limbs_win(owned: Wardrobe, sure: Garment, garment: Garment, area: 
 // A range has both of its ends if any garment is sure to be right on it, so all of it is scored.
 proof fn no_misfit_is_a_sure_limb(owned: Wardrobe, sure: Garment, garment: Garment, area: Area) {
   require garment.style == sure.style and is_right_if_known(owned, sure, area)
-  claim limb_misfit(owned, garment, area) == firm_misfit(owned, garment, area)
-  claim (firm_misfit(owned, garment, area) == 0) == is_right_if_known(owned, garment, area)
+  claim limb_misfit_for_length(owned, garment, area) == limb_misfit_for_size(owned, garment, area)
+  claim (limb_misfit_for_size(owned, garment, area) == 0) == is_right_if_known(owned, garment, area)
   claim if is_right_if_known(owned, garment, area) { not must_be_short(owned, garment, area) }
 
   range = estimate(owned, area).range() else return
