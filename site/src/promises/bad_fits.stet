@@ -2,19 +2,20 @@
 // one that shows it of her usual size.
 import ../advice { advise }
 import ../body { Area }
-import ../catalog { Garment, LabelSize, Style }
+import ../catalog { Style }
 import ../estimate { could_measure, estimate, is_true_of }
-import ../forecast { can_be_tight, is_ruled_out, must_pull }
+import ../forecast { can_be_tight }
 import ../one_way { all_point, one_way_size }
 import ../preference { Preference }
 import ../range { anything }
 import ../wardrobe { Answer, Wardrobe }
 import ../way { Way }
 import ./bad_fits_new_area {
-  finds_the_same_right, her_usual_size_is_never_misled, one_end_only_adds_its_misfit,
+  finds_the_same_right, her_usual_size_follows_a_new_area, learns_only_of,
+  one_end_only_rules_out_more,
 }
-import ./bad_fits_one_way { her_usual_size_never_turns_back }
-import ./close_and_roomy { close_is_one_size_down, roomy_is_one_size_up }
+import ./bad_fits_one_way { her_usual_size_follows_one_way }
+import ./close_and_roomy { every_fit_follows_her_usual }
 
 // While her ranges are all "over", one more "too tight" never lowers her size. Nor does one more
 // "baggy" raise it while they're all "at most".
@@ -36,24 +37,12 @@ pub proof fn a_bad_fit_never_misleads_one_way(
   }
 
   if before.after(:tell(answer)) returns after
-      and advise(before, style, preference) returns :buy(first, usual)
-      and advise(after, style, preference) returns :buy(second, next) {
-    her_usual_size_never_turns_back(before, after, answer, style, way)
+      and advise(before, style, preference) returns :buy(_, usual)
+      and advise(after, style, preference) returns :buy(_, next) {
+    her_usual_size_follows_one_way(before, after, answer, style, way)
     prove one_way_size(before, style) is not none
     prove way.sign * Int(next.size) >= way.sign * Int(usual.size)
-    if preference == :roomy {
-      roomy_is_one_size_up(before, first, usual)
-      roomy_is_one_size_up(after, second, next)
-    }
-
-    // "Over" can only rule out more sizes for a close fit, and "at most" rules out none.
-    if preference == :close {
-      close_is_one_size_down(before, first, usual)
-      close_is_one_size_down(after, second, next)
-      size = LabelSize.all.get(Int(usual.size) - 1) else return
-      smaller = Garment { style, size }
-      prove way == :over or not (is_ruled_out(before, smaller) or is_ruled_out(after, smaller))
-    }
+    every_fit_follows_her_usual(before, after, style, preference, way)
   }
 }
 
@@ -66,6 +55,7 @@ pub proof fn a_bad_fit_never_misleads_in_a_new_area(
   style: Style,
   preference: Preference,
   area: Area,
+  way: Way,
 ) {
   require any other: Area {
     can_be_tight(style, other)
@@ -73,39 +63,22 @@ pub proof fn a_bad_fit_never_misleads_in_a_new_area(
       and range.has_both_ends()
   }
 
-  require estimate(before, area) == :within(anything)
-  require every other: Area {
-    other == area or estimate(after, other) == estimate(before, other)
-  }
-
-  require finds_the_same_right(before, after, style)
+  require learns_only_of(before, after, area) and finds_the_same_right(before, after, style)
+  require estimate(after, area) is :within(range) and way.is_open(range)
 
   claim if advise(before, style, preference) returns :buy(first, _)
-      and advise(after, style, preference) returns :buy(second, _)
-      and estimate(after, area) is :within(range) {
-    (range.has_ceiling() or Int(second.size) >= Int(first.size))
-      and (range.has_floor() or Int(second.size) <= Int(first.size))
+      and advise(after, style, preference) returns :buy(second, _) {
+    match way {
+      :over => Int(second.size) >= Int(first.size)
+      :at_most => Int(second.size) <= Int(first.size)
+    }
   }
 
-  if advise(before, style, preference) returns :buy(first, usual)
-      and advise(after, style, preference) returns :buy(second, next)
-      and estimate(after, area) is :within(range)
-      and not range.has_both_ends() {
-    her_usual_size_is_never_misled(before, after, style, preference, area, usual, next)
-    if preference == :roomy {
-      roomy_is_one_size_up(before, first, usual)
-      roomy_is_one_size_up(after, second, next)
-    }
-
-    // "Over" can only rule out the size below her usual one, and "at most" can't change that.
-    if preference == :close {
-      close_is_one_size_down(before, first, usual)
-      close_is_one_size_down(after, second, next)
-      size = LabelSize.all.get(Int(usual.size) - 1) else return
-      smaller = Garment { style, size }
-      one_end_only_adds_its_misfit(before, after, smaller, area, range)
-      prove range.has_floor() or not must_pull(after, smaller, area)
-    }
+  if advise(before, style, preference) returns :buy(_, usual)
+      and advise(after, style, preference) returns :buy(_, next) {
+    her_usual_size_follows_a_new_area(before, after, style, preference, area, way, usual, next)
+    one_end_only_rules_out_more(before, after, style, area, way)
+    every_fit_follows_her_usual(before, after, style, preference, way)
   }
 }
 

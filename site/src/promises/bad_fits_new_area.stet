@@ -16,7 +16,14 @@ import ../ranking {
   score,
 }
 import ../wardrobe { Wardrobe }
-import ../way { open_way }
+import ../way { Way, open_way }
+
+// Whether nothing was known of this area before, and what's known of every other is unchanged.
+pub spec fn learns_only_of(before: Wardrobe, after: Wardrobe, area: Area) -> Bool {
+  estimate(before, area) == :within(anything) and every other: Area {
+    other == area or estimate(after, other) == estimate(before, other)
+  }
+}
 
 pub spec fn finds_the_same_right(before: Wardrobe, after: Wardrobe, style: Style) -> Bool {
   every size: LabelSize {
@@ -25,43 +32,34 @@ pub spec fn finds_the_same_right(before: Wardrobe, after: Wardrobe, style: Style
   }
 }
 
-pub proof fn her_usual_size_is_never_misled(
+pub proof fn her_usual_size_follows_a_new_area(
   before: Wardrobe,
   after: Wardrobe,
   style: Style,
   preference: Preference,
   area: Area,
+  way: Way,
   first: Garment,
   second: Garment,
 ) {
-  require any other: Area {
-    can_be_tight(style, other)
-      and estimate(before, other).range() is some(range)
-      and range.has_both_ends()
-  }
-
-  require estimate(before, area) == :within(anything)
-  require every other: Area {
-    other == area or estimate(after, other) == estimate(before, other)
-  }
-
-  require finds_the_same_right(before, after, style)
+  require is_measured_for(before, style)
+  require learns_only_of(before, after, area) and finds_the_same_right(before, after, style)
+  require estimate(after, area) is :within(range) and way.is_open(range)
   require advise(before, style, preference) is :buy(_, usual) and usual == first
   require advise(after, style, preference) is :buy(_, usual) and usual == second
 
   spec size = first.size
   spec next = second.size
-  claim if estimate(after, area) is :within(range) {
-    (range.has_ceiling() or Int(next) >= Int(size))
-      and (range.has_floor() or Int(next) <= Int(size))
-  }
+  claim way.sign * Int(next) >= way.sign * Int(size)
 
   :within(range) = estimate(after, area) else return
-  if size == next or range.has_both_ends() { return }
+  if size == next { return }
   spec kept = Garment { style, size }
   spec rival = Garment { style, size: next }
   one_end_only_adds_its_misfit(before, after, kept, area, range)
   one_end_only_adds_its_misfit(before, after, rival, area, range)
+  a_new_area_only_adds_its_pull(before, after, kept, area)
+  a_new_area_only_adds_its_pull(before, after, rival, area)
 
   only_girths_rule_out(before, before, first, kept)
   only_girths_rule_out(after, after, second, rival)
@@ -74,29 +72,76 @@ pub proof fn her_usual_size_is_never_misled(
   prove rank(after, kept).is_untried == rank(before, kept).is_untried
     and rank(after, rival).is_untried == rank(before, rival).is_untried
   prove rank(before, kept) < rank(before, rival)
-  if (not range.has_ceiling() and Int(next) < Int(size))
-      or (not range.has_floor() and Int(next) > Int(size)) {
+  if way.sign * Int(next) < way.sign * Int(size) {
+    prove way == :over or not must_pull(after, kept, area)
     if must_pull(after, kept, area) { smaller_pulls_too(after, kept, area, next) }
 
     // The new range adds at least as much to its misfit as to hers.
-    if can_be_tight(style, area) and range != anything and open_way(range) is some(way) {
+    if can_be_tight(style, area) and range != anything {
       an_end_never_attracts(kept, next, area, range, way)
     }
   }
 }
 
-pub proof fn one_end_only_adds_its_misfit(
+// "Over" can only rule out more sizes, and "at most" changes none.
+pub proof fn one_end_only_rules_out_more(
+  before: Wardrobe,
+  after: Wardrobe,
+  style: Style,
+  area: Area,
+  way: Way,
+) {
+  require learns_only_of(before, after, area)
+  require estimate(after, area) is :within(range) and way.is_open(range)
+  claim every size: LabelSize {
+    if is_ruled_out(after, Garment { style, size })
+        != is_ruled_out(before, Garment { style, size }) {
+      is_ruled_out(after, Garment { style, size }) and way == :over
+    }
+  }
+
+  prove every size: LabelSize {
+    is_ruled_out(after, Garment { style, size })
+      == (is_ruled_out(before, Garment { style, size })
+        or must_pull(after, Garment { style, size }, area))
+  } by {
+    a_new_area_only_adds_its_pull(before, after, Garment { style, size }, area)
+  }
+
+  prove every size: LabelSize {
+    way == :over or not must_pull(after, Garment { style, size }, area)
+  }
+}
+
+proof fn a_new_area_only_adds_its_pull(
+  before: Wardrobe,
+  after: Wardrobe,
+  garment: Garment,
+  area: Area,
+) {
+  require learns_only_of(before, after, area)
+  claim is_ruled_out(after, garment)
+    == (is_ruled_out(before, garment) or must_pull(after, garment, area))
+
+  prove not must_pull(before, garment, area)
+  prove every other: Area {
+    other == area or must_pull(after, garment, other) == must_pull(before, garment, other)
+  } by {
+    if other != area and can_be_tight(garment.style, other) {
+      prove forecast(after, garment, other) == forecast(before, garment, other)
+    }
+  }
+}
+
+proof fn one_end_only_adds_its_misfit(
   before: Wardrobe,
   after: Wardrobe,
   garment: Garment,
   area: Area,
   range: Range,
 ) {
-  require is_measured_for(before, garment.style) and estimate(before, area) == :within(anything)
+  require is_measured_for(before, garment.style) and learns_only_of(before, after, area)
   require estimate(after, area) == :within(range) and not range.has_both_ends()
-  require every other: Area {
-    other == area or estimate(after, other) == estimate(before, other)
-  }
 
   spec added = if can_be_tight(garment.style, area) and open_way(range) is some(way) {
     one_sided_misfit(garment, :sizes, area, range, way)
@@ -108,20 +153,10 @@ pub proof fn one_end_only_adds_its_misfit(
   claim rank(after, garment).misfit_of_limbs == rank(before, garment).misfit_of_limbs
   claim rank(after, garment).distance == rank(before, garment).distance
   claim rank(after, garment).size == rank(before, garment).size
-  claim is_ruled_out(after, garment)
-    == (is_ruled_out(before, garment) or must_pull(after, garment, area))
 
   one_end_is_not_counted(before, after, garment, area)
   prove is_measured_for(after, garment.style)
   one_score_moves_the_rank(before, after, garment, area)
-  prove not must_pull(before, garment, area)
-  prove every other: Area {
-    other == area or must_pull(after, garment, other) == must_pull(before, garment, other)
-  } by {
-    if other != area and can_be_tight(garment.style, other) {
-      prove forecast(after, garment, other) == forecast(before, garment, other)
-    }
-  }
 }
 
 proof fn one_score_moves_the_rank(before: Wardrobe, after: Wardrobe, garment: Garment, area: Area) {
@@ -138,12 +173,8 @@ proof fn one_score_moves_the_rank(before: Wardrobe, after: Wardrobe, garment: Ga
 
 // Going from no range to one with a single end changes nothing that chooses between sizes here.
 proof fn one_end_is_not_counted(before: Wardrobe, after: Wardrobe, garment: Garment, area: Area) {
-  require estimate(before, area) == :within(anything)
+  require learns_only_of(before, after, area)
   require estimate(after, area) is :within(range) and not range.has_both_ends()
-  require every other: Area {
-    other == area or estimate(after, other) == estimate(before, other)
-  }
-
   claim best_limbs_misfit_for_size(after, garment) == best_limbs_misfit_for_size(before, garment)
 
   prove every other: Garment {

@@ -165,7 +165,7 @@ proof fn no_area_turns_back(
   prove keeps_order(style, area, way)
 }
 
-pub proof fn her_usual_size_never_turns_back(
+pub proof fn her_usual_size_follows_one_way(
   before: Wardrobe,
   after: Wardrobe,
   answer: Answer,

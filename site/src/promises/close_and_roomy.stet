@@ -5,6 +5,7 @@ import ../catalog { Garment, LabelSize, Style }
 import ../forecast { is_ruled_out, must_pull, only_girths_rule_out, smaller_pulls_too }
 import ../preference { Preference }
 import ../wardrobe { Wardrobe }
+import ../way { Way }
 
 // Her choice of fit changes neither her usual size and length, nor whether she gets a size and why
 // not.
@@ -41,4 +42,40 @@ pub proof fn roomy_is_one_size_up(owned: Wardrobe, picked: Garment, usual: Garme
 
   // Without this, the search is long.
   prove not is_ruled_out(owned, larger) and picked.size == size
+}
+
+// If her usual size doesn't move against `way`, nor does the size for any fit. Close only needs
+// that going up frees no size that was ruled out, and that going down rules out none that was free.
+pub proof fn every_fit_follows_her_usual(
+  before: Wardrobe,
+  after: Wardrobe,
+  style: Style,
+  preference: Preference,
+  way: Way,
+) {
+  require every size: LabelSize {
+    if is_ruled_out(after, Garment { style, size })
+        != is_ruled_out(before, Garment { style, size }) {
+      is_ruled_out(after, Garment { style, size }) == (way == :over)
+    }
+  }
+
+  claim if advise(before, style, preference) returns :buy(first, usual)
+      and advise(after, style, preference) returns :buy(second, next)
+      and way.sign * Int(next.size) >= way.sign * Int(usual.size) {
+    way.sign * Int(second.size) >= way.sign * Int(first.size)
+  }
+
+  if advise(before, style, preference) returns :buy(first, usual)
+      and advise(after, style, preference) returns :buy(second, next) {
+    if preference == :roomy {
+      roomy_is_one_size_up(before, first, usual)
+      roomy_is_one_size_up(after, second, next)
+    }
+
+    if preference == :close {
+      close_is_one_size_down(before, first, usual)
+      close_is_one_size_down(after, second, next)
+    }
+  }
 }
