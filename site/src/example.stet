@@ -1,6 +1,5 @@
 // Someone else's wardrobe, to show what the page does before she has said anything.
 import ./catalog { Garment, LabelSize, Style }
-import ./corrections { restored }
 import ./fit { Feel }
 import ./wardrobe { Answer, Wardrobe }
 
@@ -8,7 +7,9 @@ pub fn example_wardrobe() -> Wardrobe {
   answers = described(:oxford, :s, [:snug, :too_tight, :snug, :right])
     + described(:blazer, :l, [:right, :right, :loose, :loose])
     + described(:jeans, :xl, [:loose, :right, :snug, :right])
-  restored(Wardrobe(), answers)
+  var example = Wardrobe()
+  for answer in answers { example = example.after(:tell(answer)) }
+  example
 }
 
 // `feels` has one for each of the style's areas, in order.

@@ -25,11 +25,15 @@ const wardrobe_key = "wardrobe"
 live choices = storage.slot("choices", Choices {})
 live saved = storage.slot(wardrobe_key, Wardrobe())
 
-// The example stands in for her wardrobe while it's shown, and is never saved.
-var example: Wardrobe? = none
+// There are two wardrobes, and one is on show. The example is never saved, and starts afresh each
+// time that it's shown.
+type Whose = hers | example
 
-pub live owned = @example else @saved.value
-pub live is_example = @example is not none
+var on_show = Whose.hers
+var example = Wardrobe()
+
+pub live owned = wardrobe_for(@on_show)
+pub live is_example = @on_show == :example
 pub live is_unreadable = @saved.is_unreadable
 pub live has_clashes = Area.all.any(area => estimate(@owned, area) is :impossible(_))
 pub live unit = @choices.value.unit
@@ -46,14 +50,24 @@ pub fn prefer(chosen: Preference) { @choices.change(it => it.preference = chosen
 
 pub fn want(style: Style) { @choices.change(it => it.wanted = style) }
 
-// Returns the wardrobe as it was, which is newer than the one on show if another tab has just
-// saved.
-fn update(changed: pure fn(Wardrobe) -> Wardrobe) -> ignorable Wardrobe {
-  if @example is some(example) {
-    @example = changed(example)
-    return example
-  }
+pub fn show_example() {
+  @example = example_wardrobe()
+  @on_show = :example
+}
 
+pub fn show_her_own() { @on_show = :hers }
+
+fn wardrobe_for(whose: Whose) -> Wardrobe {
+  match whose {
+    :hers => @saved.value
+    :example => @example
+  }
+}
+
+// Every change to either wardrobe comes through here, whichever is on show. It returns the wardrobe
+// as it was, which is newer than what this tab had if another has just saved.
+fn update(whose: Whose, changed: pure fn(Wardrobe) -> Wardrobe) -> ignorable Wardrobe {
+  if whose == :example { return replace(edit @example, changed(@example)) }
   before = @saved.change(it => replace(edit it, changed(it)))
 
   // Someone who has never mentioned a garment has nothing saved, not even an empty list. After a
@@ -68,41 +82,39 @@ fn update(changed: pure fn(Wardrobe) -> Wardrobe) -> ignorable Wardrobe {
 // An answer about a listed garment is dropped if another tab has just taken that off the list.
 pub fn tell(answer: Answer) {
   is_new = not @owned.has(answer.garment)
-  update(it => if is_new or it.has(answer.garment) { it.after(:tell(answer)) } else { it })
+  update(@on_show, it => if is_new or it.has(answer.garment) {
+    it.after(:tell(answer))
+  } else {
+    it
+  })
 }
 
 pub fn relabel(garment: Garment, corrected: Garment) {
-  update(it => relabeled(it, garment, corrected))
+  update(@on_show, it => relabeled(it, garment, corrected))
 }
 
 pub action remove(garment: Garment) {
   overlap if running
 
-  is_hers = not @is_example
-  removed = update(it => it.after(:remove(garment))).answers_about(garment)
+  // The other wardrobe may be on show by the time that she presses Undo.
+  whose = @on_show
+  removed = update(whose, it => it.after(:remove(garment))).answers_about(garment)
   wants_it_back = await race(
     () => await toasts.show_with_button("Removed the {garment.title()}.", "Undo"),
     () => {
-      await until not can_put_back(garment, is_hers)
+      await until not can_put_back(whose, garment)
       false
     },
   )
   if not wants_it_back { return }
-  if is_hers {
-    show_example(false)
-    update(it => restored(it, removed))
-  } else {
-    @example = @example.map(it => restored(it, removed))
-  }
+  update(whose, it => restored(it, removed))
+
+  // She's shown what she has put back.
+  if whose == :hers { show_her_own() }
 }
 
-// An Undo is withdrawn once the wardrobe that it's for has gone, or lists that style, size and
-// length again, as hers may from any tab.
-fn can_put_back(garment: Garment, is_hers: Bool) -> Bool {
-  if is_hers { return not @saved.value.has(garment) }
-  @example is some(example) and not example.has(garment)
-}
-
-pub fn show_example(is_shown: Bool) {
-  @example = if is_shown { example_wardrobe() } else { none }
+// An Undo is withdrawn once its wardrobe lists that style, size and length again, as hers may from
+// any tab. One of the example's also ends when she leaves the example.
+fn can_put_back(whose: Whose, garment: Garment) -> Bool {
+  (whose == :hers or @is_example) and not wardrobe_for(whose).has(garment)
 }

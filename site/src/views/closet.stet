@@ -35,7 +35,7 @@ pub view Closet() {
           <Icon name={icons.plus}/>"Add a garment"
         </button>
         if garments.is_empty() {
-          <button on.click={state.show_example(true)}>"See an example"</button>
+          <button on.click={state.show_example()}>"See an example"</button>
         }
       }
     </div>
@@ -43,7 +43,7 @@ pub view Closet() {
 }
 
 fn use_her_own() {
-  state.show_example(false)
+  state.show_her_own()
   interview.start()
 }
 
