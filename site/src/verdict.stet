@@ -34,14 +34,15 @@ pub fn verdict(
       said
     }
     :tell_more => {
-      wanted = parts(style, area => not area.is_length, "or")
+      wanted = words.parts(style.areas().filter(area => not area.is_length), "or")
       Verdict {
         headline: "No size yet",
         notes: ["First say how something you own fits in the {wanted}."],
       }
     }
     :correct_answers => {
-      disputed = parts(style, area => estimate(owned, area) is :impossible(_), "and")
+      clashing = style.areas().filter(area => estimate(owned, area) is :impossible(_))
+      disputed = words.parts(clashing, "and")
       Verdict {
         headline: "No size until your answers agree",
         notes: ["Your answers about the {disputed} can't all be true."],
@@ -70,38 +71,34 @@ fn beside_her_usual(garment: Garment, usual: Garment, preference: Preference) ->
   }
 }
 
-fn parts(style: Style, is_meant: fn(Area) -> Bool, conjunction: Str) -> Text {
-  words.parts(style.areas().filter(area => is_meant(area)), conjunction)
-}
-
-// What she should know about a size before she buys it, with the most pressing first.
-table Caveat       | before: Str                          | after: Str {
-  may_pull         | "It could still be too tight in the" | "."
-  may_hang         | "It could be baggy in the"           | "."
-  snug             | "It will be snug in the"             | "."
-  loose            | "It will be loose in the"            | "."
-  roomy            | "It will be loose or baggy in the"   | "."
-  baggy            | "It will be baggy in the"            | "."
-  too_short        | "The"                                | " will be too short."
-  short            | "The"                                | " will be short."
-  may_be_too_short | "The"                                | " could still be too short."
-  too_long         | "The"                                | " will be too long."
-  long             | "The"                                | " will be long."
-  unknown          | "Too little is known about the"      | "."
+// What she should know about a size before she buys it.
+table Caveat         | before: Str                          | after: Str {
+  might_pull         | "It could still be too tight in the" | "."
+  might_hang         | "It could be baggy in the"           | "."
+  snug               | "It will be snug in the"             | "."
+  loose              | "It will be loose in the"            | "."
+  loose_or_baggy     | "It will be loose or baggy in the"   | "."
+  baggy              | "It will be baggy in the"            | "."
+  too_short          | "The"                                | " will be too short."
+  short              | "The"                                | " will be short."
+  might_be_too_short | "The"                                | " could still be too short."
+  too_long           | "The"                                | " will be too long."
+  long               | "The"                                | " will be long."
+  unknown            | "Too little is known about the"      | "."
 }
 
 fn caveat(area: Area, outlook: Outlook) -> Caveat? {
   if outlook.is_unknown() { return :unknown }
   match (area.is_length, outlook.tightest, outlook.loosest) {
-    (false, :too_tight, _) => :may_pull
+    (false, :too_tight, _) => :might_pull
     (false, _, :snug) => :snug
-    (false, :snug | :right, :too_loose) => :may_hang
+    (false, :snug | :right, :too_loose) => :might_hang
     (false, :loose, :loose) => :loose
-    (false, :loose, :too_loose) => :roomy
+    (false, :loose, :too_loose) => :loose_or_baggy
     (false, :too_loose, _) => :baggy
     (true, _, :too_tight) => :too_short
     (true, _, :snug) => :short
-    (true, :too_tight, _) => :may_be_too_short
+    (true, :too_tight, _) => :might_be_too_short
     (true, :too_loose, _) => :too_long
     (true, :loose, _) => :long
     else => none
@@ -113,13 +110,13 @@ spec fn describes(kind: Caveat, area: Area, feel: Feel) -> Bool {
   match kind {
     :snug => not area.is_length and feel == :snug
     :loose => not area.is_length and feel == :loose
-    :roomy => not area.is_length and feel is :loose | :too_loose
+    :loose_or_baggy => not area.is_length and feel is :loose | :too_loose
     :baggy => not area.is_length and feel == :too_loose
     :too_short => area.is_length and feel == :too_tight
     :short => area.is_length and feel is :snug | :too_tight
     :too_long => area.is_length and feel == :too_loose
     :long => area.is_length and feel is :loose | :too_loose
-    :may_pull | :may_hang | :may_be_too_short | :unknown => true
+    :might_pull | :might_hang | :might_be_too_short | :unknown => true
   }
 }
 
@@ -145,22 +142,49 @@ fn areas_with(wanted: Caveat, owned: Wardrobe, garment: Garment) -> List<Area> {
   )
 }
 
+type Note = caveat(Caveat) | hems | smaller_sizes
+
+// The most pressing come first, and what to take up follows the warnings that something is long.
+const note_order: List<Note> = [
+  :caveat(:might_pull),
+  :caveat(:might_hang),
+  :caveat(:snug),
+  :caveat(:loose),
+  :caveat(:loose_or_baggy),
+  :caveat(:baggy),
+  :caveat(:too_short),
+  :caveat(:short),
+  :caveat(:might_be_too_short),
+  :caveat(:too_long),
+  :caveat(:long),
+  :hems,
+  :caveat(:unknown),
+  :smaller_sizes,
+]
+
+// No caveat goes unsaid for want of a place.
+claim every kind: Caveat { note_order.has(:caveat(kind)) }
+
 fn recommendation(owned: Wardrobe, garment: Garment, unit: Unit) -> Verdict {
   claim if result.headline.starts_with("Your size is") { confidence(owned, garment) == :sure }
 
   var notes = List<Text>()
-  for kind in Caveat.all {
-    areas = areas_with(kind, owned, garment)
-    if not areas.is_empty() {
-      notes.push("{kind.before} {words.parts(areas, "and")}{kind.after}")
+  for note in note_order {
+    match note {
+      :caveat(kind) => if warning(kind, owned, garment) is some(sentence) { notes.push(sentence) }
+      :hems => notes.append(how_to_take_up(owned, garment, unit))
+      :smaller_sizes => if why_not_smaller(owned, garment.style) is some(reason) {
+        notes.push(reason)
+      }
     }
-
-    // This is the last of the warnings that something will be long or too long.
-    if kind == :long { notes.append(how_to_take_up(owned, garment, unit)) }
   }
 
-  if why_not_smaller(owned, garment.style) is some(reason) { notes.push(reason) }
   Verdict { headline: "{confidence(owned, garment).words} {garment.label()}", notes }
+}
+
+fn warning(kind: Caveat, owned: Wardrobe, garment: Garment) -> Text? {
+  areas = areas_with(kind, owned, garment)
+  if areas.is_empty() { none } else { "{kind.before} {words.parts(areas, "and")}{kind.after}" }
 }
 
 fn how_to_take_up(owned: Wardrobe, garment: Garment, unit: Unit) -> List<Text> {
@@ -246,7 +270,7 @@ fn areas_that_pull(owned: Wardrobe, garment: Garment) -> List<Area> {
 // Wherever a size might be too tight, she's told so, or else that too little is known there.
 pub proof fn every_risk_is_named(owned: Wardrobe, garment: Garment, area: Area) {
   require might_pull(owned, garment, area)
-  claim areas_with(:may_pull, owned, garment).has(area)
+  claim areas_with(:might_pull, owned, garment).has(area)
     or areas_with(:unknown, owned, garment).has(area)
 }
 
@@ -257,7 +281,7 @@ pub proof fn every_short_limb_is_named(owned: Wardrobe, garment: Garment, area: 
   require garment.bands(area).feel(body) == :too_tight
   claim areas_with(:too_short, owned, garment).has(area)
     or areas_with(:short, owned, garment).has(area)
-    or areas_with(:may_be_too_short, owned, garment).has(area)
+    or areas_with(:might_be_too_short, owned, garment).has(area)
     or areas_with(:unknown, owned, garment).has(area)
 }
 
@@ -269,7 +293,7 @@ pub proof fn every_flaw_is_named(owned: Wardrobe, garment: Garment, area: Area) 
   }
 
   claim any kind: Caveat {
-    kind is not :unknown | :may_be_too_short and areas_with(kind, owned, garment).has(area)
+    kind is not :unknown | :might_be_too_short and areas_with(kind, owned, garment).has(area)
   }
 
   // Her range can't straddle the bodies that it's right on, so it lies to one side of them.
