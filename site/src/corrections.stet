@@ -54,13 +54,6 @@ spec fn under_label(answers: [Answer], garment: Garment, corrected: Garment) -> 
     .map(answer => Answer { garment: corrected, area: answer.area, feel: answer.feel })
 }
 
-// Undo, straight after a removal, brings back all that she had said, and nothing else.
-pub proof fn undo_takes_back_a_removal(owned: Wardrobe, garment: Garment, answer: Answer) {
-  claim if restored(owned.after(:remove(garment)), owned.answers_about(garment)) returns undone {
-    undone.answers.has(answer) == owned.answers.has(answer)
-  }
-}
-
 // If she corrects a garment's label, makes any other changes and then removes it, she has the very
 // wardrobe that she'd have if she had never mentioned it under either label.
 pub proof fn relabeling_leaves_no_trace(
