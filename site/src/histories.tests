@@ -29,12 +29,12 @@ fn Item.garments(self) -> List<Garment> {
 }
 
 // `area` and `choice` are positions among those that the page offers.
-type Action = answer(area: Int, choice: Int) | correct_size | remove | undo
+type Action = answer(area: Int, choice: Int) | correct_label | remove | undo
 
 fn random_action(edit rng: random.Rng) -> Action {
   match rng.below(8) {
     0..=2 => :answer(rng.below(2), rng.below(words.choices.size))
-    3..=4 => :correct_size
+    3..=4 => :correct_label
     5 => :remove
     else => :undo
   }
@@ -54,7 +54,7 @@ fn Session.listed(self, item: Item) -> List<Garment> {
 fn Session.play(edit self, item: Item, action: Action) {
   match action {
     :answer(area, choice) => @answer(item, area, choice)
-    :correct_size => @correct_size(item)
+    :correct_label => @correct_label(item)
     :remove => @remove(item)
     :undo => @undo(item)
   }
@@ -88,7 +88,7 @@ fn Session.answer(edit self, item: Item, position: Int, choice: Int) {
   @answers.push(answer)
 }
 
-fn Session.correct_size(edit self, item: Item) {
+fn Session.correct_label(edit self, item: Item) {
   [garment] = @listed(item) else return
   corrected = item.garments().first_where(it => it != garment) else panic("it has two labels")
   @tab.click(css(".owned [aria-label='Change the size of the {garment.title()}']"))

@@ -10,7 +10,7 @@ pub view GarmentTools(garment: Garment) {
       class="ghost icon small"
       aria-label="Change the size of the {garment.title()}"
       data-tip="Change size"
-      on.click={interview.ask_size_again(garment)}
+      on.click={interview.ask_label_again(garment)}
     >
       <Icon name={icons.tag}/>
     </button>

@@ -11,13 +11,13 @@ import ../words
 import ./pictures { Spotlight, Thumbnail }
 import ./reasoning { Reasoning }
 
-type Step = which_style | which_size(Style) | other_size(Garment) | how_it_fits(Garment, Area)
+type Step = which_style | which_label(Style) | other_label(Garment) | how_it_fits(Garment, Area)
 
 var step: Step? = none
 pub live is_open = @step is not none
 
 live asked_about: Garment? = match @step {
-  some(:other_size(garment) | :how_it_fits(garment, _)) => garment
+  some(:other_label(garment) | :how_it_fits(garment, _)) => garment
   else => none
 }
 
@@ -38,7 +38,7 @@ pub fn ask(garment: Garment, area: Area) { @step = :how_it_fits(garment, area) }
 
 fn ask_from_the_top(garment: Garment) { ask(garment, garment.style.areas()[0]) }
 
-pub fn ask_size_again(garment: Garment) { @step = :other_size(garment) }
+pub fn ask_label_again(garment: Garment) { @step = :other_label(garment) }
 
 fn relabel(garment: Garment, corrected: Garment) {
   state.relabel(garment, corrected)
@@ -53,8 +53,8 @@ fn close() {
 pub view Interview() {
   current = @step else return
   title = match current {
-    :which_style | :which_size(_) => "Add a garment you own"
-    :other_size(garment) | :how_it_fits(garment, _) => "Your {garment.title()}"
+    :which_style | :which_label(_) => "Add a garment you own"
+    :other_label(garment) | :how_it_fits(garment, _) => "Your {garment.title()}"
   }
 
   <dialog.Dialog class="interview" aria-label={title} on.close={close()}>
@@ -69,8 +69,8 @@ pub view Interview() {
     <Notices status class="alert warning"/>
     match current {
       :which_style => <StylePicker/>
-      :which_size(style) => <SizePicker of={style} on.pick={ask_from_the_top(value)}/>
-      :other_size(garment) => <SizePicker
+      :which_label(style) => <LabelPicker of={style} on.pick={ask_from_the_top(value)}/>
+      :other_label(garment) => <LabelPicker
         of={garment.style}
         current={garment}
         on.pick={relabel(garment, value)}
@@ -85,7 +85,7 @@ view StylePicker() {
   <p class="muted">"One that fits badly is useful too."</p>
   <div class="styles">
     for style in Style.all {
-      <button class="plain tile" aria-label={style.title} on.click={@step = :which_size(style)}>
+      <button class="plain tile" aria-label={style.title} on.click={@step = :which_label(style)}>
         <Thumbnail of={style}/>
         {style.title}
         <small class="muted">{style.brand.title}</small>
@@ -95,7 +95,7 @@ view StylePicker() {
 }
 
 // `current` has the label that she gave before, if she's correcting that.
-view SizePicker(of: Style, current: Garment? = none, on.pick: Garment) {
+view LabelPicker(of: Style, current: Garment? = none, on.pick: Garment) {
   <h3 tabindex="-1" autofocus>"What size is on the label?"</h3>
   <div class="picked">
     <Thumbnail of={of}/>

@@ -116,7 +116,7 @@ test "an open question doesn't bring back a size that another tab has corrected"
   expect garments(first) == ["Pencil skirt in XL"] and garments(second) == garments(first)
 }
 
-fn remove_or_resize(tab: BrowserTab, garment: Str) {
+fn remove_or_relabel(tab: BrowserTab, garment: Str) {
   if each(true, false) {
     tab.click("Remove the {garment}")
   } else {
@@ -125,7 +125,7 @@ fn remove_or_resize(tab: BrowserTab, garment: Str) {
   }
 }
 
-type Opened = by_adding | at_an_answer | at_a_new_question | at_its_size | before_it_was_listed
+type Opened = by_adding | at_an_answer | at_a_new_question | at_its_label | before_it_was_listed
 
 test "however it was opened, a dialog closes when another tab takes its garment off the list" {
   (first, second) = (open_tab("/"), open_tab("/"))
@@ -136,13 +136,13 @@ test "however it was opened, a dialog closes when another tab takes its garment 
     :by_adding => choose(first, "Right")
     :at_an_answer => first.click("Pencil skirt in M: Waist right")
     :at_a_new_question => first.click("Pencil skirt in M: Hips?")
-    :at_its_size => first.click("Change the size of the Pencil skirt in M")
+    :at_its_label => first.click("Change the size of the Pencil skirt in M")
     :before_it_was_listed => {}
   }
 
   expect first.is_visible("Your Pencil skirt in M")
   first.hide()
-  remove_or_resize(second, "Pencil skirt in M")
+  remove_or_relabel(second, "Pencil skirt in M")
   first.show()
   expect first.count(css("dialog")) == 0
   expect not garments(first).has("Pencil skirt in M") and garments(second) == garments(first)
@@ -157,7 +157,7 @@ test "a dialog stays open, answered or not, when another tab changes a different
   add_garment(second, "Pencil skirt", "L", ["Not sure"])
   start_garment(first, "Pencil skirt", "M")
   if each(true, false) { choose(first, "Right") }
-  remove_or_resize(second, "Pencil skirt in L")
+  remove_or_relabel(second, "Pencil skirt in L")
   choose(first, "Snug")
   expect second.is_visible("Pencil skirt in M: Waist snug")
 }
