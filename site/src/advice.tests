@@ -1,13 +1,9 @@
 import ./catalog { Length }
 import ./forecast { forecast }
-import ./helpers { said, wardrobe_of }
+import ./helpers { right_all_over, said, wardrobe_of }
 import ./model { Figure }
 import ./shoppers { shopper }
 import ./wardrobe { Answer }
-
-fn right_all_over(style: Style, size: LabelSize, length: Length = :regular) -> List<Answer> {
-  style.areas().map(area => said(style, size, area, :right, length: length))
-}
 
 fn label_for(owned: Wardrobe, style: Style) -> Text? {
   if advise(owned, style, :as_designed) is :buy(garment, _) { garment.label() } else { none }

@@ -2,7 +2,7 @@ import json
 import test_tabs { css, open_tab }
 import ./catalog { LabelSize, Style }
 import ./helpers { said, wardrobe_of }
-import ./steps { add_garment, advice_for, choose, measurements }
+import ./steps { add_garment, advice_for, choose, drawing, garments, measurements }
 import ./wardrobe { Answer }
 
 with test_tabs
@@ -18,7 +18,7 @@ test "a shirt and a pair of chinos are enough to size the suit" {
     "It's safe to take the sleeves up by 1.5 cm.",
     "S and smaller would be too tight in the chest.",
   ]
-  expect tab.attribute(css(".fit"), "aria-label")
+  expect drawing(tab)
     == "Boiler suit in M Tall: shoulders right, chest snug or right, waist right, hips right,"
       + " thighs right, sleeves long, legs right"
 }
@@ -68,6 +68,6 @@ test "the page copes with every garment in the catalog, all said to be right" {
   tab = open_tab("/")
   tab.store(:local, "wardrobe", json.encode(wardrobe_of(answers)))
   tab.reload()
-  expect tab.count(css(".owned")) == 210 and tab.count(css(".suspect")) == answers.size
+  expect garments(tab).size == 210 and tab.count(css(".suspect")) == answers.size
   expect tab.is_visible("No size until your answers agree")
 }

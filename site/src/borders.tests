@@ -1,7 +1,7 @@
 // Answers whose ranges only touch, as the page shows them.
 import test_tabs { BrowserTab, css, open_tab }
 import ./helpers { said, wardrobe_of }
-import ./steps { add_garment, measurements, open_with, show_size }
+import ./steps { add_garment, advice_shown, measurements, open_with, remove_garment, show_size }
 
 with test_tabs
 
@@ -10,20 +10,22 @@ const right_shirt = said(:oxford, :m, :chest, :right)
 const loose_blazer = said(:blazer, :m, :chest, :loose)
 const snug_shirt = said(:oxford, :s, :chest, :snug)
 
-fn drawn(tab: BrowserTab, area: Str) -> Text { tab.texts(css(".mark[data-area={area}] .feel"))[0] }
+fn marked_feel(tab: BrowserTab, area: Str) -> Text {
+  tab.texts(css(".mark[data-area={area}] .feel"))[0]
+}
 
 test "ranges that share just one measurement give her that, and a size" {
   tab = open_with(wardrobe_of([right_shirt, loose_blazer]))
   expect tab.count(css("#clashes")) == 0 and measurements(tab)[1] == "about 89.5 cm"
   tab.click("Try on the Oxford shirt")
   expect tab.texts(css(".swing-tag")) == ["S"] and tab.texts(css("[role=tab] s")) == ["XS"]
-  expect drawn(tab, "chest") == "right"
+  expect marked_feel(tab, "chest") == "right"
   show_size(tab, :m)
-  expect drawn(tab, "chest") == "right or loose"
+  expect marked_feel(tab, "chest") == "right or loose"
   tab.click("inches")
   expect measurements(tab)[1] == "about 35.2 in"
   tab.click("centimeters")
-  tab.click("Remove the Tailored blazer in M")
+  remove_garment(tab, "Tailored blazer in M")
   expect measurements(tab)[1] == "89.5–96 cm"
 }
 
@@ -59,7 +61,8 @@ test "a size that turns too tight just at her measurement is uncertain, and isn'
   expect measurements(tab)[0] == "about 40.5 cm"
   tab.click("Try on the Oxford shirt")
   show_size(tab, :s)
-  expect drawn(tab, "shoulders") == "too tight or snug" and tab.texts(css("[role=tab] s")) == ["XS"]
+  expect marked_feel(tab, "shoulders") == "too tight or snug"
+    and tab.texts(css("[role=tab] s")) == ["XS"]
 }
 
 test "if such a size is recommended, it's a best guess that could still be too tight" {
@@ -69,7 +72,7 @@ test "if such a size is recommended, it's a best guess that could still be too t
   add_garment(tab, "Tailored blazer", "3XL", ["Right"])
   add_garment(tab, "Trench coat", "2XL", ["Snug"])
   tab.click("Try on the Tea dress")
-  expect tab.texts(css(".verdict strong, .verdict p")) == [
+  expect advice_shown(tab) == [
     "The best guess is 3XL",
     "It could still be too tight in the shoulders.",
     "Too little is known about the chest, waist and hips.",

@@ -3,7 +3,7 @@ import json
 import random
 import test_tabs { BrowserTab, css, open_tab }
 import ./helpers { said, wardrobe_of }
-import ./steps { advice_for, garments, open_with }
+import ./steps { advice_for, garments, messages, open_with, press_undo, remove_garment }
 
 with test_tabs
 
@@ -23,7 +23,7 @@ type Session {
 fn Session.shown(self) -> Wardrobe { wardrobe_of(@example else @hers) }
 
 fn Session.remove(edit self, garment: Garment) {
-  @tab.click(css(".owned [aria-label='Remove the {garment.title()}']"))
+  remove_garment(@tab, garment.title())
   @offers.insert(0, Offer { answers: @shown().answers_about(garment), is_hers: @example is none })
   if edit @example is some(example) {
     example.retain(it => it.garment != garment)
@@ -33,7 +33,7 @@ fn Session.remove(edit self, garment: Garment) {
 }
 
 fn Session.undo(edit self, at: Int) {
-  @tab.click(css("[data-kind]:nth-child({at + 1}) button", text: "Undo"))
+  press_undo(@tab, at)
   offer = @offers.remove(at)
   if offer.is_hers {
     @hers.extend(offer.answers)
@@ -72,8 +72,7 @@ fn Session.expect_as_listed(self) {
   expect @tab.is_visible("Use my own clothes") == (@example is not none)
   expect garments(@tab) == @shown().garments().map(it => it.title())
   expect @tab.count(css(".owned .tag:not(.unasked)")) == @shown().answers.size
-  expect @tab.texts(css("[data-kind]"))
-    == @offers.map(it => "Removed the {it.answers[0].garment.title()}. Undo ×")
+  expect messages(@tab) == @offers.map(it => "Removed the {it.answers[0].garment.title()}. Undo ×")
 }
 
 test "in any session, an Undo goes to the wardrobe that it came from, and only hers is saved" {

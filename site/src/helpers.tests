@@ -13,6 +13,10 @@ pub fn said(
   Answer { garment: Garment { style, size, length }, area, feel }
 }
 
+pub fn right_all_over(style: Style, size: LabelSize, length: Length = :regular) -> List<Answer> {
+  style.areas().map(area => said(style, size, area, :right, length: length))
+}
+
 pub fn wardrobe_of(answers: [Answer]) -> Wardrobe {
   var owned = Wardrobe()
   for answer in answers { owned = owned.after(:tell(answer)) }

@@ -1,5 +1,5 @@
 import test_tabs { open_tab }
-import ./steps { add_garment, advice_for, measurements }
+import ./steps { add_garment, advice_for, change_label, measurements, remove_garment }
 
 with test_tabs
 
@@ -22,9 +22,8 @@ test "the legs are taken up to the upper end of her range, or to her one measure
   expect measurements(tab)[6] == "about 68 cm"
   expect tab.is_visible("It's safe to take the legs up by 6 cm.")
 
-  tab.click("Remove the Skinny jeans in XL Petite")
-  tab.click("Change the size of the Straight chinos in M Petite")
-  tab.click("Size M")
+  remove_garment(tab, "Skinny jeans in XL Petite")
+  change_label(tab, "Straight chinos in M Petite", "M")
   expect advice_for(tab, "Straight chinos") == [
     "Your size is M Petite",
     "The legs will be long.",

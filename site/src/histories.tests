@@ -3,7 +3,9 @@ import json
 import random
 import test_tabs { BrowserTab, css, open_tab }
 import ./catalog { Garment, Length, Style }
-import ./steps { choose, expect_alike, garments, start_garment }
+import ./steps {
+  change_label, choose, expect_alike, garments, messages, press_undo, remove_garment, start_garment,
+}
 import ./wardrobe { Answer, Wardrobe }
 import ./words
 
@@ -66,7 +68,7 @@ fn Session.play(edit self, item: Item, action: Action) {
 
   // There's just one Undo for each garment, and none for one that has been listed again since.
   for answer in @answers { _ = @removed.swap_remove(answer.garment) }
-  expect @tab.texts(css("[data-kind]")).sorted()
+  expect messages(@tab).sorted()
     == @removed.keys().map(it => "Removed the {it.title()}. Undo ×").sorted()
 }
 
@@ -91,14 +93,13 @@ fn Session.answer(edit self, item: Item, position: Int, choice: Int) {
 fn Session.correct_label(edit self, item: Item) {
   [garment] = @listed(item) else return
   corrected = item.garments().first_where(it => it != garment) else panic("it has two labels")
-  @tab.click(css(".owned [aria-label='Change the size of the {garment.title()}']"))
-  @tab.click("Size {corrected.label()}")
+  change_label(@tab, garment.title(), corrected.label())
   for answer in @take_out(garment) { @answers.push(Answer { ..answer, garment: corrected }) }
 }
 
 fn Session.remove(edit self, item: Item) {
   garment = @listed(item).first() else return
-  @tab.click(css(".owned [aria-label='Remove the {garment.title()}']"))
+  remove_garment(@tab, garment.title())
   @removed[garment] = @take_out(garment)
 }
 
@@ -116,10 +117,10 @@ fn Session.take_out(edit self, garment: Garment) -> List<Answer> {
 }
 
 fn Session.press_undo(self, garment: Garment) {
-  toasts = @tab.texts(css("[data-kind]"))
+  toasts = messages(@tab)
   at = toasts.find_where(it => it.starts_with("Removed the {garment.title()}."))
     else panic("its Undo should still be on offer")
-  @tab.click(css("[data-kind]:nth-child({at + 1}) button", text: "Undo"))
+  press_undo(@tab, at)
 }
 
 test "after any session, removing an item is the same as never having mentioned it" {

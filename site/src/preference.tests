@@ -1,6 +1,6 @@
 import ./advice { advise }
 import ./catalog { Style }
-import ./helpers { said, wardrobe_of }
+import ./helpers { right_all_over, said, wardrobe_of }
 import ./wardrobe { Answer }
 
 // What's recommended for a close fit, as designed and for a roomy fit.
@@ -20,17 +20,17 @@ test "a close fit is one size down and a roomy one is one size up, where there i
     (LabelSize.xxl, "XL, 2XL, 3XL"),
     (LabelSize.xxxl, "2XL, 3XL, 3XL"),
   )
-  expect labels_for(Style.tee.areas().map(area => said(:tee, size, area, :right)), :tee) == labels
+  expect labels_for(right_all_over(:tee, size), :tee) == labels
 }
 
 test "she keeps her usual size if the one below must be too tight, but not if it only might be" {
-  shirt = Style.oxford.areas().map(area => said(:oxford, :m, area, :right))
+  shirt = right_all_over(:oxford, :m)
   expect labels_for(shirt + [said(:oxford, :m, :chest, :snug)], :oxford) == "M, M, L"
   expect labels_for(shirt, :oxford) == "S, M, L"
 }
 
 test "the length is picked afresh for the size that's recommended" {
-  sweater = Style.sweater.areas().map(area => said(:sweater, :m, area, :right))
+  sweater = right_all_over(:sweater, :m)
   expect labels_for(sweater + [said(:coat, :s, :arm, :snug)], :sweater) == "S Tall, M, L"
 }
 

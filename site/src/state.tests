@@ -1,7 +1,8 @@
-import test_tabs { css, open_tab, wait }
+import test_tabs { open_tab, wait }
 import ./helpers { said, wardrobe_of }
 import ./steps {
-  add_garment, all_stored, answers_given, expect_alike, garments, measurements, open_with,
+  add_garment, all_stored, answers_given, change_label, expect_alike, garments, measurements,
+  messages, open_with, press_undo, remove_garment,
 }
 
 with test_tabs
@@ -9,7 +10,7 @@ with test_tabs
 test "removing her only garment leaves nothing saved" {
   tab = open_tab("/")
   add_garment(tab, "Pencil skirt", "M", ["Right"])
-  tab.click("Remove the Pencil skirt in M")
+  remove_garment(tab, "Pencil skirt in M")
   expect_alike(tab, open_tab("/", browser: "other"))
 }
 
@@ -17,7 +18,7 @@ test "Undo saves her only garment again" {
   tab = open_tab("/")
   add_garment(tab, "Pencil skirt", "M", ["Right"])
   before = all_stored(tab)
-  tab.click("Remove the Pencil skirt in M")
+  remove_garment(tab, "Pencil skirt in M")
   tab.click("Undo")
   expect all_stored(tab) == before and before.size == 1
 }
@@ -25,11 +26,14 @@ test "Undo saves her only garment again" {
 test "if she removes a garment twice, no Undo brings back her older answers in place of the newer" {
   tab = open_tab("/")
   add_garment(tab, "Pencil skirt", "M", ["Right", "Right"])
-  tab.click("Remove the Pencil skirt in M")
+  remove_garment(tab, "Pencil skirt in M")
   add_garment(tab, "Pencil skirt", "M", ["Too tight"])
-  tab.click("Remove the Pencil skirt in M")
-  undo = css("[data-kind]:{each("last", "first")}-child button", text: "Undo")
-  while tab.count(undo) > 0 { tab.click(undo) }
+  remove_garment(tab, "Pencil skirt in M")
+  is_oldest_first = each(true, false)
+  while not messages(tab).is_empty() {
+    press_undo(tab, if is_oldest_first { messages(tab).size - 1 } else { 0 })
+  }
+
   expect answers_given(tab) == ["Waist too tight", "Hips?"]
 }
 
@@ -37,7 +41,7 @@ test "removing what looks like her only garment keeps one that another tab has j
   (skirt, jeans) = (said(:skirt, :m, :waist, :right), said(:jeans, :l, :hips, :snug))
   tab = open_with(wardrobe_of([skirt]))
   tab.store(:local, "wardrobe", json.encode(wardrobe_of([skirt, jeans])), is_heard: false)
-  tab.click("Remove the Pencil skirt in M")
+  remove_garment(tab, "Pencil skirt in M")
   tab.reload()
   expect garments(tab) == ["Skinny jeans in L"]
 }
@@ -46,7 +50,7 @@ test "Undo brings back an answer that another tab had only just given" {
   (waist, hips) = (said(:skirt, :m, :waist, :right), said(:skirt, :m, :hips, :snug))
   tab = open_with(wardrobe_of([waist]))
   tab.store(:local, "wardrobe", json.encode(wardrobe_of([waist, hips])), is_heard: false)
-  tab.click("Remove the Pencil skirt in M")
+  remove_garment(tab, "Pencil skirt in M")
   tab.click("Undo")
   expect answers_given(tab) == ["Waist right", "Hips snug"]
 }
@@ -55,10 +59,9 @@ test "Undo and correcting a size work in the example, and save nothing" {
   tab = open_tab("/")
   tab.click("See an example")
   given = answers_given(tab)
-  tab.click("Remove the Oxford shirt in S")
+  remove_garment(tab, "Oxford shirt in S")
   tab.click("Undo")
-  tab.click("Change the size of the Oxford shirt in S")
-  tab.click("Size M")
+  change_label(tab, "Oxford shirt in S", "M")
   expect garments(tab)[0] == "Oxford shirt in M" and answers_given(tab) == given
   expect all_stored(tab).is_empty()
 }
@@ -66,7 +69,7 @@ test "Undo and correcting a size work in the example, and save nothing" {
 test "her Undo outlasts a look at the example, though that has the same shirt" {
   tab = open_tab("/")
   add_garment(tab, "Oxford shirt", "S", ["Right", "Too tight"])
-  tab.click("Remove the Oxford shirt in S")
+  remove_garment(tab, "Oxford shirt in S")
   tab.click("See an example")
   expect garments(tab).has("Oxford shirt in S") and tab.is_visible("Undo")
   tab.click("Undo")
@@ -80,11 +83,11 @@ test "her Undo outlasts a look at the example, though that has the same shirt" {
 test "two Undos that read alike each go to their own wardrobe" {
   tab = open_tab("/")
   add_garment(tab, "Oxford shirt", "S", ["Right"])
-  tab.click("Remove the Oxford shirt in S")
+  remove_garment(tab, "Oxford shirt in S")
   tab.click("See an example")
-  tab.click("Remove the Oxford shirt in S")
+  remove_garment(tab, "Oxford shirt in S")
   expect tab.count("Undo") == 2
-  tab.click(css("[data-kind]:nth-child(1) button", text: "Undo"))
+  press_undo(tab, 0)
   expect tab.is_visible("Use my own clothes") and all_stored(tab).is_empty()
   expect garments(tab)[0] == "Oxford shirt in S" and answers_given(tab)[0] == "Shoulders snug"
   tab.click("Undo")
@@ -94,7 +97,7 @@ test "two Undos that read alike each go to their own wardrobe" {
 
 test "her Undo lasts its ten seconds, and no longer, while the example is shown" {
   tab = open_with(wardrobe_of([said(:skirt, :m, :waist, :right)]))
-  tab.click("Remove the Pencil skirt in M")
+  remove_garment(tab, "Pencil skirt in M")
   wait(4s)
   tab.click("See an example")
   wait(5s)
@@ -106,7 +109,7 @@ test "her Undo lasts its ten seconds, and no longer, while the example is shown"
 test "Undo works when the browser has no room to save" {
   tab = open_with(wardrobe_of([said(:skirt, :m, :waist, :right)]))
   tab.set_storage_full(true)
-  tab.click("Remove the Pencil skirt in M")
+  remove_garment(tab, "Pencil skirt in M")
   expect garments(tab) == []
   tab.click("Undo")
   wait(1m)
@@ -124,10 +127,9 @@ test "correcting another garment to a removed one's size withdraws its Undo" {
   tab = open_tab("/")
   add_garment(tab, "Pencil skirt", "M", ["Too tight", "Snug"])
   add_garment(tab, "Pencil skirt", "L", ["Right"])
-  tab.click("Remove the Pencil skirt in M")
+  remove_garment(tab, "Pencil skirt in M")
   expect tab.is_visible("Undo")
-  tab.click("Change the size of the Pencil skirt in L")
-  tab.click("Size M")
+  change_label(tab, "Pencil skirt in L", "M")
   expect not tab.is_visible("Undo")
   expect garments(tab) == ["Pencil skirt in M"] and answers_given(tab) == ["Waist right", "Hips?"]
 }
@@ -139,29 +141,27 @@ test "listing a garment again, either way and in either tab, withdraws its Undo 
   ]
   tab = open_with(wardrobe_of(given))
   acting = if each(true, false) { tab } else { open_tab("/") }
-  tab.click("Remove the Pencil skirt in M")
+  remove_garment(tab, "Pencil skirt in M")
   wait(1s)
-  tab.click("Remove the Everyday tee in M")
+  remove_garment(tab, "Everyday tee in M")
   expect tab.count("Undo") == 2
   if each(true, false) {
     add_garment(acting, "Pencil skirt", "M", ["Right"])
   } else {
-    acting.click("Change the size of the Pencil skirt in L")
-    acting.click("Size M")
+    change_label(acting, "Pencil skirt in L", "M")
   }
 
-  expect tab.texts(css("[data-kind]")) == ["Removed the Everyday tee in M. Undo ×"]
+  expect messages(tab) == ["Removed the Everyday tee in M. Undo ×"]
 
   // It doesn't come back when the size is free again.
-  acting.click(css(".owned [aria-label='Change the size of the Pencil skirt in M']"))
-  acting.click("Size XL")
-  expect tab.texts(css("[data-kind]")) == ["Removed the Everyday tee in M. Undo ×"]
+  change_label(acting, "Pencil skirt in M", "XL")
+  expect messages(tab) == ["Removed the Everyday tee in M. Undo ×"]
 }
 
 test "Undo changes nothing if another tab has only just listed the garment again" {
   tab = open_tab("/")
   add_garment(tab, "Pencil skirt", "M", ["Too tight", "Snug"])
-  tab.click("Remove the Pencil skirt in M")
+  remove_garment(tab, "Pencil skirt in M")
   newer = json.encode(wardrobe_of([said(:skirt, :m, :waist, :right)]))
   tab.store(:local, "wardrobe", newer, is_heard: false)
   tab.click("Undo")
@@ -189,7 +189,7 @@ test "a wardrobe that was saved without lengths opens with every answer, as Regu
   expect tab.is_visible("Your size is M Tall")
 
   // No copy of the old text is kept, where a removed garment would linger.
-  tab.click("Remove the Straight chinos in M")
+  remove_garment(tab, "Straight chinos in M")
   other = open_with(wardrobe_of([said(:skirt, :m, :waist, :right)]), browser: "other")
   other.click("Try on the Straight chinos")
   expect_alike(tab, other)

@@ -43,10 +43,41 @@ pub fn add_garment(tab: BrowserTab, style: Str, size: Str, answers: [Str]) {
   tab.click("Close")
 }
 
+// `garment` is its title, such as "Pencil skirt in M". These press the buttons in her list, since a
+// clash has the same ones.
+pub fn remove_garment(tab: BrowserTab, garment: Str) { press_in_list(tab, "Remove the {garment}") }
+
+pub fn start_relabeling(tab: BrowserTab, garment: Str) {
+  press_in_list(tab, "Change the size of the {garment}")
+}
+
+pub fn change_label(tab: BrowserTab, garment: Str, label: Str) {
+  start_relabeling(tab, garment)
+  tab.click("Size {label}")
+}
+
+fn press_in_list(tab: BrowserTab, button: Str) { tab.click(css(".owned [aria-label='{button}']")) }
+
+pub const toast = "[data-kind]"
+
+// The newest comes first.
+pub fn messages(tab: BrowserTab) -> List<Text> { tab.texts(css(toast)) }
+
+// `at` is its place among the messages.
+pub fn press_undo(tab: BrowserTab, at: Int) {
+  tab.click(css("{toast}:nth-child({at + 1}) button", text: "Undo"))
+}
+
+// The headline, and then the notes.
+pub fn advice_shown(tab: BrowserTab) -> List<Text> { tab.texts(css(".verdict strong, .verdict p")) }
+
 pub fn advice_for(tab: BrowserTab, style: Str) -> List<Text> {
   tab.click("Try on the {style}")
-  tab.texts(css(".verdict strong, .verdict p"))
+  advice_shown(tab)
 }
+
+// The drawing, as it's described to someone who can't see it.
+pub fn drawing(tab: BrowserTab) -> Text { tab.attribute(css(".fit"), "aria-label") else "" }
 
 pub fn prefer(tab: BrowserTab, fit: Str) { tab.click(css(".preference button", text: fit)) }
 

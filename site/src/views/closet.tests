@@ -1,5 +1,8 @@
-import test_tabs { css, open_tab, wait }
-import ../steps { add_garment, answers_given, garments, measurements }
+import test_tabs { css, open_tab }
+import ../steps {
+  add_garment, answers_given, change_label, expect_alike, garments, measurements, remove_garment,
+  start_relabeling,
+}
 
 with test_tabs
 
@@ -14,20 +17,15 @@ test "removing a garment leaves the page and its storage as if it had never been
   add_garment(tab, "Tailored blazer", "L", ["Right", "Too tight", "Loose", "Long"])
   add_garment(tab, "Pencil skirt", "M", ["Right", "Snug"])
   expect tab.screen() != without.screen()
-  tab.click(css(".owned [aria-label='Remove the Tailored blazer in L']"))
-
-  // The toast has to go, and so does the tooltip of the button that's now under the pointer.
-  tab.hover(css("h1"))
-  wait(15s)
-  expect tab.screen() == without.screen()
-  expect tab.stored(:local, "wardrobe") == without.stored(:local, "wardrobe")
+  remove_garment(tab, "Tailored blazer in L")
+  expect_alike(tab, without)
   expect tab.stored(:local, "wardrobe") is not none
 }
 
 test "Undo is on offer until she adds the garment again and gives an answer" {
   tab = open_tab("/")
   add_garment(tab, "Pencil skirt", "M", ["Right", "Snug"])
-  tab.click("Remove the Pencil skirt in M")
+  remove_garment(tab, "Pencil skirt in M")
   expect garments(tab) == []
   add_garment(tab, "Pencil skirt", "M", [])
   expect tab.is_visible("Undo")
@@ -48,12 +46,11 @@ test "a misread label can be corrected, but not to a size that she has also desc
   tab = open_tab("/")
   add_garment(tab, "Oxford shirt", "XS", ["Not sure"])
   add_garment(tab, "Oxford shirt", "M", ["Not sure", "Too tight"])
-  tab.click("Change the size of the Oxford shirt in M")
+  start_relabeling(tab, "Oxford shirt in M")
   expect tab.is_disabled("Size XS")
   tab.click("Size M")
   expect measurements(tab)[1] == "over 100 cm"
-  tab.click("Change the size of the Oxford shirt in M")
-  tab.click("Size L")
+  change_label(tab, "Oxford shirt in M", "L")
   expect garments(tab) == ["Oxford shirt in XS", "Oxford shirt in L"]
   expect measurements(tab)[1] == "over 106 cm"
 }
@@ -61,7 +58,7 @@ test "a misread label can be corrected, but not to a size that she has also desc
 test "a size, a length or both are corrected with one press" {
   tab = open_tab("/")
   add_garment(tab, "Straight chinos", "M Tall", ["Right", "Not sure", "Not sure", "Right"])
-  tab.click("Change the size of the Straight chinos in M Tall")
+  start_relabeling(tab, "Straight chinos in M Tall")
   expect tab.attribute(css(".sizes .primary"), "aria-label") == "Size M Tall"
   (label, waist, leg) = each(
     ("L Tall", "79.5–83.5 cm", "81–85 cm"),
@@ -84,10 +81,10 @@ test "each length of one size is a garment of its own, to list, clash, correct a
   clash = css(".clash :is(h4, strong)")
   expect garments(tab) == [petite, tall]
   expect tab.texts(clash) == [petite, "72–76 cm", tall, "80–84 cm"]
-  tab.click(css(".owned [aria-label='Change the size of the {tall}']"))
+  start_relabeling(tab, tall)
   expect tab.is_disabled("Size M Petite") and not tab.is_disabled("Size M")
   tab.click("Close")
-  tab.click(css(".owned [aria-label='Remove the {tall}']"))
+  remove_garment(tab, tall)
   add_garment(tab, "Straight chinos", "M", ["Right"])
   tab.click("Undo")
   expect garments(tab) == [petite, "Straight chinos in M", tall]
@@ -101,7 +98,7 @@ test "the example can be played with, and none of it ends up among her own cloth
     "39–40.5 cm", "95.5–101.5 cm", "77–79.5 cm", "103.5–113 cm", "63.5–66 cm", "56.5–58.5 cm",
     "76–80 cm",
   ]
-  tab.click("Remove the Oxford shirt in S")
+  remove_garment(tab, "Oxford shirt in S")
   expect garments(tab) == ["Tailored blazer in L", "Skinny jeans in XL"] and tab.is_visible("Undo")
   tab.click("Use my own clothes")
   tab.click("Close")

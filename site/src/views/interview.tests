@@ -2,8 +2,8 @@ import json
 import test_tabs { BrowserTab, css, open_tab, wait }
 import ../helpers { said, wardrobe_of }
 import ../steps {
-  add_garment, advice_for, answers_given, choose, garments, open_with, press_in_dialog,
-  start_garment,
+  add_garment, advice_for, answers_given, change_label, choose, garments, open_with,
+  press_in_dialog, remove_garment, start_garment, start_relabeling, toast,
 }
 
 with test_tabs
@@ -77,7 +77,7 @@ test "lengths are offered just for styles with sleeves or legs, even straight af
   tab = open_tab("/")
   add_garment(tab, "Straight chinos", "M Tall", ["Right"])
   add_garment(tab, "Pencil skirt", "M", ["Right"])
-  tab.click("Change the size of the Pencil skirt in M")
+  start_relabeling(tab, "Pencil skirt in M")
   expect tab.count(css(".sizes button")) == 7 and tab.count(css("dialog h4")) == 0
   tab.click("Close")
   tab.click("Add a garment")
@@ -110,19 +110,13 @@ test "an open question doesn't bring back a size that another tab has corrected"
   (first, second) = (open_tab("/"), open_tab("/"))
   start_garment(first, "Pencil skirt", "M")
   choose(first, "Right")
-  second.click("Change the size of the Pencil skirt in M")
-  second.click("Size XL")
+  change_label(second, "Pencil skirt in M", "XL")
   expect first.count(css("dialog")) == 0
   expect garments(first) == ["Pencil skirt in XL"] and garments(second) == garments(first)
 }
 
 fn remove_or_relabel(tab: BrowserTab, garment: Str) {
-  if each(true, false) {
-    tab.click("Remove the {garment}")
-  } else {
-    tab.click("Change the size of the {garment}")
-    tab.click("Size XL")
-  }
+  if each(true, false) { remove_garment(tab, garment) } else { change_label(tab, garment, "XL") }
 }
 
 type Opened = by_adding | at_an_answer | at_a_new_question | at_its_label | before_it_was_listed
@@ -136,7 +130,7 @@ test "however it was opened, a dialog closes when another tab takes its garment 
     :by_adding => choose(first, "Right")
     :at_an_answer => first.click("Pencil skirt in M: Waist right")
     :at_a_new_question => first.click("Pencil skirt in M: Hips?")
-    :at_its_label => first.click("Change the size of the Pencil skirt in M")
+    :at_its_label => start_relabeling(first, "Pencil skirt in M")
     :before_it_was_listed => {}
   }
 
@@ -167,11 +161,10 @@ test "a dialog closes when another tab corrects its length, but not when it remo
   add_garment(second, "Straight chinos", "M", ["Right"])
   start_garment(first, "Straight chinos", "M Tall")
   choose(first, "Right")
-  second.click("Remove the Straight chinos in M")
+  remove_garment(second, "Straight chinos in M")
   expect first.is_visible("Your Straight chinos in M Tall") and second.is_visible("Undo")
   wait(1s)
-  second.click("Change the size of the Straight chinos in M Tall")
-  second.click("Size M")
+  change_label(second, "Straight chinos in M Tall", "M")
   expect first.count(css("dialog")) == 0 and not second.is_visible("Undo")
   expect garments(first) == ["Straight chinos in M"]
 }
@@ -188,12 +181,12 @@ test "no answer lists a garment again if another tab has only just corrected its
   expect tab.stored(:local, "wardrobe") == corrected and tab.count(css("dialog")) == 0
 }
 
-const messages = ":is([data-kind], [role=alert], [role=tooltip])"
+const any_message = ":is({toast}, [role=alert], [role=tooltip])"
 
 fn expect_uncovered(tab: BrowserTab) {
-  if tab.count(css(messages)) == 0 { return }
-  controls = tab.bounding_boxes(css("dialog :is(.choice, button):not({messages} *)"))
-  for message in tab.bounding_boxes(css(messages)) {
+  if tab.count(css(any_message)) == 0 { return }
+  controls = tab.bounding_boxes(css("dialog :is(.choice, button):not({any_message} *)"))
+  for message in tab.bounding_boxes(css(any_message)) {
     expect controls.filter(control => control.overlaps(message)) == []
   }
 }
@@ -203,7 +196,7 @@ test "on a phone, Undo doesn't cover the next garment's question" {
   tab = open_tab("/")
   tab.resize(360, 640)
   add_garment(tab, "Pencil skirt", "M", ["Right"])
-  tab.click("Remove the Pencil skirt in M")
+  remove_garment(tab, "Pencil skirt in M")
   start_garment(tab, "Oxford shirt", "M")
   choose(tab, "Right")
   expect_uncovered(tab)
@@ -237,7 +230,7 @@ test "no message covers a button or an answer, at any step of the dialog in any 
   match each(Message.all) {
     :undos => {
       for size in ["XS", "S", "L"] {
-        tab.click(css(".owned [aria-label='Remove the Pencil skirt in {size}']"))
+        remove_garment(tab, "Pencil skirt in {size}")
         wait(1s)
       }
 
@@ -264,9 +257,10 @@ test "no message covers a button or an answer, at any step of the dialog in any 
     }
   }
 
+  start_relabeling(tab, "Pencil skirt in M")
+  expect_uncovered(tab)
+  tab.click("Close")
   for target in [
-    css(".owned [aria-label='Change the size of the Pencil skirt in M']"),
-    "Close",
     "Add a garment",
     "Oxford shirt",
     "Size M",
@@ -274,7 +268,7 @@ test "no message covers a button or an answer, at any step of the dialog in any 
     "Next",
   ] {
     tab.click(target)
-    if target != "Close" { expect_uncovered(tab) }
+    expect_uncovered(tab)
   }
 }
 

@@ -1,7 +1,7 @@
 // What a press does in the dialog, by where it lands, in windows of many sizes.
 import random
 import test_tabs { BoundingBox, BrowserTab, css, open_blank_tab, wait }
-import ../steps { all_stored, choose, press_in_dialog, start_garment }
+import ../steps { all_stored, answers_given, choose, press_in_dialog, start_garment }
 import ../words
 
 with test_tabs
@@ -106,7 +106,7 @@ test "every answer can be scrolled into sight and pressed there, in any window" 
     (box, (top, bottom)) = (tab.bounding_box(answer), in_sight(tab))
     expect top <= box.y and box.y + box.height <= bottom
     press_in_dialog(tab, box.x + box.width / 2.0, box.y + box.height / 2.0)
-    expect tab.texts(css(".owned .tag"))[0] == "Waist {words.answer(:waist, feel)}"
+    expect answers_given(tab)[0] == "Waist {words.answer(:waist, feel)}"
   }
 
   tab.click("Next")

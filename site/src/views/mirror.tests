@@ -1,5 +1,5 @@
 import test_tabs { BrowserTab, css, open_tab }
-import ../steps { add_garment, choose, show_length, show_size }
+import ../steps { add_garment, change_label, choose, drawing, show_length, show_size }
 import ./shapes
 
 with test_tabs
@@ -16,8 +16,6 @@ fn colors(tab: BrowserTab, area: Str) -> List<Text> {
     .filter(layer => tab.count(layer) > 0)
     .map(layer => tab.attribute(layer, "data-feel") else "gray")
 }
-
-fn description(tab: BrowserTab) -> Text { tab.attribute(css(".fit"), "aria-label") else "" }
 
 test "with no answers, every area is uncertain and no size is picked out" {
   tab = open_tab("/")
@@ -49,11 +47,11 @@ test "the drawing goes back to the recommended size when that or the garment cha
   tab.click("Try on the Pencil skirt")
   show_size(tab, :xs)
   add_garment(tab, "Pencil skirt", "XL", ["Right", "Right"])
-  expect description(tab) == "Pencil skirt in XL: waist right, hips right"
+  expect drawing(tab) == "Pencil skirt in XL: waist right, hips right"
   show_size(tab, :xs)
-  expect description(tab) == "Pencil skirt in XS: waist too tight, hips too tight"
+  expect drawing(tab) == "Pencil skirt in XS: waist too tight, hips too tight"
   tab.click("Try on the Wide trousers")
-  expect description(tab).starts_with("Wide trousers in XL:")
+  expect drawing(tab).starts_with("Wide trousers in XL:")
 }
 
 // The length that's chosen, and then the one that's marked as recommended, if there is one.
@@ -80,7 +78,7 @@ test "the drawing and the chart show the chosen length, and a size that pulls do
   )
   if length != :tall { show_length(tab, length) }
   expect lengths(tab) == [length.title, "Tall"]
-  expect description(tab)
+  expect drawing(tab)
     == "Straight chinos in M{suffix}: waist right, hips right, thighs right, legs {feel}"
   expect tab.texts(css(".chart td:last-child small"))[2] == measure
   expect tab.texts(css(".chart td:last-child .tag"))[2] == feel
@@ -95,9 +93,9 @@ test "choosing a length keeps the size on show, and choosing a size keeps the le
   expect lengths(tab) == ["Regular"]
   show_size(tab, :xl)
   show_length(tab, :petite)
-  expect description(tab).starts_with("Boiler suit in XL Petite:")
+  expect drawing(tab).starts_with("Boiler suit in XL Petite:")
   show_size(tab, :s)
-  expect description(tab).starts_with("Boiler suit in S Petite:")
+  expect drawing(tab).starts_with("Boiler suit in S Petite:")
 
   // Neither style has a recommendation.
   tab.click("Try on the Trench coat")
@@ -120,8 +118,7 @@ test "the length goes back when the recommendation changes, in either tab, and n
   expect lengths(tab) == ["Tall", "Tall"]
 
   show_length(tab, :petite)
-  acting.click("Change the size of the Straight chinos in M")
-  acting.click("Size L")
+  change_label(acting, "Straight chinos in M", "L")
   expect lengths(tab) == ["Tall", "Tall"] and tab.is_visible(css(".chart b", text: "L Tall"))
 }
 
@@ -145,7 +142,7 @@ test "on a phone, a length and a size can be chosen by keyboard" {
   expect lengths(tab) == ["Petite", "Tall"] and tab.is_focused("Petite")
   expect not tab.overflows_horizontally(css("html"))
   for key in ["tab", "space", "tab", "tab", "right"] { tab.press(key) }
-  expect description(tab).starts_with("Straight chinos in L:")
+  expect drawing(tab).starts_with("Straight chinos in L:")
 }
 
 test "the key has the words for a length just if the style is asked about sleeves or legs" {

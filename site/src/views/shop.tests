@@ -3,7 +3,7 @@ import ../advice { advise }
 import ../catalog { Garment, LabelSize }
 import ../model { Figure }
 import ../shoppers { shopper }
-import ../steps { add_garment, advice_for, choose, open_with, prefer }
+import ../steps { add_garment, advice_for, change_label, choose, open_with, prefer, remove_garment }
 
 with test_tabs
 
@@ -65,8 +65,7 @@ test "a size whose sleeves must be too short is only the closest" {
   tab = open_tab("/")
   add_garment(tab, "Oxford shirt", "S", ["Right", "Right", "Right", "Too short"])
   expect advice_for(tab, "Oxford shirt") == ["Your size is S Tall", "The sleeves will be short."]
-  tab.click("Change the size of the Oxford shirt in S")
-  tab.click("Size S Tall")
+  change_label(tab, "Oxford shirt in S", "S Tall")
   expect advice_for(tab, "Oxford shirt")
     == ["The closest is S Tall", "The sleeves will be too short."]
 }
@@ -195,7 +194,7 @@ test "a blazer that's too tight doesn't send her to smaller trousers, but ranges
     "Too little is known about the waist, hips and legs.",
     "XS would be too tight in the waist and thighs.",
   ]
-  tab.click("Remove the Tailored blazer in XS")
+  remove_garment(tab, "Tailored blazer in XS")
   add_garment(tab, "Tailored blazer", "3XL", ["Not sure", "Not sure", "Baggy"])
   expect advice_for(tab, "Wide trousers")[0] == "The best guess is XL"
 }

@@ -1,14 +1,13 @@
 // Choosing a close or a roomy fit on the page.
 import test_tabs { BrowserTab, css, open_blank_tab, open_tab, role }
 import ../steps {
-  add_garment, advice_for, answers_given, measurements, prefer, show_length, show_size,
+  add_garment, advice_for, advice_shown, answers_given, drawing, measurements, prefer, show_length,
+  show_size,
 }
 
 with test_tabs
 
 fn chosen(tab: BrowserTab) -> List<Text> { tab.texts(css(".preference [aria-pressed=true]")) }
-
-fn drawn(tab: BrowserTab) -> Text { tab.attribute(css(".fit"), "aria-label") else "" }
 
 fn open_with_tee(size: Str) -> BrowserTab {
   tab = open_tab("/")
@@ -27,7 +26,7 @@ test "the advice, the drawing and the chart follow her choice, and go back with 
   prefer(tab, "Close")
   expect advice_for(tab, "Everyday tee")
     == ["Your size is S", "For a close fit, that's one size down from your usual M."]
-  expect drawn(tab)
+  expect drawing(tab)
     == "Everyday tee in S: shoulders snug or right, chest snug or right, waist snug or right"
   expect tab.texts(css(".swing-tag, [role=tab] b, .chart b")) == ["S", "S", "S"]
   expect measurements(tab) == ranges and tab.texts(css(".chart .cell")) == cells
@@ -96,8 +95,8 @@ test "the drawing opens on the new size in its own best length, whatever she was
   show_size(tab, :xl)
   show_length(tab, :petite)
   prefer(tab, "Close")
-  expect drawn(tab).starts_with("Slouchy sweater in S Tall:")
-    and drawn(tab).ends_with("sleeves right")
+  expect drawing(tab).starts_with("Slouchy sweater in S Tall:")
+    and drawing(tab).ends_with("sleeves right")
   expect tab.texts(css(".mirror b, .chart b")) == ["Tall", "S", "S Tall"]
   expect advice_for(tab, "Slouchy sweater")[..2]
     == ["Your size is S Tall", "For a close fit, that's one size down from your usual M."]
@@ -125,7 +124,7 @@ test "at either end of the sizes she keeps her usual one, and the drawing stays 
   tab.click("Try on the Everyday tee")
   show_size(tab, :m)
   prefer(tab, choice)
-  expect drawn(tab).starts_with("Everyday tee in M:")
+  expect drawing(tab).starts_with("Everyday tee in M:")
   expect advice_for(tab, "Everyday tee")[..2]
     == ["Your size is {size}", "There's no {word} fit than your usual size."]
 }
@@ -170,7 +169,7 @@ test "choices that were saved without a fit open as designed, and no fit finds a
   for choice in ["Close", "Roomy", "As designed"] {
     prefer(tab, choice)
     expect chosen(tab) == [choice]
-    expect tab.texts(css(".verdict strong, .verdict p"))
+    expect advice_shown(tab)
       == ["No size yet", "First say how something you own fits in the shoulders, chest or waist."]
   }
 
