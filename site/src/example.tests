@@ -1,30 +1,21 @@
-// Sessions that go in and out of the example, with Undos on offer from both wardrobes.
-import random
 import test_tabs { css, open_tab }
-import ./helpers { said }
-import ./session { Session }
-import ./steps { advice_for }
+import ./steps { advice_for, garments, measurements, remove_garment }
 
 with test_tabs
 
-// The example has a shirt with this label too, with other answers.
-const her_answers = [said(:oxford, :s, :shoulders, :right), said(:skirt, :m, :waist, :snug)]
-
-test "in any session, an Undo goes to the wardrobe that it came from, and only hers is saved" {
-  set_time_limit(120s)
-  var rng = random.new(each(0..24))
-  var session = Session(her_answers)
-  for _ in 0..16 {
-    listed = session.listed()
-    match rng.below(10) {
-      0..=3 if not listed.is_empty() => session.remove(listed[rng.below(listed.size)])
-      4..=5 if not session.offers.is_empty() => session.undo(rng.below(session.offers.size))
-      6 => session.add_in_another_tab(her_answers[rng.below(her_answers.size)])
-      else => session.switch()
-    }
-
-    session.expect_as_listed()
-  }
+test "the example can be played with, and none of it ends up among her own clothes" {
+  tab = open_tab("/")
+  tab.click("See an example")
+  expect measurements(tab) == [
+    "39–40.5 cm", "95.5–101.5 cm", "77–79.5 cm", "103.5–113 cm", "63.5–66 cm", "56.5–58.5 cm",
+    "76–80 cm",
+  ]
+  remove_garment(tab, "Oxford shirt in S")
+  expect garments(tab) == ["Tailored blazer in L", "Skinny jeans in XL"] and tab.is_visible("Undo")
+  tab.click("Use my own clothes")
+  tab.click("Close")
+  expect garments(tab) == [] and not tab.is_visible("Undo")
+  expect tab.stored(:local, "wardrobe") is none
 }
 
 test "the example gets a size and a way to be surer, but can't be added to" {

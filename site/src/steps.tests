@@ -14,14 +14,6 @@ pub fn open_with(owned: Wardrobe, browser: Str = "tab") -> BrowserTab {
 
 pub fn choose(tab: BrowserTab, answer: Str) { tab.click(css(".choice strong", text: answer)) }
 
-// Presses whatever is at this point of the window, without scrolling to it.
-pub fn press_in_dialog(tab: BrowserTab, x: F64, y: F64) {
-  dialog = tab.bounding_box(css("dialog"))
-  tab.point_at(css("dialog"), x - dialog.x, y - dialog.y)
-  tab.pointer_down()
-  tab.pointer_up()
-}
-
 pub fn start_garment(tab: BrowserTab, style: Str, size: Str) {
   tab.click("Add a garment")
   tab.click(style)

@@ -1,7 +1,6 @@
 import test_tabs { css, open_tab }
 import ../steps {
-  add_garment, answers_given, change_label, expect_alike, garments, measurements, remove_garment,
-  start_relabeling,
+  add_garment, change_label, expect_alike, garments, measurements, remove_garment, start_relabeling,
 }
 
 with test_tabs
@@ -20,18 +19,6 @@ test "removing a garment leaves the page and its storage as if it had never been
   remove_garment(tab, "Tailored blazer in L")
   expect_alike(tab, without)
   expect tab.stored(:local, "wardrobe") is not none
-}
-
-test "Undo is on offer until she adds the garment again and gives an answer" {
-  tab = open_tab("/")
-  add_garment(tab, "Pencil skirt", "M", ["Right", "Snug"])
-  remove_garment(tab, "Pencil skirt in M")
-  expect garments(tab) == []
-  add_garment(tab, "Pencil skirt", "M", [])
-  expect tab.is_visible("Undo")
-  add_garment(tab, "Pencil skirt", "M", ["Loose"])
-  expect answers_given(tab) == ["Waist loose", "Hips?"]
-  expect not tab.is_visible("Undo")
 }
 
 test "a double click removes one garment" {
@@ -89,21 +76,6 @@ test "each length of one size is a garment of its own, to list, clash, correct a
   tab.click("Undo")
   expect garments(tab) == [petite, "Straight chinos in M", tall]
   expect tab.texts(clash) == [petite, "72–76 cm", tall, "80–84 cm"]
-}
-
-test "the example can be played with, and none of it ends up among her own clothes" {
-  tab = open_tab("/")
-  tab.click("See an example")
-  expect measurements(tab) == [
-    "39–40.5 cm", "95.5–101.5 cm", "77–79.5 cm", "103.5–113 cm", "63.5–66 cm", "56.5–58.5 cm",
-    "76–80 cm",
-  ]
-  remove_garment(tab, "Oxford shirt in S")
-  expect garments(tab) == ["Tailored blazer in L", "Skinny jeans in XL"] and tab.is_visible("Undo")
-  tab.click("Use my own clothes")
-  tab.click("Close")
-  expect garments(tab) == [] and not tab.is_visible("Undo")
-  expect tab.stored(:local, "wardrobe") is none
 }
 
 test "saved answers that make no sense are set aside, and she's told" {

@@ -2,8 +2,8 @@ import json
 import test_tabs { BrowserTab, css, open_tab, wait }
 import ../helpers { said, wardrobe_of }
 import ../steps {
-  add_garment, advice_for, answers_given, change_label, choose, garments, open_with,
-  press_in_dialog, remove_garment, start_garment, start_relabeling, toast,
+  add_garment, answers_given, change_label, choose, garments, open_with, remove_garment,
+  start_garment, start_relabeling, toast,
 }
 
 with test_tabs
@@ -270,25 +270,4 @@ test "no message covers a button or an answer, at any step of the dialog in any 
     tab.click(target)
     expect_uncovered(tab)
   }
-}
-
-test "a press that just misses Next leaves her answer alone" {
-  set_time_limit(120s)
-  tab = open_tab("/")
-  (width, height) = each((640, 360), (320, 568), (911, 438))
-  tab.resize(width, height)
-  start_garment(tab, "Pencil skirt", "M")
-  choose(tab, "Too tight")
-  next = tab.bounding_box("Next")
-  press_in_dialog(tab, next.x + next.width / 2.0, next.y + next.height + 2.0)
-  expect tab.is_checked(css(".choice[data-feel=too_tight] input"))
-  tab.click("Next")
-  choose(tab, "Right")
-  tab.click("Done")
-  expect answers_given(tab) == ["Waist too tight", "Hips right"]
-  tab.reload()
-  expect answers_given(tab) == ["Waist too tight", "Hips right"]
-  advice = advice_for(tab, "Pencil skirt")
-  expect advice.first() == "The best guess is L"
-  expect advice.last() == "M and smaller would be too tight in the waist."
 }

@@ -1,7 +1,7 @@
 // What a press does in the dialog, by where it lands, in windows of many sizes.
 import random
-import test_tabs { BoundingBox, BrowserTab, css, open_blank_tab, wait }
-import ../steps { all_stored, answers_given, choose, press_in_dialog, start_garment }
+import test_tabs { BoundingBox, BrowserTab, css, open_blank_tab, open_tab, wait }
+import ../steps { advice_for, all_stored, answers_given, choose, start_garment }
 import ../words
 
 with test_tabs
@@ -23,6 +23,14 @@ fn open_on(screen: Screen) -> BrowserTab {
   tab.visit("/")
   tab.resize(screen.width, screen.height)
   tab
+}
+
+// Presses whatever is at this point of the window, without scrolling to it.
+fn press_in_dialog(tab: BrowserTab, x: F64, y: F64) {
+  dialog = tab.bounding_box(css("dialog"))
+  tab.point_at(css("dialog"), x - dialog.x, y - dialog.y)
+  tab.pointer_down()
+  tab.pointer_up()
 }
 
 fn has(box: BoundingBox, x: F64, y: F64, margin: F64) -> Bool {
@@ -77,6 +85,27 @@ test "a press on blank space changes nothing, at any step of the dialog in any w
     expect_blanks_do_nothing(tab, edit rng)
     scroll(tab, F64(20 + rng.below(60)))
   }
+}
+
+test "a press that just misses Next leaves her answer alone" {
+  set_time_limit(120s)
+  tab = open_tab("/")
+  (width, height) = each((640, 360), (320, 568), (911, 438))
+  tab.resize(width, height)
+  start_garment(tab, "Pencil skirt", "M")
+  choose(tab, "Too tight")
+  next = tab.bounding_box("Next")
+  press_in_dialog(tab, next.x + next.width / 2.0, next.y + next.height + 2.0)
+  expect tab.is_checked(css(".choice[data-feel=too_tight] input"))
+  tab.click("Next")
+  choose(tab, "Right")
+  tab.click("Done")
+  expect answers_given(tab) == ["Waist too tight", "Hips right"]
+  tab.reload()
+  expect answers_given(tab) == ["Waist too tight", "Hips right"]
+  advice = advice_for(tab, "Pencil skirt")
+  expect advice.first() == "The best guess is L"
+  expect advice.last() == "M and smaller would be too tight in the waist."
 }
 
 // A finger is wider than a pointer, and the browser looks all around it for something to press.
