@@ -2,17 +2,24 @@ import json
 import test_tabs { css, open_tab }
 import ./catalog { LabelSize, Style }
 import ./helpers { said, wardrobe_of }
-import ./steps { add_garment, advice_for, choose, drawing, garments, measurements }
+import ./steps {
+  advice_shown, choose, drawing, garments, give_answers, measurements, start_garment,
+}
 import ./wardrobe { Answer }
 
 with test_tabs
 
+// README.md walks through this, press for press.
 test "a shirt and a pair of chinos are enough to size the suit" {
   tab = open_tab("/")
-  add_garment(tab, "Oxford shirt", "M", ["Right", "Snug", "Right", "Right"])
-  add_garment(tab, "Straight chinos", "M", ["Right", "Right", "Right", "Short"])
+  start_garment(tab, "Oxford shirt", "M")
+  give_answers(tab, ["Right", "Snug", "Right", "Right"])
+  tab.click("Done")
+  start_garment(tab, "Straight chinos", "M")
+  give_answers(tab, ["Right", "Right", "Right", "Short"])
+  tab.click("Done")
   expect measurements(tab)[1] == "96–100 cm" and measurements(tab)[6] == "80–84 cm"
-  expect advice_for(tab, "Boiler suit") == [
+  expect advice_shown(tab) == [
     "Your size is M Tall",
     "The sleeves will be long.",
     "It's safe to take the sleeves up by 1.5 cm.",
