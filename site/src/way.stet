@@ -13,4 +13,9 @@ pub fn Way.is_open(self, range: Range) -> Bool {
 }
 
 // A range with neither end is open both ways, and this gives the first.
-pub fn open_way(range: Range) -> Way? { Way.all.first_where(way => way.is_open(range)) }
+pub fn open_way(range: Range) -> Way? {
+  claim (result is none) == range.has_both_ends()
+  claim if result is some(way) { way.is_open(range) }
+
+  Way.all.first_where(way => way.is_open(range))
+}
