@@ -59,7 +59,6 @@ pub proof fn her_usual_size_follows_a_new_area(
   one_end_only_adds_its_misfit(before, after, kept, area, range)
   one_end_only_adds_its_misfit(before, after, rival, area, range)
   a_new_area_only_adds_its_pull(before, after, kept, area)
-  a_new_area_only_adds_its_pull(before, after, rival, area)
 
   only_girths_rule_out(before, before, first, kept)
   only_girths_rule_out(after, after, second, rival)
@@ -123,7 +122,6 @@ proof fn a_new_area_only_adds_its_pull(
   claim is_ruled_out(after, garment)
     == (is_ruled_out(before, garment) or must_pull(after, garment, area))
 
-  prove not must_pull(before, garment, area)
   prove every other: Area {
     other == area or must_pull(after, garment, other) == must_pull(before, garment, other)
   } by {

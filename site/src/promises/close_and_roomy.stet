@@ -44,8 +44,8 @@ pub proof fn roomy_is_one_size_up(owned: Wardrobe, picked: Garment, usual: Garme
   prove not is_ruled_out(owned, larger) and picked.size == size
 }
 
-// If her usual size doesn't move against `way`, nor does the size for any fit. Close only needs
-// that going up frees no size that was ruled out, and that going down rules out none that was free.
+// If her usual size doesn't move against `way`, nor does the size for any fit. For Close, that
+// takes one more thing: "over" may only rule more sizes out, and "at most" only fewer.
 pub proof fn every_fit_follows_her_usual(
   before: Wardrobe,
   after: Wardrobe,
@@ -73,6 +73,8 @@ pub proof fn every_fit_follows_her_usual(
       roomy_is_one_size_up(after, second, next)
     }
 
+    // If her usual size stays, so does the one below, and the condition above settles whether she
+    // gets it.
     if preference == :close {
       close_is_one_size_down(before, first, usual)
       close_is_one_size_down(after, second, next)
